@@ -1,6 +1,4 @@
-fn put(bone: Bone, piece: Size, slot: Size) -> Move {
-  Move { bone, socket: Socket { piece, slot } }
-}
+import ./helpers { put }
 
 test "a bone leaves the crate when it's attached, and can't be used again" {
   var mount = Mount([:thigh, :thigh, :claw])

@@ -1,0 +1,29 @@
+import ./bones { Bone }
+import ./mount { Mount, Move, Socket }
+
+pub fn put(bone: Bone, piece: Size, slot: Size) -> Move {
+  Move { bone, socket: Socket { piece, slot } }
+}
+
+// A mount that has just these bones, and an empty crate.
+pub fn built(moves: [Move]) -> Mount {
+  var mount = Mount(moves.map(move => move.bone))
+  for move in moves {
+    if not mount.attach(move) { panic("the test's skeleton doesn't fit together") }
+  }
+
+  mount
+}
+
+// A mount whose bones are picked by generated numbers. Few kinds are used, so that they often
+// match.
+pub fn grown(picks: [u8], most: Size) -> Mount {
+  kinds: List<Bone> = [:ribcage, :spine, :thigh, :wishbone, :claw]
+  var mount = Mount(kinds.flat_map(bone => List.filled(most, bone)))
+  for pick in picks[..min(picks.size, most)] {
+    options = mount.options()
+    if not options.is_empty() { _ = mount.attach(options[Int(pick) % options.size]) }
+  }
+
+  mount
+}
