@@ -1,0 +1,38 @@
+import ./helpers { put }
+
+test "the crate has as many of each bone as the creature that needs more" {
+  crate = Game(:periscope, :goose).mount
+  expect crate.left(:thigh) == 4 and crate.left(:spine) == 3 and crate.left(:shin) == 3
+  expect crate.left(:ribcage) == 1 and crate.left(:club) == 0 and crate.left(:hips) == 0
+  expect crate.packed.size == 24
+}
+
+test "the curators take turns" {
+  var game = Game(:periscope, :goose)
+  expect not game.play(:second, put(:spine, 0, 0))
+  expect game.play(:first, put(:spine, 0, 0))
+  expect not game.play(:first, put(:thigh, 0, 1))
+  expect game.play(:second, put(:thigh, 0, 1))
+  expect game.turn() == :first and game.winner() is none
+  expect game.score(:first) == 6 and game.score(:second) == 4
+  expect game.rewound(1).mount.moves == [put(:spine, 0, 0)]
+}
+
+// Four thighs in the hips, with these four bones on their ends.
+fn footstool(feet: [Bone]) -> Game {
+  var game = Game(:periscope, :sailback)
+  for slot in 0..4 { game = game.after(put(:thigh, 0, slot)) }
+  for at, foot in feet { game = game.after(put(foot, at + 1, 0)) }
+  game
+}
+
+test "the game ends when nothing fits, and the better likeness wins" {
+  expect footstool([:hoof, :hoof, :hoof]).winner() is none
+  expect footstool([:hoof, :hoof, :hoof, :claw]).winner() == :first
+  expect footstool([:hoof, :claw, :claw, :claw]).winner() == :second
+}
+
+test "a tie goes to the curator who moved second" {
+  game = footstool([:hoof, :hoof, :claw, :claw])
+  expect game.score(:first) == 16 and game.score(:second) == 16 and game.winner() == :second
+}
