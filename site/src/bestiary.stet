@@ -70,10 +70,10 @@ fn chains(creature: Creature) -> List<Chain> {
       chain(:near_leg, 0, 3, [(:thigh, 84), (:shin, 128), (:claw, 30)]),
     ]
     :sailback => [
-      chain(:body, 0, 0, [(:sail, -6), (:ribcage, 4)]),
-      chain(:neck, 2, 0, [(:taper, -22), (:skull, 6)]),
-      chain(:near_leg, 2, 1, [(:thigh, 66), (:claw, 20)]),
-      chain(:far_leg, 2, 2, [(:thigh, 118), (:claw, 28)]),
+      chain(:body, 0, 0, [(:ribcage, -4)]),
+      chain(:neck, 1, 0, [(:sail, -10), (:taper, 12), (:skull, 6)]),
+      chain(:near_leg, 1, 1, [(:thigh, 66), (:claw, 20)]),
+      chain(:far_leg, 1, 2, [(:thigh, 118), (:claw, 28)]),
       chain(:tail, 0, 1, [(:sail, 178), (:sail, 186), (:taper, 214), (:club, 250)]),
       chain(:far_leg, 0, 2, [(:thigh, 68), (:claw, 30)]),
       chain(:near_leg, 0, 3, [(:thigh, 112), (:claw, 34)]),

@@ -1,4 +1,6 @@
+import ./bestiary { Creature }
 import ./bones { Bone }
+import ./game { Game }
 import ./mount { Mount, Move, Socket }
 
 pub fn put(bone: Bone, piece: Size, slot: Size) -> Move {
@@ -26,4 +28,26 @@ pub fn grown(picks: [u8], most: Size) -> Mount {
   }
 
   mount
+}
+
+pub fn played(first: Creature, second: Creature, moves: [Move]) -> Game {
+  var game = Game(first, second)
+  for move in moves {
+    if not game.play(game.turn(), move) { panic("the test's game has a move that isn't allowed") }
+  }
+
+  game
+}
+
+// A game whose moves are picked by generated numbers. It stops early if nothing fits.
+pub fn wandered(first: Creature, second: Creature, picks: [u8]) -> Game {
+  var game = Game(first, second)
+  for pick in picks {
+    options = game.mount.options()
+    if not options.is_empty() {
+      _ = game.play(game.turn(), options[Int(pick) % options.size])
+    }
+  }
+
+  game
 }
