@@ -63,28 +63,28 @@ fn chains(creature: Creature) -> List<Chain> {
     :goose => [
       chain(:body, 0, 0, [(:ribcage, -20)]),
       chain(:neck, 1, 0, [(:taper, -28), (:shin, -68), (:beak, 6)]),
-      chain(:arm, 1, 1, [(:thigh, -84), (:wing, -112)]),
-      chain(:arm, 1, 2, [(:thigh, -126), (:wing, -160)]),
+      chain(:arm, 1, 1, [(:thigh, -108), (:wing, -126)]),
+      chain(:arm, 1, 2, [(:thigh, 22), (:wing, -8)]),
       chain(:tail, 0, 1, [(:taper, 186), (:wing, 200)]),
-      chain(:far_leg, 0, 2, [(:thigh, 48), (:shin, 104), (:claw, 22)]),
-      chain(:near_leg, 0, 3, [(:thigh, 84), (:shin, 128), (:claw, 30)]),
+      chain(:far_leg, 0, 2, [(:thigh, 62), (:shin, 108), (:claw, 22)]),
+      chain(:near_leg, 0, 3, [(:thigh, 90), (:shin, 124), (:claw, 30)]),
     ]
     :sailback => [
       chain(:body, 0, 0, [(:ribcage, -4)]),
       chain(:neck, 1, 0, [(:sail, -10), (:taper, 12), (:skull, 6)]),
-      chain(:near_leg, 1, 1, [(:thigh, 66), (:claw, 20)]),
-      chain(:far_leg, 1, 2, [(:thigh, 118), (:claw, 28)]),
+      chain(:near_leg, 1, 1, [(:thigh, 66), (:claw, 44)]),
+      chain(:far_leg, 1, 2, [(:thigh, 92), (:claw, 20)]),
       chain(:tail, 0, 1, [(:sail, 178), (:sail, 186), (:taper, 214), (:club, 250)]),
-      chain(:far_leg, 0, 2, [(:thigh, 68), (:claw, 30)]),
-      chain(:near_leg, 0, 3, [(:thigh, 112), (:claw, 34)]),
+      chain(:far_leg, 0, 2, [(:thigh, 84), (:claw, 34)]),
+      chain(:near_leg, 0, 3, [(:thigh, 116), (:claw, 44)]),
     ]
     :mudlark => [
       chain(:body, 0, 0, [(:ribcage, -6)]),
       chain(:neck, 1, 0, [(:taper, -26), (:beak, -4)]),
       chain(:near_leg, 1, 1, [(:taper, 62), (:paddle, 30)]),
       chain(:far_leg, 1, 2, [(:thigh, 92), (:paddle, 40)]),
-      chain(:tail, 0, 1, [(:sail, 182), (:taper, 194), (:wishbone, 204), (:paddle, 168)]),
-      chain(:tail, 10, 1, [(:paddle, 244)]),
+      chain(:tail, 0, 1, [(:sail, 182), (:taper, 194), (:wishbone, 204), (:paddle, 240)]),
+      chain(:tail, 10, 1, [(:paddle, 164)]),
       chain(:far_leg, 0, 2, [(:thigh, 96), (:paddle, 154)]),
       chain(:near_leg, 0, 3, [(:taper, 130), (:paddle, 156)]),
     ]

@@ -1,0 +1,38 @@
+// Bones and flesh in SVG. Whatever draws them chooses their colors, by the variables in style.css.
+import ./bones { Bone }
+import ./pose { Placed }
+import ./shapes { shapes }
+
+pub view BoneShape(bone: Bone) {
+  shape = shapes[Int(bone)]
+
+  if not shape.rods.is_empty() {
+    <path class="rod-edge" d={shape.rods}/>
+    <path class="rod" d={shape.rods}/>
+  }
+  <path class="body" d={shape.body}/>
+  if not shape.holes.is_empty() { <path class="hole" d={shape.holes}/> }
+}
+
+pub view PlacedBone(placed: Placed, ...g) {
+  <g transform={placed.transform()} data-bone={placed.bone.name} ...>
+    <BoneShape bone={placed.bone}/>
+  </g>
+}
+
+// The silhouette of an animal with these bones in it.
+pub view Flesh(placed: [Placed]) {
+  <g class="flesh">
+    for piece, it in placed key piece {
+      <path transform={it.transform()} d={shapes[Int(it.bone)].flesh}/>
+    }
+  </g>
+}
+
+// A creature as its theory imagines it, whole.
+pub view Portrait(placed: [Placed]) {
+  <svg class="portrait" viewBox={pose.bounds(placed).view_box(22.0)} aria-hidden="true">
+    <Flesh placed={placed}/>
+    for piece, it in placed key piece { <PlacedBone placed={it}/> }
+  </svg>
+}
