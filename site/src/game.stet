@@ -78,13 +78,13 @@ pub fn Game.rewound(self, count: Size) -> Game {
   earlier
 }
 
-pub fn Game.reading(self, side: Side) -> Match {
+pub fn Game.best_match(self, side: Side) -> Match {
   claim is_best(result, @diagram(side), tree_of(@mount))
 
   best_match(@diagram(side), tree_of(@mount))
 }
 
-pub fn Game.score(self, side: Side) -> Int { @reading(side).score }
+pub fn Game.score(self, side: Side) -> Int { @best_match(side).score }
 
 // The beast needs a label, so a tie goes to the curator who didn't get the first move.
 pub fn Game.winner(self) -> Side? {
