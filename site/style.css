@@ -1,16 +1,80 @@
 @import "stet/look";
 
-@palette { color: #c99a45 }
+@palette { color: #d9a948; gray: warm }
 
-/* Bones. A drawing sets these variables to color the bones in it. */
-:root { --bone: #f6ecd4; --edge: #3a2c1c; --flesh: #2f6f8f }
+:root {
+  --font-heading: "Iowan Old Style", "Palatino Linotype", Palatino, "Book Antiqua", Georgia, "Liberation Serif", serif;
+  --night: #111c1b;
+  --ivory: #f6ecd4;
+  --brass: #e9bc5c;
+  --paper: #f2e7cd;
+  --ink: #33271a;
+
+  /* A drawing sets these to color the bones in it. */
+  --bone: var(--ivory);
+  --edge: #2b2116;
+}
+
+body { background: var(--night); color: var(--ivory) }
+
+.side-first { --side: #22649b; --side-pale: #a5c8e4; --side-bright: #6db6f0 }
+.side-second { --side: #b2451e; --side-pale: #f0b596; --side-bright: #f58f60 }
+
+/* Bones */
 
 .body { fill: var(--bone); stroke: var(--edge); stroke-width: 1.6; stroke-linejoin: round }
 .rod, .rod-edge { fill: none; stroke-linecap: round }
 .rod { stroke: var(--bone); stroke-width: 4 }
 .rod-edge { stroke: var(--edge); stroke-width: 7 }
 .hole { fill: var(--edge) }
-.flesh { fill: var(--flesh) }
+.body, .rod, .rod-edge, .hole { transition: fill 0.3s, stroke 0.3s }
+.flesh { fill: var(--side) }
 
-.bestiary { display: grid; grid-template-columns: repeat(3, 1fr) }
-.portrait { width: 100%; height: 340px }
+.plug { fill: var(--brass); stroke: #2b2116; stroke-width: 1.5 }
+.socket { fill: #15110b; stroke: var(--brass); stroke-width: 3 }
+
+/* The page */
+
+.museum {
+  display: grid;
+  grid-template:
+    "masthead masthead" auto
+    "stage first" minmax(0, 1fr)
+    "stage second" minmax(0, 1fr)
+    "crate crate" auto / minmax(0, 1fr) clamp(280px, 29vw, 480px);
+  gap: 10px;
+  height: 100dvh;
+  min-height: 620px;
+  max-width: 1800px;
+  margin: 0 auto;
+  padding: 8px 14px 14px;
+}
+
+.masthead { grid-area: masthead; display: flex; align-items: center; gap: 6px; flex-wrap: wrap }
+.masthead h1 { margin: 0 auto 0 2px; font-size: 1.65rem; font-weight: 600; letter-spacing: 0.01em }
+
+.stage {
+  grid-area: stage;
+  position: relative;
+  display: flex;
+  flex-direction: column;
+  overflow: hidden;
+  border-radius: 10px;
+  background: #1d3835;
+}
+
+@media (max-width: 860px) {
+  .museum {
+    grid-template:
+      "masthead masthead" auto
+      "first second" auto
+      "stage stage" auto
+      "crate crate" auto / minmax(0, 1fr) minmax(0, 1fr);
+    align-content: start;
+    gap: 6px;
+    height: auto;
+    padding: 6px 6px 12px;
+  }
+
+  .masthead h1 { font-size: 1.2rem }
+}

@@ -1,17 +1,16 @@
-import ./bestiary { Creature }
-import ./drawing { Portrait }
-import ./pose { diagram_pose }
+import ./crate { Crate }
+import ./game { Side }
+import ./session
+import ./stage { Stage }
+import ./theory_card { TheoryCard }
 
 view Page() {
-  <main>
-    <h1>"Whose Skeleton Is It"</h1>
-    <div class="bestiary">
-      for creature in Creature.all {
-        <figure>
-          <Portrait placed={diagram_pose(creature).placed()}/>
-          <figcaption>{creature.nickname}</figcaption>
-        </figure>
-      }
-    </div>
+  <main class="museum dark" on.keydown.escape={session.hold(none)}>
+    <header class="masthead">
+      <h1>"Whose Skeleton Is It"</h1>
+    </header>
+    <div class="stage"><Stage/></div>
+    <Crate/>
+    for side in Side.all key side.name { <TheoryCard side={side}/> }
   </main>
 }

@@ -1,5 +1,6 @@
 // Bones and flesh in SVG. Whatever draws them chooses their colors, by the variables in style.css.
-import ./bones { Bone }
+import ./bones { Bone, Joint }
+import ./point { Point }
 import ./pose { Placed }
 import ./shapes { shapes }
 
@@ -35,4 +36,14 @@ pub view Portrait(placed: [Placed]) {
     <Flesh placed={placed}/>
     for piece, it in placed key piece { <PlacedBone placed={it}/> }
   </svg>
+}
+
+// A ball joint is round, and a peg is a diamond.
+pub view JointMark(joint: Joint, at: Point, ...g) {
+  <g transform="translate({at.svg()})" data-joint={joint.name} ...>
+    match joint {
+      :ball => <circle r="7"/>
+      :peg => <path d="M0-8L8 0L0 8L-8 0Z"/>
+    }
+  </g>
 }

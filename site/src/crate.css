@@ -1,0 +1,48 @@
+.crate {
+  grid-area: crate;
+  display: flex;
+  justify-content: center;
+  gap: 6px;
+  padding: 9px;
+  border: 1px solid #2a1a0c;
+  border-radius: 8px;
+  outline: none;
+  background: repeating-linear-gradient(0deg, #6b4724 0 36px, #4a2f16 36px 38px);
+}
+
+.compartment {
+  position: relative;
+  display: flex;
+  flex: 1 1 0;
+  flex-direction: column;
+  align-items: center;
+  gap: 0;
+  min-width: 0;
+  max-width: 150px;
+  padding: 2px 4px 4px;
+  border-radius: 5px;
+  background: #2c1d0f;
+  box-shadow: inset 0 2px 8px #000a;
+  color: var(--ivory);
+  cursor: grab;
+  user-select: none;
+  transition: background 0.15s;
+}
+
+.compartment:hover:enabled { background: #402a15 }
+.compartment[aria-pressed="true"]:enabled { background: #5c431b; box-shadow: 0 0 0 3px var(--brass) }
+.compartment:disabled { opacity: 1; color: #a08b6c; cursor: default }
+
+.loose-bone { width: 100%; height: 66px; transition: opacity 0.3s }
+.no-fit .loose-bone { opacity: 0.45 }
+.emptied .loose-bone { opacity: 0.1 }
+
+.name { font-size: 0.85rem; line-height: 1.2 }
+.left { position: absolute; top: 3px; right: 6px; font-size: 0.8rem; font-weight: 700 }
+
+@media (max-width: 860px) {
+  .crate { display: grid; grid-template-columns: repeat(auto-fill, minmax(64px, 1fr)); gap: 4px; padding: 6px }
+  .loose-bone { height: 42px }
+  .name, .left { font-size: 0.72rem }
+  .left { top: 1px; right: 3px }
+}

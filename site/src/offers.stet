@@ -1,0 +1,65 @@
+// The places where the bone in hand could go, and what each would do to the scores.
+import ./anatomy { extent }
+import ./bones { Bone }
+import ./camera { Camera, Frame }
+import ./game { Game }
+import ./layout { stance_for }
+import ./mount { Move }
+import ./point { Point, point }
+import ./pose { Placed }
+
+// What a move adds to the first side's score and to the second's.
+pub data Gains { first: Int, second: Int }
+
+pub fn gains_of(game: Game, move: Move) -> Gains {
+  after = game.after(move)
+  Gains {
+    first: after.score(:first) - game.score(:first),
+    second: after.score(:second) - game.score(:second),
+  }
+}
+
+pub data Offer { move: Move, gains: Gains, ghost: Placed }
+
+pub fn offers_for(bone: Bone, game: Game, placed: [Placed]) -> List<Offer> {
+  game.mount.options().filter(move => move.bone == bone).map(move => Offer {
+    move,
+    gains: gains_of(game, move),
+    ghost: stance_for(move, placed, game.mount.moves).placed_on(placed[move.socket.piece]),
+  })
+}
+
+// Each offer has a tag of this size, in the picture's units.
+pub const tag_width = 68.0
+pub const tag_height = 30.0
+
+// Where the middle of each tag goes: past the end of its ghost, or as near to that as it can be
+// without covering an earlier tag or leaving the picture.
+pub fn tag_spots(offers: [Offer], camera: Camera, frame: Frame) -> List<Point> {
+  var spots = List<Point>()
+  for offer in offers {
+    tip = offer.ghost.locate(point(extent(offer.ghost.bone).length + 24.0 / camera.scale, 0.0))
+    spots.push(clear_spot(camera.to_picture(tip), spots, frame))
+  }
+
+  spots
+}
+
+fn clear_spot(wanted: Point, taken: [Point], frame: Frame) -> Point {
+  for ring in 0..40 {
+    for step in 0..12 {
+      near = wanted + point(F64(ring) * 8.0, 0.0).turned(F64(step) * 30.0)
+      spot = point(
+        near.x.clamp(tag_width / 2.0, frame.width - tag_width / 2.0),
+        near.y.clamp(tag_height / 2.0, frame.height - tag_height / 2.0),
+      )
+      if not taken.any(other => overlaps(spot, other)) { return spot }
+    }
+  }
+
+  panic("a picture has room for far more tags than a mount has sockets")
+}
+
+fn overlaps(one: Point, other: Point) -> Bool {
+  (one.x - other.x).abs() < tag_width + 4.0 and (one.y - other.y).abs() < tag_height + 4.0
+}

@@ -1,0 +1,59 @@
+.theory {
+  display: flex;
+  flex-direction: column;
+  min-height: 0;
+  padding: 10px 14px 8px;
+  border-top: 5px solid var(--side);
+  border-radius: 8px;
+  background: radial-gradient(circle at 50% 45%, #f8f0dc, var(--paper) 60%, #e6d7b4);
+  color: var(--ink);
+  transition: box-shadow 0.3s;
+}
+
+.theory.side-first { grid-area: first }
+.theory.side-second { grid-area: second }
+.to-move { box-shadow: 0 0 0 3px var(--side-bright) }
+
+header { display: flex; justify-content: space-between; align-items: start; gap: 6px }
+h2 { margin: 0; font: 700 1.4rem/1.15 var(--font-heading) }
+.curator { margin: 0; color: var(--side); font-size: 0.75rem; font-weight: 700; letter-spacing: 0.08em; text-transform: uppercase }
+
+.score { display: flex; align-items: center; gap: 6px; margin: 0; color: var(--side) }
+.score strong { font: 700 2.4rem/1 var(--font-heading); font-variant-numeric: lining-nums }
+.gain { padding: 1px 8px; border-radius: 1em; background: var(--side); color: white; font-weight: 700 }
+
+svg { flex: 1; width: 100%; height: auto; min-height: 0 }
+svg :global(.flesh) { fill: #e2d3b0 }
+
+.fit-missing { --bone: #fbf6e8; --edge: #8a7a5c }
+.fit-stand_in { --bone: var(--side-pale); --edge: var(--side) }
+.fit-exact { --bone: var(--side); --edge: #171c26 }
+.sought { --bone: #ffd666; --edge: #7a5200 }
+.changing { filter: drop-shadow(0 0 5px #ffb400) drop-shadow(0 0 3px #ffb400) }
+
+.tally { display: flex; justify-content: space-between; gap: 0 8px; flex-wrap: wrap; margin: 0; padding: 0; list-style: none; font-size: 0.8rem }
+.tally li { margin: 0; white-space: nowrap }
+
+.tally li::before {
+  content: "";
+  display: inline-block;
+  width: 0.75em;
+  height: 0.75em;
+  margin-right: 0.35em;
+  border: 1px solid var(--edge);
+  border-radius: 50%;
+  background: var(--bone);
+}
+
+@media (max-width: 860px) {
+  .theory { padding: 5px 8px; border-top-width: 4px }
+  h2 { font-size: 0.95rem }
+  .curator { font-size: 0.65rem }
+  .score strong { font-size: 1.7rem }
+  .gain { padding: 0 5px; font-size: 0.75rem }
+  svg { flex: auto; height: 26vw; max-height: 190px }
+}
+
+@media (max-width: 620px) {
+  .tally { display: none }
+}
