@@ -1,22 +1,79 @@
-import test_tabs { BrowserTab, css, open_tab }
+import test_tabs { css, open_tab, wait }
+import ./steps { bone_count, pick, place, play_any, prompt, scores, tag, wait_for_rival }
 
 with test_tabs
-
-fn scores(tab: BrowserTab) -> List<Text> { tab.texts(css(".score strong")) }
 
 test "a bone from the crate goes on the mount, and both theories score it" {
   tab = open_tab("/")
   expect scores(tab) == ["0", "0"] and tab.count(css(".tag")) == 0
+  expect prompt(tab) == "Your move. Pick a bone from the crate."
   tab.click("Spine, 3 left")
-  expect tab.count(css(".tag")) == 4
+  expect tab.count(css(".tag")) == 4 and prompt(tab) == "Your move. Choose a socket for the spine."
   tab.click("Attach to the hips, socket 2: Marsh Periscope +3, Dread Goose +1")
   expect scores(tab) == ["3", "1"] and tab.is_visible("Spine, 2 left")
   expect tab.count(css(".tag")) == 0 and tab.count(css(".skeleton [data-bone=spine]")) == 1
+  expect tab.is_visible("You added a spine to the Marsh Periscope's tail.")
 }
 
-// Attaches the nth bone that fits, counting round, to the first socket that takes it.
-fn play_any(tab: BrowserTab, n: Int) {
-  names = tab.texts(css(".compartment:not(.no-fit) .name"))
-  tab.click(css(".compartment .name", text: names[n % names.size]))
-  tab.click(css(".tag:nth-child(1 of .tag)"))
+test "aiming at a socket shows the move on both diagrams, without making it" {
+  tab = open_tab("/")
+  pick(tab, "Spine")
+  expect tab.count(css(".side-first .sought")) == 3 and tab.count(css(".side-second .sought")) == 0
+  expect tab.texts(css("#tag-0 text")) == ["+3", "+1"]
+  tab.hover(tag("the hips, socket 1"))
+  expect tab.texts(css(".gain")) == ["+3", "+1"] and scores(tab) == ["0", "0"]
+  expect tab.count(css(".side-first .changing.fit-exact[data-bone=spine]")) == 1
+  expect tab.count(css(".side-second .changing.fit-stand_in")) == 1
+  tab.hover(css("h1"))
+  expect tab.count(css(".gain")) == 0 and tab.count(css(".changing")) == 0
+}
+
+test "a bone that fits nowhere says why, and can be put back" {
+  tab = open_tab("/")
+  pick(tab, "Skull")
+  expect prompt(tab) == "The skull needs a ◆ peg socket, and none is free."
+  pick(tab, "Skull")
+  expect prompt(tab) == "Your move. Pick a bone from the crate."
+  pick(tab, "Thigh")
+  tab.press("escape")
+  expect tab.count(css(".tag")) == 0
+}
+
+test "the rival answers once, and its move can't be made for it" {
+  tab = open_tab("/")
+  place(tab, "Ribcage", "the hips, socket 1")
+  expect prompt(tab) == "The Keeper is rummaging in the crate…" and tab.is_disabled("Hint")
+  expect tab.is_disabled("Ribcage, 0 left")
+  pick(tab, "Thigh")
+  expect tab.count(css(".tag")) == 0
+  wait(1s)
+  expect tab.count(css(".tag")) == 1
+  tab.fire_event(css(".tag"), "click")
+  expect bone_count(tab) == 1
+  wait(10s)
+  expect bone_count(tab) == 2 and prompt(tab) == "Your move. Choose a socket for the thigh."
+  expect tab.count(css(".pin.side-first")) == 1 and tab.count(css(".pin.side-second")) == 1
+}
+
+test "taking back undoes the rival's answer too, or stops it if it hasn't come" {
+  tab = open_tab("/")
+  expect tab.is_disabled("Take back")
+  place(tab, "Spine", "the hips, socket 1")
+  wait_for_rival()
+  after_two = scores(tab)
+  play_any(tab, 0)
+  wait(1s)
+  tab.click("Take back")
+  wait(10s)
+  expect bone_count(tab) == 2 and scores(tab) == after_two and tab.count(css(".tag")) == 0
+  tab.click("Take back")
+  expect bone_count(tab) == 0 and tab.is_visible("Spine, 3 left") and tab.is_disabled("Take back")
+}
+
+test "a hint picks up a bone and marks one socket" {
+  tab = open_tab("/")
+  tab.click("Hint")
+  expect tab.count(css(".compartment[aria-pressed=true]")) == 1 and bone_count(tab) == 0
+  tab.click(css(".tag.aimed"))
+  expect bone_count(tab) == 1
 }

@@ -59,20 +59,21 @@ fn best_after(take begun: Pairing, gains: [List<Int>], columns: Size) -> Pairing
 
   if row == gains.size { return begun }
 
+  // In a tie, the earlier rows get the earlier columns, so a diagram fills in from its head.
   var best = best_after(begun.then(none, 0), gains, columns)
-  for column in 0..columns {
+  for column in reverse 0..columns {
     invariant best.partners.size == gains.size and is_one_to_one(best.partners, columns)
     invariant best.total == total_of(gains, best.partners, gains.size)
     invariant every other: List<Size?> {
       if goes_on_from(other, begun.partners, gains.size, columns)
-          and (other[row] else -1) < column {
+          and (other[row] else columns) >= column {
         total_of(gains, other, gains.size) <= best.total
       }
     }
 
     if begun.partners.has(column) { continue }
     tried = best_after(begun.then(column, gains[row][column]), gains, columns)
-    if tried.total > best.total { best = tried }
+    if tried.total >= best.total { best = tried }
   }
 
   best

@@ -7,3 +7,7 @@ test "a row goes without when the columns run out" {
   expect best([[1], [3], [2]], 1) == Pairing { partners: [none, 0, none], total: 3 }
   expect best([], 3).total == 0
 }
+
+test "in a tie, the earlier rows get the earlier columns" {
+  expect best([[1, 1], [1, 1], [1, 1]], 2).partners == [0, 1, none]
+}

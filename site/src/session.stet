@@ -1,34 +1,44 @@
-// The game that's being played, and the bone that's in hand.
+// The game that's being played, the bone that's in hand, and the rival's turns.
 import ./bones { Bone }
 import ./game { Game, Side }
 import ./layout { mounted_pose }
 import ./mount { Move }
 import ./offers { Offer, offers_for }
 import ./reading { Reading, reading_of }
+import ./rival { Rank }
+import ./setup { Setup }
 
+pub var setup = Setup {}
 pub var game = Game(:periscope, :goose)
 pub var held: Bone? = none
+
+// The rival's luck is fixed for a game, so taking a move back doesn't change its answer.
+var seed = Random.below(1_000_000)
 
 // The move that the pointer or the focus is on, which the diagrams show before it's made.
 var aimed: Move? = none
 
+// The move that the rival is about to make.
+var intended: Move? = none
+
 pub live pose = mounted_pose(@game.mount)
 pub live winner = @game.winner()
-pub live readings = Side.all.map(side => reading_of(@game, side))
+pub live is_rivals_turn = @winner is none and @setup.is_rival(@game.turn())
+pub live is_own_turn = @winner is none and not @is_rivals_turn
+pub live can_take_back = @setup.latest_own_move(@game) is not none
+live readings = Side.all.map(side => reading_of(@game, side))
 
-pub live offers: List<Offer> = if @held is some(bone) {
-  offers_for(bone, @game, @pose.placed())
+pub live offers: List<Offer> = if @is_rivals_turn {
+  offers_of(@intended?.bone).filter(offer => offer.move == @intended)
 } else {
-  []
+  offers_of(@held)
 }
 
-pub live preview: Move? = @offers.first_where(offer => offer.move == @aimed)?.move
+pub live preview: Move? = @offers.first_where(it => @is_rivals_turn or it.move == @aimed)?.move
+
+fn offers_of(bone: Bone?) -> List<Offer> { offers_for(bone else return [], @game, @pose.placed()) }
 
 pub fn reading(side: Side) -> Reading { @readings[Int(side)] }
-
-pub fn name_of(side: Side) -> Text {
-  if side == :first { "Dr. Cobalt" } else { "Prof. Rust" }
-}
 
 pub fn hold(bone: Bone?) {
   @held = bone
@@ -37,6 +47,43 @@ pub fn hold(bone: Bone?) {
 
 pub fn aim(move: Move?) { @aimed = move }
 
+// A person's move.
 pub fn attach(move: Move) {
-  if @game.play(@game.turn(), move) { hold(none) }
+  if @is_own_turn and play(move) { hold(none) }
+}
+
+fn play(move: Move) -> Bool {
+  if not @game.play(@game.turn(), move) { return false }
+  @intended = none
+
+  // A bone may be picked up during the rival's turn, and the rival may then use the last of them.
+  if @held is some(bone) and (@game.mount.left(bone) == 0 or @winner is not none) { hold(none) }
+  true
+}
+
+task rival_plays {
+  run while @is_rivals_turn
+  restart on @game
+
+  await sleep(700ms)
+  rank = @setup.rival else return
+  move = rival.choose(@game, rank.replies, @seed + @game.mount.moves.size) else return
+  @intended = move
+  await sleep(900ms)
+  _ = play(move)
+}
+
+// Picks up the bone that the Director would, and aims it.
+pub fn hint() {
+  if not @is_own_turn { return }
+  move = rival.choose(@game, Rank.director.replies, @seed) else return
+  hold(move.bone)
+  aim(move)
+}
+
+pub fn take_back() {
+  count = @setup.latest_own_move(@game) else return
+  @game = @game.rewound(count)
+  @intended = none
+  hold(none)
 }

@@ -44,7 +44,7 @@ pub view Stage() {
       for at, offer in session.offers key at { <Ghost offer={offer}/> }
     </g>
     for at, spot in tag_spots(session.offers, @camera, @frame) key at {
-      <Tag offer={session.offers[at]} at={spot}/>
+      <Tag offer={session.offers[at]} at={spot} id="tag-{at}"/>
     }
   </svg>
 }
@@ -70,6 +70,7 @@ view Skeleton(placed: [Placed]) {
 view Ghost(offer: Offer) {
   <g
     class="ghost-bone"
+    role="presentation"
     class.aimed={session.preview == offer.move}
     on.pointerenter={session.aim(offer.move)}
     on.pointerleave={session.aim(none)}
@@ -81,15 +82,17 @@ view Ghost(offer: Offer) {
 }
 
 // What an offer is worth to each side. This is also the button for the keyboard.
-view Tag(offer: Offer, at: Point) {
+view Tag(offer: Offer, at: Point, id: HtmlName) {
   (half, radius) = (tag_width / 2.0, tag_height / 2.0)
 
   <g
     class="tag"
+    id={id}
     class.aimed={session.preview == offer.move}
     transform="translate({at.svg()})"
     role="button"
     tabindex="0"
+    aria-disabled={session.is_rivals_turn}
     aria-label={describe(offer)}
     on.pointerenter={session.aim(offer.move)}
     on.pointerleave={session.aim(none)}

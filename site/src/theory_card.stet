@@ -23,7 +23,7 @@ pub view TheoryCard(side: Side) {
   >
     <header>
       <div>
-        <p class="curator">{session.name_of(side)}</p>
+        <p class="curator">{session.setup.name_of(side)}</p>
         <h2>{@creature.nickname}</h2>
       </div>
       <p class="score">

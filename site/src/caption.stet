@@ -1,0 +1,43 @@
+// The lines under the mount: what just happened, and what to do next.
+import ./game { Side }
+import ./remarks { remark }
+import ./session
+
+pub view Caption() {
+  live names = Side.all.map(side => session.setup.name_of(side))
+
+  <div class="caption side-{(session.winner else session.game.turn()).name}" role="status">
+    <p class="prompt">{prompt()}</p>
+    <p class="remark">
+      {
+        remark(session.game, @names)
+          else "One crate of bones, and two theories. Make the fossil look more like yours."
+      }
+    </p>
+  </div>
+}
+
+fn prompt() -> Text {
+  if session.winner is some(side) { return verdict(side) }
+  name = session.setup.name_of(session.game.turn())
+  if session.is_rivals_turn { return "{name} is rummaging in the crate…" }
+
+  whose = if session.setup.rival is none { "{name}'s move." } else { "Your move." }
+  bone = session.held else return "{whose} Pick a bone from the crate."
+  if session.offers.is_empty() {
+    socket = if bone.plug == :ball { "● ball" } else { "◆ peg" }
+    return "The {bone.name} needs a {socket} socket, and none is free."
+  }
+
+  "{whose} Choose a socket for the {bone.name}."
+}
+
+fn verdict(side: Side) -> Text {
+  (high, low) = (session.reading(side).score, session.reading(side.other()).score)
+  name = session.setup.name_of(side)
+  if high == low {
+    return "Level at {high} each. {name} won, having moved second."
+  }
+
+  "Nothing else fits. {name} won, {high} to {low}."
+}

@@ -1,0 +1,28 @@
+// What the page tests do again and again.
+import test_tabs { BrowserTab, css, wait }
+
+pub fn scores(tab: BrowserTab) -> List<Text> { tab.texts(css(".score strong")) }
+
+pub fn prompt(tab: BrowserTab) -> Text { tab.texts(css(".prompt")).join("") }
+
+// The bones on the mount, without the hips.
+pub fn bone_count(tab: BrowserTab) -> Int { tab.count(css(".skeleton [data-bone]")) - 1 }
+
+pub fn pick(tab: BrowserTab, bone: Str) { tab.click(css(".compartment .name", text: bone)) }
+
+// The tag whose label begins "Attach to" and then this.
+pub fn tag(place: Str) -> Text { css(".tag[aria-label^='Attach to {place}']") }
+
+pub fn place(tab: BrowserTab, bone: Str, where_to: Str) {
+  pick(tab, bone)
+  tab.click(tag(where_to))
+}
+
+// Attaches the nth bone that fits, counting round, to the first socket that takes it.
+pub fn play_any(tab: BrowserTab, n: Int) {
+  names = tab.texts(css(".compartment:not(.no-fit) .name"))
+  pick(tab, names[n % names.size])
+  tab.click(css("#tag-0"))
+}
+
+pub fn wait_for_rival() { wait(2s) }
