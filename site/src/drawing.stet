@@ -32,7 +32,7 @@ pub view Flesh(placed: [Placed]) {
 
 // A creature as its theory imagines it, whole.
 pub view Portrait(placed: [Placed]) {
-  <svg class="portrait" viewBox={pose.bounds(placed).view_box(22.0)} aria-hidden="true">
+  <svg class="portrait" viewBox={pose.bounds(placed).padded(22.0).view_box()} aria-hidden="true">
     <Flesh placed={placed}/>
     for piece, it in placed key piece { <PlacedBone placed={it}/> }
   </svg>

@@ -35,7 +35,15 @@ pub fn bounds_of(points: [Point]) -> Bounds {
 pub fn Bounds.width(self) -> F64 { @right - @left }
 pub fn Bounds.height(self) -> F64 { @bottom - @top }
 
-pub fn Bounds.view_box(self, margin: F64) -> Text {
-  corner = point(@left - margin, @top - margin)
-  "{corner.svg()} {point(@width() + 2.0 * margin, @height() + 2.0 * margin).svg()}"
+pub fn Bounds.padded(self, margin: F64) -> Bounds {
+  Bounds {
+    left: @left - margin,
+    top: @top - margin,
+    right: @right + margin,
+    bottom: @bottom + margin,
+  }
+}
+
+pub fn Bounds.view_box(self) -> Text {
+  "{point(@left, @top).svg()} {point(@width(), @height()).svg()}"
 }

@@ -1,15 +1,31 @@
-.hall { flex: 1; width: 100%; height: auto; min-height: 0; overflow: visible; user-select: none }
+.picture { flex: 1; width: 100%; height: auto; min-height: 0; overflow: visible; user-select: none }
 
-.floor { fill: #3b2817 }
-.post { fill: none; stroke: #0c1413; stroke-width: 6; stroke-linecap: round }
+.post { fill: none; stroke: #0b1211; stroke-width: 7; stroke-linecap: round; stroke-linejoin: round }
 .pin { fill: var(--side); stroke: var(--ivory); stroke-width: 1.5 }
 
-.ghost-bone { --bone: #e9bc5c55; --edge: #e9bc5c99; cursor: pointer }
-.ghost-bone.aimed { --bone: var(--brass); --edge: #2b2116 }
-.reach { fill: transparent; stroke: transparent; stroke-width: 14 }
+.latest { animation: arrive 1.2s ease-out }
+.stray { --bone: #8d8a80 }
+.imagined { opacity: 0.75; animation: appear 0.8s }
 
-.tag { outline: none; cursor: pointer }
-.tag path { fill: var(--side) }
-.tag rect { fill: none; stroke: var(--ivory); stroke-width: 1.5 }
-.tag.aimed rect, .tag:focus-visible rect { stroke: var(--brass); stroke-width: 5 }
-.tag text { fill: white; font-size: 16px; font-weight: 700; text-anchor: middle }
+@keyframes arrive { from { filter: drop-shadow(0 0 14px #ffd666) brightness(1.3) } }
+@keyframes appear { from { opacity: 0 } }
+
+.lenses {
+  position: absolute;
+  top: 8px;
+  left: 8px;
+  display: flex;
+  gap: 2px;
+  max-width: calc(100% - 16px);
+  padding: 3px;
+  border-radius: 2em;
+  background: #0c1615cc;
+}
+
+.lenses button { padding: 4px 12px; border-radius: 2em; color: var(--side-bright, var(--ivory)); font-size: 0.85rem; white-space: nowrap }
+.lenses button[aria-pressed="true"] { background: var(--side, #46605b); color: white }
+
+@media (max-width: 620px) {
+  .lenses { top: 4px; left: 4px; max-width: calc(100% - 8px) }
+  .lenses button { padding: 5px 7px; font-size: 0.72rem }
+}

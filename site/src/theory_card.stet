@@ -33,7 +33,7 @@ pub view TheoryCard(side: Side) {
       </p>
     </header>
     <svg
-      viewBox={bounds(@placed).view_box(16.0)}
+      viewBox={bounds(@placed).padded(16.0).view_box()}
       role="img"
       aria-label="Diagram of the {@creature.nickname}"
     >

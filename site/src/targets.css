@@ -1,0 +1,9 @@
+.ghost-bone { --bone: #e9bc5c55; --edge: #e9bc5c99; cursor: pointer }
+.ghost-bone.aimed { --bone: var(--brass); --edge: #2b2116 }
+.reach { fill: transparent; stroke: transparent; stroke-width: 14 }
+
+.tag { outline: none; cursor: pointer }
+.tag path { fill: var(--side) }
+.tag rect { fill: none; stroke: var(--ivory); stroke-width: 1.5 }
+.tag.aimed rect, .tag:focus-visible rect { stroke: var(--brass); stroke-width: 5 }
+.tag text { fill: white; font-size: 16px; font-weight: 700; text-anchor: middle }
