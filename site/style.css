@@ -29,6 +29,8 @@ body { background: var(--night); color: var(--ivory) }
 .hole { fill: var(--edge) }
 .body, .rod, .rod-edge, .hole { transition: fill 0.3s, stroke 0.3s }
 .flesh { fill: var(--side) }
+.eye { fill: white; stroke: var(--edge); stroke-width: 1.6 }
+.pupil { fill: #14100a; stroke: none }
 
 .plug { fill: var(--brass); stroke: #2b2116; stroke-width: 1.5 }
 .socket { fill: #15110b; stroke: var(--brass); stroke-width: 3 }

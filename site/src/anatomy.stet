@@ -48,6 +48,14 @@ pub fn seat(bone: Bone, slot: Size) -> Seat {
   Seat { at: point(x, y), angle }
 }
 
+pub fn eye(bone: Bone) -> Point? {
+  match bone {
+    :skull => point(24.0, -12.0)
+    :beak => point(17.0, -8.0)
+    else => none
+  }
+}
+
 // Points that roughly cover a bone, for framing it and for keeping other bones off it.
 pub fn landmarks(bone: Bone) -> List<Point> {
   Extent { length, above, below } = extent(bone)

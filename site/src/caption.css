@@ -1,10 +1,18 @@
 .caption {
   position: relative;
+  display: flex;
+  flex-wrap: wrap;
+  align-items: center;
+  justify-content: space-between;
+  gap: 6px 12px;
   min-height: 62px;
   padding: 8px 16px;
   border-left: 6px solid var(--side-bright);
   background: #17110a;
 }
+
+[role="status"] { flex: 1 1 300px }
+.afterward { display: flex; flex-wrap: wrap; gap: 6px }
 
 p { margin: 0 }
 .prompt { color: var(--side-bright); font: 700 1.2rem/1.3 var(--font-heading) }

@@ -2,18 +2,35 @@
 import ./game { Side }
 import ./remarks { remark }
 import ./session
+import ./viewing
+
+const opening = "One crate of bones, and two theories. Make the fossil look more like yours."
 
 pub view Caption() {
   live names = Side.all.map(side => session.setup.name_of(side))
 
-  <div class="caption side-{(session.winner else session.game.turn()).name}" role="status">
-    <p class="prompt">{prompt()}</p>
-    <p class="remark">
-      {
-        remark(session.game, @names)
-          else "One crate of bones, and two theories. Make the fossil look more like yours."
-      }
-    </p>
+  <div class="caption side-{(session.winner else session.game.turn()).name}">
+    <div role="status">
+      <p class="prompt">{prompt()}</p>
+      <p class="remark">
+        if viewing.is_walking_out and session.winner is some(side) {
+          "The {session.game.creature(side).nickname}. {session.game.creature(side).habits}"
+        } else {
+          {remark(session.game, @names) else opening}
+        }
+      </p>
+    </div>
+    if session.winner is not none { <Afterward/> }
+  </div>
+}
+
+view Afterward() {
+  <div class="afterward">
+    if viewing.is_walking_out {
+      <button on.click={viewing.look_through(none)}>"Back to the mount"</button>
+    } else {
+      <button on.click={viewing.walk_out()}>"Let it walk"</button>
+    }
   </div>
 }
 

@@ -1,4 +1,5 @@
 // Bones and flesh in SVG. Whatever draws them chooses their colors, by the variables in style.css.
+import ./anatomy { eye }
 import ./bones { Bone, Joint }
 import ./point { Point }
 import ./pose { Placed }
@@ -30,11 +31,25 @@ pub view Flesh(placed: [Placed]) {
   </g>
 }
 
+// A skeleton that has come to life.
+pub view Beast(placed: [Placed]) {
+  <g class="beast">
+    <Flesh placed={placed}/>
+    for piece, it in placed key piece { <PlacedBone placed={it}/> }
+    for piece, it in placed key piece {
+      middle = eye(it.bone) else continue
+      <g class="eye" transform="{it.transform()} translate({middle.svg()})">
+        <circle r="9.5"/>
+        <circle class="pupil" cx="3" r="4.5"/>
+      </g>
+    }
+  </g>
+}
+
 // A creature as its theory imagines it, whole.
 pub view Portrait(placed: [Placed]) {
   <svg class="portrait" viewBox={pose.bounds(placed).padded(22.0).view_box()} aria-hidden="true">
-    <Flesh placed={placed}/>
-    for piece, it in placed key piece { <PlacedBone placed={it}/> }
+    <Beast placed={placed}/>
   </svg>
 }
 

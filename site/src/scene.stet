@@ -2,7 +2,7 @@
 import ./camera { Camera, Frame }
 import ./layout { post_height, room_beyond }
 import ./mount { Mount }
-import ./point { Bounds, bounds_of }
+import ./point { Bounds, bounds_of, point }
 import ./pose { Pose, Stance, bounds }
 
 pub data Scene { pose: Pose, camera: Camera }
@@ -20,6 +20,18 @@ pub fn theory_scene(pose: Pose, frame: Frame) -> Scene {
 
 fn on_post(pose: Pose, box: Bounds, frame: Frame) -> Scene {
   Scene { pose, camera: Camera(frame, box, max(post_height, box.bottom), 50.0) }
+}
+
+// The beast on its own feet, with room above it for its label.
+pub fn standing_scene(pose: Pose, frame: Frame) -> Scene {
+  box = bounds(pose.placed())
+  Scene { pose, camera: Camera(frame, box.padded(24.0), box.bottom, frame.floor * 0.3) }
+}
+
+// The same scene in another pose, raised or lowered so that its lowest bone stays at one height.
+pub fn Scene.reposed(self, take pose: Pose) -> Scene {
+  rise = bounds(pose.placed()).bottom - bounds(@pose.placed()).bottom
+  Scene { pose, camera: Camera { ..@camera, hips: @camera.to_picture(point(0.0, -rise)) } }
 }
 
 // The scene that's a `share` of the way to `goal`. It has the goal's bones, and a bone that's new

@@ -6,7 +6,9 @@
 .latest { animation: arrive 1.2s ease-out }
 .stray { --bone: #8d8a80 }
 .imagined { opacity: 0.75; animation: appear 0.8s }
+.picture :global(.beast) { animation: awaken 1.2s }
 
+@keyframes awaken { from { filter: drop-shadow(0 0 30px #ffd666) brightness(1.8) } }
 @keyframes arrive { from { filter: drop-shadow(0 0 14px #ffd666) brightness(1.3) } }
 @keyframes appear { from { opacity: 0 } }
 

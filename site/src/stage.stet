@@ -1,8 +1,9 @@
 // The picture of the hall, with the skeleton in it.
 import ./anatomy { seat }
-import ./drawing { Flesh, JointMark, PlacedBone }
+import ./drawing { Beast, Flesh, JointMark, PlacedBone }
 import ./game { Side, mover }
-import ./hall { Hall }
+import ./hall { Hall, Street }
+import ./placard { Placard }
 import ./pose { Placed }
 import ./session
 import ./targets { Targets }
@@ -20,16 +21,30 @@ pub view Stage() {
     role="group"
     aria-label="The mount, with {session.game.mount.moves.size.with_noun("bone", "bones")} on the hips"
   >
-    <g transform="translate({@frame.width / 2.0} {@frame.floor})"><Hall/></g>
-    <path class="post" d="M{@camera.hips.svg()}V{@frame.floor + 10.0}m-40 0h80"/>
+    <g transform="translate({@frame.width / 2.0} {@frame.floor})">
+      if viewing.is_walking_out { <Street distance={viewing.distance}/> }
+      <g transform="translate({-viewing.distance} 0)"><Hall/></g>
+    </g>
+    <path
+      class="post"
+      transform="translate({-viewing.distance} 0)"
+      d="M{viewing.resting.camera.hips.svg()}V{@frame.floor + 10.0}m-40 0h80"
+    />
+    if viewing.is_alive and session.winner is some(side) {
+      <Placard side={side} hips={@camera.hips} frame={@frame}/>
+    }
     <g class="side-{(viewing.lens else :first).name}" transform={@camera.transform()}>
-      if viewing.lens is not none { <g class="imagined"><Flesh placed={@placed}/></g> }
-      <Skeleton placed={@placed}/>
+      if viewing.is_alive {
+        <Beast placed={@placed}/>
+      } else {
+        if viewing.lens is not none { <g class="imagined"><Flesh placed={@placed}/></g> }
+        <Skeleton placed={@placed}/>
+      }
       if viewing.lens is none { <Joints placed={@placed}/> }
     </g>
     if viewing.lens is none { <Targets/> }
   </svg>
-  <Lenses/>
+  if not viewing.is_walking_out { <Lenses/> }
 }
 
 view Skeleton(placed: [Placed]) {

@@ -26,3 +26,15 @@ pub fn play_any(tab: BrowserTab, n: Int) {
 }
 
 pub fn wait_for_rival() { wait(2s) }
+
+// Follows the hints until nothing fits.
+pub fn play_to_the_end(tab: BrowserTab) {
+  while tab.count(css(".afterward")) == 0 {
+    if tab.is_disabled("Hint") {
+      wait(1700ms)
+    } else {
+      tab.click("Hint")
+      tab.click(css(".tag.aimed"))
+    }
+  }
+}

@@ -1,5 +1,5 @@
 import test_tabs { BrowserTab, css, open_tab, wait }
-import ./steps { pick, place, scores, wait_for_rival }
+import ./steps { bone_count, pick, place, play_to_the_end, prompt, scores, wait_for_rival }
 
 with test_tabs
 
@@ -29,4 +29,34 @@ test "a theory swings the bones round to where it wants them, and the mount gets
   expect ahead_of_hips(tab, "ribcage") == -43.0 and tab.count(css(".tag")) > 0
   tab.click("As Dread Goose")
   expect tab.count(css(".tag")) == 0 and tab.count(css(".compartment[aria-pressed=true]")) == 0
+}
+
+fn hall_position(tab: BrowserTab) -> Text? { tab.attribute(css(".post"), "transform") }
+
+test "the finished beast walks out with all of its bones, under the winner's label" {
+  set_time_limit(2m)
+  tab = open_tab("/")
+  tab.set_frame_rate(5)
+  play_to_the_end(tab)
+  bones = bone_count(tab)
+  [own, rivals] = scores(tab).map(it => it.to_int() else -1) else panic("there are two scores")
+  expect tab.count(css(".placard")) == 0 and tab.is_disabled("Hint")
+  wait(20s)
+  expect tab.texts(css(".placard .nickname"))
+    == [if own > rivals { "Marsh Periscope" } else { "Dread Goose" }]
+  expect tab.count(css(".picture .beast [data-bone]")) == bones + 1
+  expect hall_position(tab) == "translate(-1230 0)"
+
+  tab.click("Back to the mount")
+  wait(20s)
+  expect tab.count(css(".placard")) == 0 and bone_count(tab) == bones
+  tab.click("Let it walk")
+  wait(6s)
+  expect tab.count(css(".placard")) == 1
+
+  // Taking back the last move in the middle of the walk brings the beast home.
+  tab.click("Take back")
+  wait(20s)
+  expect tab.count(css(".placard")) == 0 and hall_position(tab) == "translate(0 0)"
+  expect prompt(tab) == "Your move. Pick a bone from the crate."
 }
