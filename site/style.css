@@ -15,7 +15,7 @@
   --edge: #2b2116;
 }
 
-body { background: var(--night); color: var(--ivory) }
+:root, body { background: var(--night); color: var(--ivory) }
 
 .side-first { --side: #22649b; --side-pale: #a5c8e4; --side-bright: #6db6f0 }
 .side-second { --side: #b2451e; --side-pale: #f0b596; --side-bright: #f58f60 }
@@ -65,6 +65,14 @@ body { background: var(--night); color: var(--ivory) }
   background: #1d3835;
 }
 
+dialog { background: #182826; color: var(--ivory) }
+dialog h2 { font: 700 1.5rem var(--font-heading) }
+dialog footer { display: flex; justify-content: end }
+.wide-dialog { width: min(900px, 100vw - 16px); max-width: none }
+.reading-dialog { width: min(580px, 100vw - 16px); max-width: none; font-size: 1rem }
+.reading-dialog li { margin-block: 0.6em }
+.reading-dialog strong { color: var(--brass) }
+
 @media (max-width: 860px) {
   .museum {
     grid-template:
@@ -78,5 +86,8 @@ body { background: var(--night); color: var(--ivory) }
     padding: 6px 6px 12px;
   }
 
-  .masthead h1 { font-size: 1.2rem }
+  .masthead { gap: 0; flex-wrap: nowrap }
+  .masthead h1 { font-size: clamp(0.9rem, 4vw, 1.4rem); line-height: 1.05 }
+  .masthead button { flex: none; width: 34px; padding: 0 }
+  .masthead button span { display: none }
 }

@@ -2,27 +2,47 @@ import icons { Icon }
 import ./caption { Caption }
 import ./crate { Crate }
 import ./game { Side }
+import ./how_to_play { HowToPlay }
+import ./new_game { NewGame }
 import ./session
 import ./stage { Stage }
 import ./theory_card { TheoryCard }
+
+type Popup = new_game | how_to_play
+
+var popup: Popup? = none
 
 view Page() {
   <main class="museum dark" on.keydown.escape={session.hold(none)}>
     <Masthead/>
     for side in Side.all key side.name { <TheoryCard side={side}/> }
-    <div class="stage"><Stage/><Caption/></div>
+    <div class="stage"><Stage/><Caption on.play_again={@popup = :new_game}/></div>
     <Crate/>
+    match @popup {
+      some(:new_game) => <NewGame on.close={@popup = none}/>
+      some(:how_to_play) => <HowToPlay on.close={@popup = none}/>
+      none => {}
+    }
   </main>
 }
 
 view Masthead() {
   <header class="masthead">
     <h1>"Whose Skeleton Is It"</h1>
-    <button class="ghost" disabled={not session.is_own_turn} on.click={session.hint()}>
-      <Icon name={icons.lightbulb}/><span>"Hint"</span>
-    </button>
-    <button class="ghost" disabled={not session.can_take_back} on.click={session.take_back()}>
-      <Icon name={icons.undo_2}/><span>"Take back"</span>
-    </button>
+    <Tool label="Hint" disabled={not session.is_own_turn} on.click={session.hint()}>
+      <Icon name={icons.lightbulb}/>
+    </Tool>
+    <Tool label="Take back" disabled={not session.can_take_back} on.click={session.take_back()}>
+      <Icon name={icons.undo_2}/>
+    </Tool>
+    <Tool label="New game" on.click={@popup = :new_game}><Icon name={icons.package_open}/></Tool>
+    <Tool label="Rules" on.click={@popup = :how_to_play}>
+      <Icon name={icons.circle_question_mark}/>
+    </Tool>
   </header>
+}
+
+// A small screen shows only the icon.
+view Tool(label: Str, children: view(), ...button) {
+  <button class="ghost" aria-label={label} ...>children() <span>{label}</span></button>
 }

@@ -77,3 +77,11 @@ test "a hint picks up a bone and marks one socket" {
   tab.click(css(".tag.aimed"))
   expect bone_count(tab) == 1
 }
+
+test "the rules open and close" {
+  tab = open_tab("/")
+  tab.click("Rules")
+  expect tab.has_text(css("dialog"), "earns 3, and a stand-in earns 1")
+  tab.click("Got it")
+  expect tab.count(css("dialog")) == 0
+}

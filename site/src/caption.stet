@@ -6,7 +6,7 @@ import ./viewing
 
 const opening = "One crate of bones, and two theories. Make the fossil look more like yours."
 
-pub view Caption() {
+pub view Caption(on.play_again) {
   live names = Side.all.map(side => session.setup.name_of(side))
 
   <div class="caption side-{(session.winner else session.game.turn()).name}">
@@ -20,17 +20,18 @@ pub view Caption() {
         }
       </p>
     </div>
-    if session.winner is not none { <Afterward/> }
+    if session.winner is not none { <Afterward on.play_again={on.play_again()}/> }
   </div>
 }
 
-view Afterward() {
+view Afterward(on.play_again) {
   <div class="afterward">
     if viewing.is_walking_out {
       <button on.click={viewing.look_through(none)}>"Back to the mount"</button>
     } else {
       <button on.click={viewing.walk_out()}>"Let it walk"</button>
     }
+    <button class="primary" on.click={on.play_again()}>"Play again"</button>
   </div>
 }
 

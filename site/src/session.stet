@@ -63,7 +63,7 @@ fn play(move: Move) -> Bool {
 
 task rival_plays {
   run while @is_rivals_turn
-  restart on @game
+  restart on @game, @seed
 
   await sleep(700ms)
   rank = @setup.rival else return
@@ -83,7 +83,17 @@ pub fn hint() {
 
 pub fn take_back() {
   count = @setup.latest_own_move(@game) else return
-  @game = @game.rewound(count)
+  go_to(@game.rewound(count))
+}
+
+pub fn begin(chosen: Setup) {
+  @setup = chosen
+  @seed = Random.below(1_000_000)
+  go_to(Game(chosen.first, chosen.second))
+}
+
+fn go_to(take position: Game) {
+  @game = position
   @intended = none
   hold(none)
 }

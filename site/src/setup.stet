@@ -18,6 +18,29 @@ pub fn Setup.name_of(self, side: Side) -> Text {
   if side == @rival_side { "The {rank.title}" } else { "You" }
 }
 
+pub fn Setup.owner(self, side: Side) -> Text {
+  if @rival is none or @is_rival(side) { "{@name_of(side)}'s" } else { "Your" }
+}
+
+pub fn Setup.creature(self, side: Side) -> Creature {
+  if side == :first { @first } else { @second }
+}
+
+// Choosing the other side's creature trades the two.
+pub fn Setup.choose(edit self, side: Side, creature: Creature) {
+  claim @creature(side) == creature
+  claim if old @first != old @second { @first != @second }
+
+  if @creature(side.other()) == creature { (@first, @second) = (@second, @first) }
+  if side == :first { @first = creature } else { @second = creature }
+}
+
+// Each player keeps their creature.
+pub fn Setup.swap_order(edit self) {
+  (@first, @second) = (@second, @first)
+  @rival_side = @rival_side.other()
+}
+
 // The number of the latest move that a person made, which is where taking back returns to.
 pub fn Setup.latest_own_move(self, game: Game) -> Size? {
   for at in reverse 0..game.mount.moves.size {

@@ -38,3 +38,17 @@ pub fn play_to_the_end(tab: BrowserTab) {
     }
   }
 }
+
+// Two people share the page, with the Marsh Periscope against this creature.
+pub fn start_with_a_friend(tab: BrowserTab, second: Str) {
+  tab.click("New game")
+  tab.click("A friend")
+  tab.click("{second}, moving second")
+  tab.click("Open the crate")
+}
+
+// Four thighs in the hips, with these bones on their ends. It's the shortest kind of game.
+pub fn build_footstool(tab: BrowserTab, feet: [Text]) {
+  for socket in 1..=4 { place(tab, "Thigh", "the hips, socket {socket}") }
+  for at, foot in feet { place(tab, foot, "bone {at + 1},") }
+}

@@ -64,7 +64,7 @@ pub action walk_out() {
 task finale {
   restart on session.game
 
-  if @is_walking_out { look_through(none) }
+  if @is_walking_out or session.game.mount.moves.is_empty() { look_through(none) }
   if session.winner is none { return }
   await sleep(1500ms)
   walk_out()

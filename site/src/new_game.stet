@@ -1,0 +1,89 @@
+// The dialog that sets up the next game.
+import widgets/dialog
+import ./bestiary { Creature }
+import ./drawing { Portrait }
+import ./game { Side }
+import ./pose { diagram_pose }
+import ./rival { Rank }
+import ./session
+
+pub view NewGame(on.close) {
+  var draft = session.setup
+
+  fn shuffle() {
+    count = Creature.all.size
+    first = Random.below(count)
+    @draft.choose(:first, Creature.all[first])
+    @draft.choose(:second, Creature.all[(first + 1 + Random.below(count - 1)) % count])
+  }
+
+  <dialog.Dialog class="wide-dialog" aria-label="Set up a game" on.close={on.close()}>
+    <form
+      on.submit={
+        session.begin(@draft)
+        on.close()
+      }
+    >
+      <h2>"A new crate has arrived"</h2>
+      <fieldset class="rivals">
+        <legend>"Opponent"</legend>
+        for rank in Rank.all key rank.name {
+          <Choice
+            group="rival"
+            label="The {rank.title}"
+            is_chosen={@draft.rival == rank}
+            on.choose={@draft.rival = rank}
+          >
+            <strong>"The {rank.title}"</strong><small>{rank.manner}</small>
+          </Choice>
+        }
+        <Choice
+          group="rival"
+          label="A friend"
+          is_chosen={@draft.rival is none}
+          on.choose={@draft.rival = none}
+        >
+          <strong>"A friend"</strong><small>"Takes turns at this screen"</small>
+        </Choice>
+      </fieldset>
+      for side in Side.all key side.name {
+        <fieldset class="creatures side-{side.name}">
+          <legend>"{@draft.owner(side)} theory, which moves {side.name}"</legend>
+          for creature in Creature.all key creature.name {
+            <Choice
+              group="theory-{side.name}"
+              label="{creature.nickname}, moving {side.name}"
+              is_chosen={@draft.creature(side) == creature}
+              on.choose={@draft.choose(side, creature)}
+            >
+              <Portrait placed={diagram_pose(creature).placed()}/>
+              <span>{creature.nickname}</span>
+            </Choice>
+          }
+        </fieldset>
+      }
+      <footer>
+        <button type="button" class="ghost" on.click={shuffle()}>"Surprise me"</button>
+        <button type="button" class="ghost" on.click={@draft.swap_order()}>
+          "Swap who starts"
+        </button>
+        <button type="button" class="cancel" on.click={on.close()}>"Cancel"</button>
+        <button class="primary" autofocus>"Open the crate"</button>
+      </footer>
+    </form>
+  </dialog.Dialog>
+}
+
+// A radio button that's drawn as a tile.
+view Choice(group: HtmlName, label: Str, is_chosen: Bool, on.choose, children: view()) {
+  <label class="choice">
+    <input
+      type="radio"
+      name={group}
+      aria-label={label}
+      checked={is_chosen}
+      on.change={on.choose()}
+    />
+    children()
+  </label>
+}

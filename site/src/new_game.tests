@@ -1,0 +1,102 @@
+import test_tabs { css, open_tab, wait }
+import ./steps { bone_count, build_footstool, pick, place, prompt, scores, start_with_a_friend }
+
+with test_tabs
+
+test "two friends take turns, and the page never moves for them" {
+  tab = open_tab("/")
+  start_with_a_friend(tab, "Sunday Sailback")
+  expect tab.texts(css(".curator")) == ["Dr. Cobalt", "Prof. Rust"]
+  expect tab.texts(css(".compartment .name"))
+    == ["Ribcage", "Spine", "Sail", "Thigh", "Taper", "Shin", "Skull", "Claw", "Hoof", "Club"]
+  expect tab.texts(css(".compartment .left"))
+    == ["×1", "×3", "×3", "×4", "×2", "×1", "×1", "×4", "×4", "×1"]
+  place(tab, "Sail", "the hips, socket 1")
+  wait(10s)
+  expect bone_count(tab) == 1 and prompt(tab) == "Prof. Rust's move. Pick a bone from the crate."
+  expect tab.texts(css(".to-move h2")) == ["Sunday Sailback"]
+  place(tab, "Spine", "bone 1,")
+  tab.click("Take back")
+  expect bone_count(tab) == 1 and scores(tab) == ["1", "3"]
+}
+
+test "a whole game's scores, tallies, diagrams and label are the ones worked out by hand" {
+  tab = open_tab("/")
+  tab.set_frame_rate(5)
+  start_with_a_friend(tab, "Sunday Sailback")
+  build_footstool(tab, ["Hoof", "Claw", "Claw", "Club"])
+
+  // Each theory has two hind legs, worth 6 with the right foot and 4 without. The other two
+  // branches are worth 2 each.
+  expect scores(tab) == ["14", "16"]
+    and prompt(tab) == "Nothing else fits. Prof. Rust won, 16 to 14."
+  expect tab.texts(css(".side-first .tally li")) == ["3 exact × 3", "5 stand-ins × 1", "8 missing"]
+  expect tab.texts(css(".side-second .tally li")) == ["4 exact × 3", "4 stand-ins × 1", "8 missing"]
+  expect tab.count(css(".side-first .fit-exact[data-bone=hoof]")) == 1
+  expect tab.count(css(".side-second .fit-exact[data-bone=claw]")) == 2
+  expect tab.count(css(".theory .fit-stand_in[data-bone=ribcage]")) == 2
+  expect tab.count(css(".compartment:enabled")) == 0 and tab.count(css(".picture .socket")) == 0
+  wait(5s)
+  expect tab.texts(css(".placard.side-second text"))
+    == ["Sunday Sailback", "Velifer dominicus", "Identified by Prof. Rust"]
+}
+
+test "a tie says who gets the label, and playing again clears the hall" {
+  tab = open_tab("/")
+  tab.set_frame_rate(5)
+  start_with_a_friend(tab, "Sunday Sailback")
+  build_footstool(tab, ["Hoof", "Hoof", "Claw", "Claw"])
+  expect prompt(tab) == "Level at 16 each. Prof. Rust won, having moved second."
+  wait(5s)
+  tab.click("Play again")
+  tab.click("Open the crate")
+  wait(20s)
+  expect bone_count(tab) == 0 and tab.count(css(".placard")) == 0 and scores(tab) == ["0", "0"]
+}
+
+test "the rival can start, and its first move can't be taken back" {
+  tab = open_tab("/")
+  tab.click("New game")
+  tab.click("The Intern")
+  tab.click("Swap who starts")
+  expect tab.is_visible("The Intern's theory, which moves first")
+  tab.click("Open the crate")
+  expect tab.texts(css(".curator")) == ["The Intern", "You"]
+  expect tab.texts(css(".theory h2")) == ["Dread Goose", "Marsh Periscope"]
+  wait(10s)
+  expect bone_count(tab) == 1 and tab.is_disabled("Take back")
+}
+
+test "the two sides can't have the same creature" {
+  tab = open_tab("/")
+  tab.click("New game")
+  tab.click("Dread Goose, moving first")
+  expect tab.is_checked("Marsh Periscope, moving second")
+  for _ in 0..10 {
+    tab.click("Surprise me")
+    chosen = tab.texts(css(".creatures .choice:has(:checked)"))
+    expect chosen.size == 2 and chosen[0] != chosen[1]
+  }
+}
+
+test "canceling keeps the game, and forgets the choices" {
+  tab = open_tab("/")
+  place(tab, "Spine", "the hips, socket 1")
+  tab.click("New game")
+  tab.click("Committee, moving first")
+  tab.click("Cancel")
+  expect bone_count(tab) >= 1 and tab.texts(css(".theory h2")) == ["Marsh Periscope", "Dread Goose"]
+  tab.click("New game")
+  expect tab.is_checked("Marsh Periscope, moving first")
+}
+
+test "a new game drops the rival's unfinished move and the bone in hand" {
+  tab = open_tab("/")
+  place(tab, "Spine", "the hips, socket 1")
+  pick(tab, "Thigh")
+  wait(1s)
+  tab.click("New game")
+  tab.click("Open the crate")
+  wait(10s)
+  expect bone_count(tab) == 0 and tab.count(css(".tag")) == 0
+}
