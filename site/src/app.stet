@@ -1,5 +1,6 @@
 import icons { Icon }
 import ./caption { Caption }
+import ./collection { Collection }
 import ./crate { Crate }
 import ./game { Side }
 import ./how_to_play { HowToPlay }
@@ -8,7 +9,7 @@ import ./session
 import ./stage { Stage }
 import ./theory_card { TheoryCard }
 
-type Popup = new_game | how_to_play
+type Popup = new_game | collection | how_to_play
 
 var popup: Popup? = none
 
@@ -20,6 +21,7 @@ view Page() {
     <Crate/>
     match @popup {
       some(:new_game) => <NewGame on.close={@popup = none}/>
+      some(:collection) => <Collection on.close={@popup = none}/>
       some(:how_to_play) => <HowToPlay on.close={@popup = none}/>
       none => {}
     }
@@ -36,6 +38,7 @@ view Masthead() {
       <Icon name={icons.undo_2}/>
     </Tool>
     <Tool label="New game" on.click={@popup = :new_game}><Icon name={icons.package_open}/></Tool>
+    <Tool label="Escaped" on.click={@popup = :collection}><Icon name={icons.footprints}/></Tool>
     <Tool label="Rules" on.click={@popup = :how_to_play}>
       <Icon name={icons.circle_question_mark}/>
     </Tool>

@@ -1,19 +1,26 @@
 // The game that's being played, the bone that's in hand, and the rival's turns.
+import storage
 import ./bones { Bone }
 import ./game { Game, Side }
 import ./layout { mounted_pose }
 import ./mount { Move }
 import ./offers { Offer, offers_for }
 import ./reading { Reading, reading_of }
+import ./record { Record, Seed, shelve }
 import ./rival { Rank }
 import ./setup { Setup }
 
-pub var setup = Setup {}
-pub var game = Game(:periscope, :goose)
+// Each tab plays its own game, and the one that moved last is what a reload brings back.
+live saved = storage.slot("game", Record {})
+live shelf = storage.slot("escaped", List<Record>())
+pub live escaped = @shelf.value
+
+pub var setup = @saved.value.setup
+pub var game = @saved.value.game()
 pub var held: Bone? = none
 
 // The rival's luck is fixed for a game, so taking a move back doesn't change its answer.
-var seed = Random.below(1_000_000)
+var seed: Seed = @saved.found?.seed else fresh_seed()
 
 // The move that the pointer or the focus is on, which the diagrams show before it's made.
 var aimed: Move? = none
@@ -55,6 +62,7 @@ pub fn attach(move: Move) {
 fn play(move: Move) -> Bool {
   if not @game.play(@game.turn(), move) { return false }
   @intended = none
+  save()
 
   // A bone may be picked up during the rival's turn, and the rival may then use the last of them.
   if @held is some(bone) and (@game.mount.left(bone) == 0 or @winner is not none) { hold(none) }
@@ -88,7 +96,7 @@ pub fn take_back() {
 
 pub fn begin(chosen: Setup) {
   @setup = chosen
-  @seed = Random.below(1_000_000)
+  @seed = fresh_seed()
   go_to(Game(chosen.first, chosen.second))
 }
 
@@ -96,4 +104,13 @@ fn go_to(take position: Game) {
   @game = position
   @intended = none
   hold(none)
+  save()
 }
+
+fn save() {
+  now = Record { setup: @setup, seed: @seed, moves: @game.mount.moves }
+  @saved.set(now)
+  if @winner is not none { @shelf.change(it => shelve(edit it, now)) }
+}
+
+fn fresh_seed() -> Seed { Random.below(1_000_000_000) }

@@ -1,0 +1,37 @@
+// The beasts that have walked out so far.
+import widgets/dialog
+import ./drawing { Portrait }
+import ./interpretation { theory_pose }
+import ./record { Record, shelf_size }
+import ./session
+
+pub view Collection(on.close) {
+  <dialog.Dialog class="wide-dialog" aria-label="Escaped beasts" on.close={on.close()}>
+    <h2>"Last seen leaving the building"</h2>
+    if session.escaped.is_empty() {
+      <p>"Nothing has escaped yet. Finish a skeleton, and its picture will hang here."</p>
+    } else {
+      <p>"This browser keeps your latest {shelf_size} beasts."</p>
+    }
+    <ul>
+      for at, record in session.escaped key at { <Poster record={record}/> }
+    </ul>
+    <footer><button class="primary" on.click={on.close()}>"Close"</button></footer>
+  </dialog.Dialog>
+}
+
+view Poster(record: Record) {
+  live game = record.game()
+
+  side = @game.winner() else return
+
+  (high, low) = (@game.score(side), @game.score(side.other()))
+  margin = if high == low { "the tie at {high}" } else { "{high} to {low}" }
+
+  <li class="poster side-{side.name}">
+    <Portrait placed={theory_pose(@game, side).placed()}/>
+    <strong>{@game.creature(side).nickname}</strong>
+    <span>"{record.setup.name_of(side)} won {margin}"</span>
+    <small>"Not a {@game.creature(side.other()).nickname}"</small>
+  </li>
+}

@@ -1,0 +1,56 @@
+import test_tabs { css, open_blank_tab, open_tab, wait }
+import ./steps { bone_count, build_footstool, place, scores, start_with_a_friend }
+
+with test_tabs
+
+test "a reload brings back the game, and the rival goes on with its turn" {
+  tab = open_tab("/")
+  place(tab, "Spine", "the hips, socket 1")
+  tab.reload()
+  expect bone_count(tab) == 1 and scores(tab) == ["3", "1"] and tab.is_visible("Spine, 2 left")
+  wait(5s)
+  expect bone_count(tab) == 2
+  tab.click("Take back")
+  tab.reload()
+  expect bone_count(tab) == 0
+}
+
+test "saved text that makes no sense gives a new game" {
+  tab = open_tab("/")
+  tab.store(:local, "game", "[1, 2")
+  tab.store(:local, "escaped", "7")
+  tab.reload()
+  place(tab, "Spine", "the hips, socket 1")
+  expect scores(tab) == ["3", "1"]
+}
+
+test "a finished beast is listed once, with its latest ending" {
+  tab = open_tab("/")
+  tab.click("Escaped")
+  expect tab.has_text(css("dialog"), "Nothing has escaped yet.")
+  tab.click("Close")
+  start_with_a_friend(tab, "Sunday Sailback")
+  build_footstool(tab, ["Hoof", "Claw", "Claw", "Club"])
+  tab.click("Take back")
+  place(tab, "Hoof", "bone 4,")
+  tab.reload()
+  tab.click("Escaped")
+  expect tab.texts(css(".poster span")) == ["Prof. Rust won the tie at 16"]
+  expect tab.texts(css(".poster strong")) == ["Sunday Sailback"]
+  expect tab.count(css(".poster [data-bone]")) == 9
+    and tab.count(css(".poster [data-bone=hoof]")) == 2
+}
+
+test "two tabs play their own games, and both beasts are kept" {
+  one = open_tab("/")
+  other = open_tab("/")
+  start_with_a_friend(one, "Sunday Sailback")
+  start_with_a_friend(other, "Dread Goose")
+  build_footstool(one, ["Hoof", "Hoof", "Claw"])
+  build_footstool(other, ["Hoof", "Hoof", "Hoof", "Hoof"])
+  expect bone_count(one) == 7
+  place(one, "Club", "bone 4,")
+  other.click("Escaped")
+  expect other.texts(css(".poster span")) == ["Dr. Cobalt won 16 to 14", "Dr. Cobalt won 16 to 12"]
+  expect other.texts(css(".poster small")) == ["Not a Sunday Sailback", "Not a Dread Goose"]
+}

@@ -1,0 +1,14 @@
+import ./helpers { put }
+
+test "a saved game stops at the first move that breaks a rule" {
+  moves = [put(:ribcage, 0, 0), put(:ribcage, 0, 1), put(:thigh, 0, 2)]
+  expect Record { moves }.game().mount.moves == [put(:ribcage, 0, 0)]
+}
+
+test "the shelf keeps the latest 24 games, once each" {
+  var shelf = List<Record>()
+  for seed in 0..30 { shelve(edit shelf, Record { seed }) }
+  expect shelf.size == 24 and shelf[0].seed == 29 and shelf[23].seed == 6
+  shelve(edit shelf, Record { seed: 27, moves: [put(:thigh, 0, 0)] })
+  expect shelf.size == 24 and shelf[..4].map(it => it.seed) == [27, 29, 28, 26]
+}
