@@ -35,6 +35,8 @@
 .plug { fill: var(--brass); stroke: #2b2116; stroke-width: 1.5 }
 .socket { fill: #15110b; stroke: var(--brass); stroke-width: 3 }
 
+.carried { position: fixed; z-index: 1; width: 120px; translate: -50% -50%; pointer-events: none; filter: drop-shadow(0 6px 4px #0008) }
+
 /* The page */
 
 .museum {
@@ -50,6 +52,7 @@
   max-width: 1800px;
   margin: 0 auto;
   padding: 8px 14px 14px;
+  background: none;
 }
 
 .masthead { grid-area: masthead; display: flex; align-items: center; gap: 6px; flex-wrap: wrap }

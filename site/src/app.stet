@@ -2,6 +2,7 @@ import icons { Icon }
 import ./caption { Caption }
 import ./collection { Collection }
 import ./crate { Crate }
+import ./dragging
 import ./game { Side }
 import ./how_to_play { HowToPlay }
 import ./new_game { NewGame }
@@ -14,11 +15,16 @@ type Popup = new_game | collection | how_to_play
 var popup: Popup? = none
 
 view Page() {
-  <main class="museum dark" on.keydown.escape={session.hold(none)}>
+  <main
+    class="museum dark"
+    on.keydown.escape={session.hold(none)}
+    on.pointermove={dragging.follow(event)}
+  >
     <Masthead/>
     for side in Side.all key side.name { <TheoryCard side={side}/> }
     <div class="stage"><Stage/><Caption on.play_again={@popup = :new_game}/></div>
     <Crate/>
+    <dragging.CarriedBone/>
     match @popup {
       some(:new_game) => <NewGame on.close={@popup = none}/>
       some(:collection) => <Collection on.close={@popup = none}/>

@@ -74,8 +74,26 @@ test "a hint picks up a bone and marks one socket" {
   tab = open_tab("/")
   tab.click("Hint")
   expect tab.count(css(".compartment[aria-pressed=true]")) == 1 and bone_count(tab) == 0
-  tab.click(css(".tag.aimed"))
+  expect tab.count(css(".tag.aimed .star")) == 1
+
+  // The star outlasts a look at the other sockets.
+  tab.hover(css("#tag-1"))
+  tab.hover(css("h1"))
+  tab.click(css(".tag:has(.star)"))
   expect bone_count(tab) == 1
+}
+
+test "a move can be made with the keyboard alone" {
+  tab = open_tab("/")
+  tab.press_in("Spine, 3 left", "enter")
+  expect tab.is_focused(tag("the hips, socket 1")) and tab.texts(css(".gain")) == ["+3", "+1"]
+  tab.press("escape")
+  expect tab.is_focused(css("#crate")) and tab.count(css(".tag")) == 0
+  tab.press_in("Thigh, 4 left", "enter")
+  tab.press("tab")
+  expect tab.is_focused(tag("the hips, socket 2"))
+  tab.press("space")
+  expect scores(tab) == ["3", "3"] and tab.is_focused(css("#crate"))
 }
 
 test "the rules open and close" {

@@ -15,6 +15,10 @@ pub view Caption(on.play_again) {
       <p class="remark">
         if viewing.is_walking_out and session.winner is some(side) {
           "The {session.game.creature(side).nickname}. {session.game.creature(side).habits}"
+        } else if session.held is not none
+            and session.game.mount.moves.size < 2
+            and not session.offers.is_empty() {
+          "Each tag shows the points that the blue theory and the red one would gain."
         } else {
           {remark(session.game, @names) else opening}
         }
@@ -47,6 +51,7 @@ fn prompt() -> Text {
     return "The {bone.name} needs a {socket} socket, and none is free."
   }
 
+  if session.hinted is not none { return "{whose} Try the {bone.name} at the star." }
   "{whose} Choose a socket for the {bone.name}."
 }
 

@@ -33,16 +33,16 @@
 .compartment[aria-pressed="true"]:enabled { background: #5c431b; box-shadow: 0 0 0 3px var(--brass) }
 .compartment:disabled { opacity: 1; color: #a08b6c; cursor: default }
 
-.loose-bone { width: 100%; height: 66px; transition: opacity 0.3s }
-.no-fit .loose-bone { opacity: 0.45 }
-.emptied .loose-bone { opacity: 0.1 }
+.compartment :global(.loose-bone) { width: 100%; height: 66px; transition: opacity 0.3s }
+.no-fit :global(.loose-bone) { opacity: 0.45 }
+.emptied :global(.loose-bone) { opacity: 0.1 }
 
-.name { font-size: 0.85rem; line-height: 1.2 }
-.left { position: absolute; top: 3px; right: 6px; font-size: 0.8rem; font-weight: 700 }
+.ticket { display: flex; gap: 0.35em; font-size: clamp(0.7rem, 1.1vw, 0.9rem); line-height: 1.2 }
+.left { font-weight: 700 }
 
 @media (max-width: 860px) {
   .crate { display: grid; grid-template-columns: repeat(auto-fill, minmax(64px, 1fr)); gap: 4px; padding: 6px }
-  .loose-bone { height: 42px }
-  .name, .left { font-size: 0.72rem }
-  .left { top: 1px; right: 3px }
+  .compartment :global(.loose-bone) { height: 42px }
+  .compartment { max-width: none; padding-inline: 0 }
+  .ticket { gap: 0.2em; font-size: 0.68rem }
 }

@@ -1,8 +1,7 @@
 // The crate, with a compartment for each kind of bone that was packed.
-import ./anatomy { extent }
 import ./bones { Bone }
-import ./drawing { BoneShape, JointMark }
-import ./point { point }
+import ./dragging
+import ./drawing { LooseBone }
 import ./session
 
 pub view Crate() {
@@ -22,26 +21,21 @@ view Compartment(bone: Bone) {
     class.no-fit={not session.game.mount.options().any(move => move.bone == bone)}
     aria-label="{bone.label}, {@left} left"
     aria-pressed={session.held == bone}
-    disabled={@left == 0 or session.winner is not none}
-    on.click={session.hold(if session.held == bone { none } else { bone })}
+    disabled={not session.can_pick(bone)}
+    on.click={
+      session.hold(if session.held == bone { none } else { bone })
+
+      // A click with no count came from the keyboard.
+      if event.click_count == 0 and session.is_own_turn and not session.offers.is_empty() {
+        Window.focus("tag-0")
+      }
+    }
+    on.pointerdown={dragging.grip(bone, event)}
+    on.pointerleave={dragging.lift_out(event)}
   >
     <LooseBone bone={bone}/>
-    <span class="name">{bone.label}</span>
-    <span class="left">"×{@left}"</span>
+    <span class="ticket">
+      <span class="name">{bone.label}</span><span class="left">"×{@left}"</span>
+    </span>
   </button>
-}
-
-// A bone by itself, with its plug and its sockets marked.
-pub view LooseBone(bone: Bone) {
-  size = extent(bone)
-  width = max(size.length + 24.0, 96.0)
-  corner = point((size.length - width) / 2.0, (size.below - size.above) / 2.0 - 43.0)
-
-  <svg class="loose-bone" viewBox="{corner.svg()} {width} 86" aria-hidden="true">
-    <BoneShape bone={bone}/>
-    <JointMark class="plug" joint={bone.plug} at={point(0.0, 0.0)}/>
-    for slot in 0..bone.sockets {
-      <JointMark class="socket" joint={bone.offers} at={anatomy.seat(bone, slot).at}/>
-    }
-  </svg>
 }

@@ -1,7 +1,7 @@
 // Bones and flesh in SVG. Whatever draws them chooses their colors, by the variables in style.css.
-import ./anatomy { eye }
+import ./anatomy { extent, eye, seat }
 import ./bones { Bone, Joint }
-import ./point { Point }
+import ./point { Point, point }
 import ./pose { Placed }
 import ./shapes { shapes }
 
@@ -61,4 +61,19 @@ pub view JointMark(joint: Joint, at: Point, ...g) {
       :peg => <path d="M0-8L8 0L0 8L-8 0Z"/>
     }
   </g>
+}
+
+// A bone by itself, with its plug and its sockets marked.
+pub view LooseBone(bone: Bone) {
+  size = extent(bone)
+  width = max(size.length + 24.0, 96.0)
+  corner = point((size.length - width) / 2.0, (size.below - size.above) / 2.0 - 43.0)
+
+  <svg class="loose-bone" viewBox="{corner.svg()} {width} 86" aria-hidden="true">
+    <BoneShape bone={bone}/>
+    <JointMark class="plug" joint={bone.plug} at={point(0.0, 0.0)}/>
+    for slot in 0..bone.sockets {
+      <JointMark class="socket" joint={bone.offers} at={seat(bone, slot).at}/>
+    }
+  </svg>
 }

@@ -33,6 +33,9 @@ pub fn offers_for(bone: Bone, game: Game, placed: [Placed]) -> List<Offer> {
 pub const tag_width = 68.0
 pub const tag_height = 30.0
 
+// The buttons that pose the skeleton lie over the top of the picture.
+const top_margin = 52.0
+
 // Where the middle of each tag goes: past the end of its ghost, or as near to that as it can be
 // without covering an earlier tag or leaving the picture.
 pub fn tag_spots(offers: [Offer], camera: Camera, frame: Frame) -> List<Point> {
@@ -51,7 +54,7 @@ fn clear_spot(wanted: Point, taken: [Point], frame: Frame) -> Point {
       near = wanted + point(F64(ring) * 8.0, 0.0).turned(F64(step) * 30.0)
       spot = point(
         near.x.clamp(tag_width / 2.0, frame.width - tag_width / 2.0),
-        near.y.clamp(tag_height / 2.0, frame.height - tag_height / 2.0),
+        near.y.clamp(top_margin + tag_height / 2.0, frame.height - tag_height / 2.0),
       )
       if not taken.any(other => overlaps(spot, other)) { return spot }
     }

@@ -25,6 +25,9 @@ var seed: Seed = @saved.found?.seed else fresh_seed()
 // The move that the pointer or the focus is on, which the diagrams show before it's made.
 var aimed: Move? = none
 
+// The move that was given as a hint, until another bone is picked up.
+pub var hinted: Move? = none
+
 // The move that the rival is about to make.
 var intended: Move? = none
 
@@ -47,8 +50,11 @@ fn offers_of(bone: Bone?) -> List<Offer> { offers_for(bone else return [], @game
 
 pub fn reading(side: Side) -> Reading { @readings[Int(side)] }
 
+pub fn can_pick(bone: Bone) -> Bool { @winner is none and @game.mount.left(bone) > 0 }
+
 pub fn hold(bone: Bone?) {
   @held = bone
+  @hinted = none
   @aimed = none
 }
 
@@ -65,7 +71,7 @@ fn play(move: Move) -> Bool {
   save()
 
   // A bone may be picked up during the rival's turn, and the rival may then use the last of them.
-  if @held is some(bone) and (@game.mount.left(bone) == 0 or @winner is not none) { hold(none) }
+  if @held is some(bone) and not can_pick(bone) { hold(none) }
   true
 }
 
@@ -87,6 +93,7 @@ pub fn hint() {
   move = rival.choose(@game, Rank.director.replies, @seed) else return
   hold(move.bone)
   aim(move)
+  @hinted = move
 }
 
 pub fn take_back() {

@@ -47,8 +47,9 @@ view Tag(offer: Offer, at: Point, id: HtmlName) {
     on.focus={session.aim(offer.move)}
     on.blur={session.aim(none)}
     on.click={session.attach(offer.move)}
-    on.keydown.enter.prevent={session.attach(offer.move)}
-    on.keydown.space.prevent={session.attach(offer.move)}
+    on.keydown.enter.prevent={attach_by_key(offer)}
+    on.keydown.space.prevent={attach_by_key(offer)}
+    on.keydown.escape={Window.focus("crate")}
   >
     <path
       class="side-first"
@@ -61,7 +62,13 @@ view Tag(offer: Offer, at: Point, id: HtmlName) {
     <rect x={-half} y={-radius} width={tag_width} height={tag_height} rx={radius}/>
     <text x={1.0 - half / 2.0} y="5.5">"+{offer.gains.first}"</text>
     <text x={half / 2.0 - 2.0} y="5.5">"+{offer.gains.second}"</text>
+    if session.hinted == offer.move { <text class="star" y={-radius}>"★"</text> }
   </g>
+}
+
+fn attach_by_key(offer: Offer) {
+  session.attach(offer.move)
+  Window.focus("crate")
 }
 
 fn describe(offer: Offer) -> Text {
@@ -71,4 +78,5 @@ fn describe(offer: Offer) -> Text {
   "Attach to {place}{if host.sockets > 1 { ", socket {socket.slot + 1}" } else { "" }}: "
     + "{session.game.first.nickname} +{offer.gains.first}, "
     + "{session.game.second.nickname} +{offer.gains.second}"
+    + (if session.hinted == offer.move { " (starred)" } else { "" })
 }

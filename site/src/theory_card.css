@@ -18,9 +18,11 @@ header { display: flex; justify-content: space-between; align-items: start; gap:
 h2 { margin: 0; font: 700 1.4rem/1.15 var(--font-heading) }
 .curator { margin: 0; color: var(--side); font-size: 0.75rem; font-weight: 700; letter-spacing: 0.08em; text-transform: uppercase }
 
-.score { display: flex; align-items: center; gap: 6px; margin: 0; color: var(--side) }
+.score { position: relative; margin: 0; color: var(--side) }
 .score strong { font: 700 2.4rem/1 var(--font-heading); font-variant-numeric: lining-nums }
-.gain { padding: 1px 8px; border-radius: 1em; background: var(--side); color: white; font-weight: 700 }
+
+/* This takes no room, or the mount would shift under the finger that's aiming at it. */
+.gain { position: absolute; top: 100%; right: 0; padding: 1px 8px; border-radius: 1em; background: var(--side); color: white; font-weight: 700 }
 
 svg { flex: 1; width: 100%; height: auto; min-height: 0 }
 svg :global(.flesh) { fill: #e2d3b0 }

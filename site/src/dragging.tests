@@ -1,0 +1,50 @@
+import test_tabs { BrowserTab, browser_only, css, open_blank_tab, open_tab }
+import ./steps { bone_count, prompt, scores, tag }
+
+with test_tabs
+
+fn lift_a_spine(tab: BrowserTab) {
+  tab.click("Skull, 1 left")
+  tab.hover("Spine, 3 left")
+  tab.pointer_down()
+  tab.hover(css(".prompt"))
+  expect tab.count(css(".carried")) == 1
+}
+
+test "a bone can be dragged from the crate to a socket" {
+  browser_only()
+  tab = open_tab("/")
+  lift_a_spine(tab)
+  tab.hover(tag("the hips, socket 2"))
+  tab.pointer_up()
+  expect scores(tab) == ["3", "1"] and bone_count(tab) == 1 and tab.count(css(".carried")) == 0
+}
+
+test "a bone that's dropped on nothing stays in hand" {
+  browser_only()
+  tab = open_tab("/")
+  lift_a_spine(tab)
+  tab.pointer_up()
+  expect bone_count(tab) == 0 and tab.count(css(".carried")) == 0
+  expect prompt(tab) == "Your move. Choose a socket for the spine."
+}
+
+test "Escape ends a drag" {
+  browser_only()
+  tab = open_tab("/")
+  lift_a_spine(tab)
+  tab.hover(tag("the hips, socket 2"))
+  tab.press("escape")
+  tab.pointer_up()
+  expect bone_count(tab) == 0 and tab.count(css(".carried")) == 0
+}
+
+test "on a phone, two taps make a move and the page fits" {
+  tab = open_blank_tab()
+  tab.add_touch_screen()
+  tab.resize(360, 740)
+  tab.visit("/")
+  tab.tap("Spine, 3 left")
+  tab.tap(tag("the hips, socket 3"))
+  expect scores(tab) == ["3", "1"] and not tab.overflows_horizontally(css("html"))
+}
