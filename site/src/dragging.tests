@@ -1,4 +1,4 @@
-import test_tabs { BrowserTab, browser_only, css, open_blank_tab, open_tab }
+import test_tabs { BrowserTab, css, open_blank_tab, open_tab }
 import ./steps { bone_count, prompt, scores, tag }
 
 with test_tabs
@@ -12,7 +12,6 @@ fn lift_a_spine(tab: BrowserTab) {
 }
 
 test "a bone can be dragged from the crate to a socket" {
-  browser_only()
   tab = open_tab("/")
   lift_a_spine(tab)
   tab.hover(tag("the hips, socket 2"))
@@ -21,7 +20,6 @@ test "a bone can be dragged from the crate to a socket" {
 }
 
 test "a bone that's dropped on nothing stays in hand" {
-  browser_only()
   tab = open_tab("/")
   lift_a_spine(tab)
   tab.pointer_up()
@@ -30,7 +28,6 @@ test "a bone that's dropped on nothing stays in hand" {
 }
 
 test "Escape ends a drag" {
-  browser_only()
   tab = open_tab("/")
   lift_a_spine(tab)
   tab.hover(tag("the hips, socket 2"))

@@ -1,9 +1,10 @@
 // A skeleton and the camera on it, and the way from one such scene to the next.
 import ./camera { Camera, Frame }
+import ./game { Game }
 import ./layout { post_height, room_beyond }
 import ./mount { Mount }
 import ./point { Bounds, bounds_of, point }
-import ./pose { Pose, Stance, bounds }
+import ./pose { Pose, Stance, bounds, diagram_pose }
 
 pub data Scene { pose: Pose, camera: Camera }
 
@@ -12,6 +13,13 @@ pub fn mounted_scene(pose: Pose, mount: Mount, frame: Frame) -> Scene {
   placed = pose.placed()
   room = mount.free_sockets().flat_map(it => room_beyond(placed[it.piece], it.slot))
   on_post(pose, bounds_of(placed.flat_map(it => it.landmarks()) + room), frame)
+}
+
+// The bare hips, with room for both creatures to be imagined, facing either way.
+pub fn opening_scene(game: Game, frame: Frame) -> Scene {
+  box = bounds(diagram_pose(game.first).placed() + diagram_pose(game.second).placed())
+  reach = max(-box.left, box.right)
+  on_post(Pose {}, Bounds { ..box, left: -reach, right: reach }, frame)
 }
 
 pub fn theory_scene(pose: Pose, frame: Frame) -> Scene {

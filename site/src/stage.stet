@@ -1,5 +1,6 @@
 // The picture of the hall, with the skeleton in it.
 import ./anatomy { seat }
+import ./curators { Curator, Daydreams }
 import ./drawing { Beast, Flesh, JointMark, PlacedBone }
 import ./game { Side, mover }
 import ./hall { Hall, Street }
@@ -23,8 +24,12 @@ pub view Stage() {
   >
     <g transform="translate({@frame.width / 2.0} {@frame.floor})">
       if viewing.is_walking_out { <Street distance={viewing.distance}/> }
-      <g transform="translate({-viewing.distance} 0)"><Hall/></g>
+      <g transform="translate({-viewing.distance} 0)">
+        <Hall/>
+        for side in Side.all key side.name { <Curator side={side}/> }
+      </g>
     </g>
+    if viewing.is_daydreaming { <Daydreams camera={@camera}/> }
     <path
       class="post"
       transform="translate({-viewing.distance} 0)"

@@ -4,13 +4,16 @@ import ./camera { Frame, narrow_frame, wide_frame }
 import ./gait
 import ./game { Side }
 import ./interpretation { theory_pose }
-import ./scene { Scene, eased, mounted_scene, standing_scene, theory_scene }
+import ./scene { Scene, eased, mounted_scene, opening_scene, standing_scene, theory_scene }
 import ./session
 
 const glide_ms = 800.0
 
 pub var frame = frame_for_window()
 pub var lens: Side? = none
+
+pub live is_daydreaming =
+  session.game.mount.moves.is_empty() and @lens is none and session.offers.is_empty()
 
 // How many seconds ago the finished beast came to life, if it has.
 var walk_time: F64? = none
@@ -21,6 +24,7 @@ pub live distance = gait.distance(@walk_time else 0.0)
 pub live goal: Scene = match @lens {
   some(side) if @is_walking_out => standing_scene(theory_pose(session.game, side), @frame)
   some(side) => theory_scene(theory_pose(session.game, side), @frame)
+  none if session.game.mount.moves.is_empty() => opening_scene(session.game, @frame)
   none => mounted_scene(session.pose, session.game.mount, @frame)
 }
 

@@ -1,5 +1,8 @@
 import test_tabs { BrowserTab, css, open_tab, wait }
-import ./steps { bone_count, pick, place, play_to_the_end, prompt, scores, wait_for_rival }
+import ./steps {
+  bone_count, build_footstool, pick, place, play_to_the_end, prompt, scores, start_with_a_friend,
+  wait_for_rival,
+}
 
 with test_tabs
 
@@ -59,4 +62,22 @@ test "the finished beast walks out with all of its bones, under the winner's lab
   wait(20s)
   expect tab.count(css(".placard")) == 0 and hall_position(tab) == "translate(0 0)"
   expect prompt(tab) == "Your move. Pick a bone from the crate."
+}
+
+test "the curators daydream until the first bone, and point when it's their turn" {
+  tab = open_tab("/")
+  expect tab.count(css(".daydream")) == 2 and tab.count(css(".pointing.side-first")) == 1
+  place(tab, "Spine", "the hips, socket 1")
+  expect tab.count(css(".daydream")) == 0 and tab.count(css(".pointing.side-second")) == 1
+}
+
+test "someone who asks for less motion finds the beast already outside" {
+  tab = open_tab("/")
+  tab.set_reduced_motion(true)
+  start_with_a_friend(tab, "Dread Goose")
+  build_footstool(tab, ["Hoof", "Hoof", "Hoof", "Hoof"])
+  wait(1600ms)
+  expect hall_position(tab) == "translate(-1230 0)"
+  expect tab.texts(css(".placard .nickname")) == ["Marsh Periscope"]
+  expect tab.count(css(".cheering.side-first")) == 1 and tab.count(css(".crushed.side-second")) == 1
 }
