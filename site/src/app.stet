@@ -1,4 +1,5 @@
 import icons { Icon }
+import widgets/tooltips
 import ./caption { Caption }
 import ./collection { Collection }
 import ./crate { Crate }
@@ -25,6 +26,7 @@ view Page() {
     <div class="stage"><Stage/><Caption on.play_again={@popup = :new_game}/></div>
     <Crate/>
     <dragging.CarriedBone/>
+    <tooltips.Tooltips/>
     match @popup {
       some(:new_game) => <NewGame on.close={@popup = none}/>
       some(:collection) => <Collection on.close={@popup = none}/>

@@ -103,3 +103,10 @@ test "the rules open and close" {
   tab.click("Got it")
   expect tab.count(css("dialog")) == 0
 }
+
+test "a bone on the mount says what each theory takes it for" {
+  tab = open_tab("/")
+  place(tab, "Spine", "the hips, socket 1")
+  expect tab.attribute(css(".skeleton [data-bone=spine]"), "data-tip")
+    == "Spine. Marsh Periscope: tail, +3. Dread Goose: body, +1."
+}

@@ -12,7 +12,7 @@ pub table Creature | nickname: Str       | latin: Str              | habits: Str
 }
 
 // What a theory takes a bone to be, which decides how it moves in the walk.
-pub type Role = body | neck | tail | arm | near_leg | far_leg
+pub type Role = body | neck | tail | arm | leg
 
 // A creature faces right. An angle is in degrees, where 0 is forward and 90 is down.
 pub data Part { move: Move, role: Role, angle: Int }
@@ -45,6 +45,17 @@ pub fn Creature.diagram(self) -> Mount {
   mount
 }
 
+// The diagram in words, for someone who can't see it.
+pub fn Creature.description(self) -> Text {
+  parts = @parts()
+  chains(self)
+    .map(it => {
+      host = if it.piece == 0 { Bone.hips } else { parts[it.piece - 1].move.bone }
+      "From the {host.name}, {it.role.name}: {it.bones.map(((bone, _)) => Text(bone.name)).join(", ")}."
+    })
+    .join(" ")
+}
+
 fn chain(role: Role, piece: Size, slot: Size, take bones: List<(Bone, Int)>) -> Chain {
   Chain { role, piece, slot, bones }
 }
@@ -54,11 +65,11 @@ fn chains(creature: Creature) -> List<Chain> {
     :periscope => [
       chain(:body, 0, 0, [(:ribcage, -8)]),
       chain(:neck, 1, 0, [(:spine, -42), (:spine, -66), (:taper, -72), (:skull, 8)]),
-      chain(:near_leg, 1, 1, [(:thigh, 82), (:hoof, 90)]),
-      chain(:far_leg, 1, 2, [(:thigh, 100), (:hoof, 94)]),
+      chain(:leg, 1, 1, [(:thigh, 82), (:hoof, 90)]),
+      chain(:leg, 1, 2, [(:thigh, 100), (:hoof, 94)]),
       chain(:tail, 0, 1, [(:spine, 172), (:taper, 166), (:shin, 184)]),
-      chain(:far_leg, 0, 2, [(:thigh, 74), (:hoof, 92)]),
-      chain(:near_leg, 0, 3, [(:thigh, 104), (:hoof, 94)]),
+      chain(:leg, 0, 2, [(:thigh, 74), (:hoof, 92)]),
+      chain(:leg, 0, 3, [(:thigh, 104), (:hoof, 94)]),
     ]
     :goose => [
       chain(:body, 0, 0, [(:ribcage, -20)]),
@@ -66,27 +77,27 @@ fn chains(creature: Creature) -> List<Chain> {
       chain(:arm, 1, 1, [(:thigh, -108), (:wing, -126)]),
       chain(:arm, 1, 2, [(:thigh, 22), (:wing, -8)]),
       chain(:tail, 0, 1, [(:taper, 186), (:wing, 200)]),
-      chain(:far_leg, 0, 2, [(:thigh, 62), (:shin, 108), (:claw, 22)]),
-      chain(:near_leg, 0, 3, [(:thigh, 90), (:shin, 124), (:claw, 30)]),
+      chain(:leg, 0, 2, [(:thigh, 62), (:shin, 108), (:claw, 22)]),
+      chain(:leg, 0, 3, [(:thigh, 90), (:shin, 124), (:claw, 30)]),
     ]
     :sailback => [
       chain(:body, 0, 0, [(:ribcage, -4)]),
       chain(:neck, 1, 0, [(:sail, -10), (:taper, 12), (:skull, 6)]),
-      chain(:near_leg, 1, 1, [(:thigh, 66), (:claw, 44)]),
-      chain(:far_leg, 1, 2, [(:thigh, 92), (:claw, 20)]),
+      chain(:leg, 1, 1, [(:thigh, 66), (:claw, 44)]),
+      chain(:leg, 1, 2, [(:thigh, 92), (:claw, 20)]),
       chain(:tail, 0, 1, [(:sail, 178), (:sail, 186), (:taper, 214), (:club, 250)]),
-      chain(:far_leg, 0, 2, [(:thigh, 84), (:claw, 34)]),
-      chain(:near_leg, 0, 3, [(:thigh, 116), (:claw, 44)]),
+      chain(:leg, 0, 2, [(:thigh, 84), (:claw, 34)]),
+      chain(:leg, 0, 3, [(:thigh, 116), (:claw, 44)]),
     ]
     :mudlark => [
       chain(:body, 0, 0, [(:ribcage, -6)]),
       chain(:neck, 1, 0, [(:taper, -26), (:beak, -4)]),
-      chain(:near_leg, 1, 1, [(:taper, 62), (:paddle, 30)]),
-      chain(:far_leg, 1, 2, [(:thigh, 92), (:paddle, 40)]),
+      chain(:leg, 1, 1, [(:taper, 62), (:paddle, 30)]),
+      chain(:leg, 1, 2, [(:thigh, 92), (:paddle, 40)]),
       chain(:tail, 0, 1, [(:sail, 182), (:taper, 194), (:wishbone, 204), (:paddle, 240)]),
       chain(:tail, 10, 1, [(:paddle, 164)]),
-      chain(:far_leg, 0, 2, [(:thigh, 96), (:paddle, 154)]),
-      chain(:near_leg, 0, 3, [(:taper, 130), (:paddle, 156)]),
+      chain(:leg, 0, 2, [(:thigh, 96), (:paddle, 154)]),
+      chain(:leg, 0, 3, [(:taper, 130), (:paddle, 156)]),
     ]
     :committee => [
       chain(:body, 0, 0, [(:ribcage, -36)]),
@@ -94,18 +105,18 @@ fn chains(creature: Creature) -> List<Chain> {
       chain(:neck, 1, 1, [(:taper, -36), (:shin, -62), (:beak, -10)]),
       chain(:neck, 1, 2, [(:taper, 16), (:shin, -16), (:skull, 10)]),
       chain(:tail, 0, 1, [(:taper, 172), (:club, 200)]),
-      chain(:far_leg, 0, 2, [(:thigh, 70), (:hoof, 92)]),
-      chain(:near_leg, 0, 3, [(:thigh, 108), (:hoof, 92)]),
+      chain(:leg, 0, 2, [(:thigh, 70), (:hoof, 92)]),
+      chain(:leg, 0, 3, [(:thigh, 108), (:hoof, 92)]),
     ]
     :pincer => [
       chain(:body, 0, 0, [(:ribcage, -28)]),
       chain(:neck, 1, 0, [(:taper, -58), (:skull, 0)]),
       chain(:arm, 1, 1, [(:thigh, 8), (:wishbone, -8), (:claw, -24)]),
       chain(:arm, 5, 1, [(:claw, 26)]),
-      chain(:near_leg, 1, 2, [(:thigh, 76), (:hoof, 88)]),
+      chain(:leg, 1, 2, [(:thigh, 76), (:hoof, 88)]),
       chain(:tail, 0, 1, [(:spine, 214), (:taper, 266), (:club, 318)]),
-      chain(:far_leg, 0, 2, [(:thigh, 78), (:claw, 24)]),
-      chain(:near_leg, 0, 3, [(:thigh, 118), (:claw, 34)]),
+      chain(:leg, 0, 2, [(:thigh, 78), (:claw, 24)]),
+      chain(:leg, 0, 3, [(:thigh, 118), (:claw, 34)]),
     ]
   }
 }

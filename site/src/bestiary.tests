@@ -15,3 +15,8 @@ test "no skeleton could satisfy two theories" {
     }
   }
 }
+
+test "a diagram can be read aloud" {
+  expect Creature.goose.description()
+    .starts_with("From the hips, body: ribcage. From the ribcage, neck: taper, shin, beak. ")
+}

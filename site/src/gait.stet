@@ -46,9 +46,9 @@ pub fn striding(pose: Pose, seconds: F64) -> Pose {
 // How many degrees a joint is bent at this point of the stride.
 fn flex(role: Role?, is_root: Bool, cycle: F64) -> F64 {
   match role {
-    some(:near_leg | :far_leg) if is_root => 24.0 * sine(cycle)
+    some(:leg) if is_root => 24.0 * sine(cycle)
     // The lower joints fold while the leg swings forward.
-    some(:near_leg | :far_leg) => 22.0 * max(0.0, -cosine(cycle))
+    some(:leg) => 22.0 * max(0.0, -cosine(cycle))
     some(:body) => 2.0 * sine(2.0 * cycle)
     some(:neck) => 4.0 * sine(2.0 * cycle)
     some(:tail) => 7.0 * sine(cycle)
@@ -77,5 +77,5 @@ fn phases_of(pose: Pose) -> List<F64> {
 
 fn begins_leg(pose: Pose, piece: Size) -> Bool {
   stance = pose.stances[piece]
-  stance.role is some(:near_leg | :far_leg) and pose.stances[stance.host].role != stance.role
+  stance.role is some(:leg) and pose.stances[stance.host].role != stance.role
 }

@@ -13,7 +13,7 @@ test "one branch is a tail to one theory and a leg to the other" {
   game = played(:periscope, :goose, [put(:thigh, 0, 0), put(:shin, 1, 0), put(:shin, 2, 0)])
   expect theory_pose(game, :first).stances[3].role == :tail
   expect theory_pose(game, :first).placed()[3].at.x < -150.0
-  expect theory_pose(game, :second).stances[3].role == :far_leg
+  expect theory_pose(game, :second).stances[3].role == :leg
   expect theory_pose(game, :second).placed()[3].at.y > 150.0
 }
 

@@ -53,7 +53,7 @@ pub fn upright_side(angle: F64) -> F64 {
 // A bone that's held as this part of a diagram is. Legs keep their toes forward.
 pub fn posed_as(part: Part, bone: Bone, host: Size, offset: Point) -> Stance {
   angle = F64(part.angle)
-  side = if part.role is :near_leg | :far_leg { 1.0 } else { upright_side(angle) }
+  side = if part.role is :leg { 1.0 } else { upright_side(angle) }
   Stance { bone, host, offset, angle, side, role: part.role }
 }
 

@@ -7,7 +7,7 @@ test "each theory reads the same bones in its own way" {
   // To the goose that's a whole leg. To the periscope it's a poor tail, or a leg with a spare bone.
   goose = reading_of(game, :second)
   expect goose.score == 9 and goose.count(:exact) == 3 and goose.count(:stand_in) == 0
-  expect goose.part_of(3, Creature.goose.parts())?.role is some(:near_leg | :far_leg)
+  expect goose.part_of(3, Creature.goose.parts())?.role is some(:leg)
   periscope = reading_of(game, :first)
   expect periscope.score == 4
   expect periscope.fit_of(1) == :exact and periscope.fit_of(2) == :stand_in

@@ -1,15 +1,8 @@
-// Says what the latest move did to each theory.
-import ./bestiary { Part, Role }
+// Puts into words what a bone does for each theory.
+import ./bestiary { Part }
 import ./game { Game, Side, mover }
-import ./reading { reading_of }
-
-table limb_name(role: Role) -> Str {
-  :body                 => "body"
-  :neck                 => "neck"
-  :tail                 => "tail"
-  :arm                  => "arm"
-  :near_leg or :far_leg => "leg"
-}
+import ./matches { worth }
+import ./reading { Reading, reading_of }
 
 // `names` has the two curators' names, in the order that they move.
 pub fn remark(game: Game, names: [Text]) -> Text? {
@@ -23,7 +16,7 @@ fn use_of_latest(game: Game, side: Side) -> Text {
   (piece, creature) = (game.mount.moves.size, game.creature(side))
   bone = game.mount.bone_at(piece).name
   match reading_of(game, side).part_of(piece, creature.parts()) {
-    some(part) => "added a {bone} to the {creature.nickname}'s {limb_name(part.role)}"
+    some(part) => "added a {bone} to the {creature.nickname}'s {part.role.name}"
     none => "added a {bone} that the {creature.nickname} has no place for"
   }
 }
@@ -33,7 +26,7 @@ fn sabotage(game: Game, victim: Side) -> Text? {
   (bone, parts, reading) = (game.mount.bone_at(piece), creature.parts(), reading_of(game, victim))
   if bone.sockets == 0 and reading.places[piece] is some(place) and bones_beyond(place, parts) > 0 {
     lost = bones_beyond(place, parts).with_noun("bone", "bones")
-    return "That stops the {creature.nickname}'s {limb_name(parts[place - 1].role)} {lost} short."
+    return "That stops the {creature.nickname}'s {parts[place - 1].role.name} {lost} short."
   }
 
   for at, part in parts {
@@ -52,4 +45,17 @@ fn bones_beyond(piece: Size, parts: [Part]) -> Int {
   }
 
   count
+}
+
+// What each theory makes of one bone of the mount. `readings` are in the order of the sides.
+pub fn opinions(game: Game, readings: [Reading], piece: Size) -> Text {
+  if piece == 0 { return "Hips. Every match starts here." }
+  views = Side.all.map(side => {
+    (creature, reading) = (game.creature(side), readings[Int(side)])
+    part =
+      reading.part_of(piece, creature.parts()) else return "{creature.nickname}: no place for it."
+    "{creature.nickname}: {part.role.name}, +{worth(part.move.bone, game.mount.bone_at(piece))}."
+  })
+
+  "{game.mount.bone_at(piece).label}. {views.join(" ")}"
 }

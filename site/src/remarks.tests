@@ -27,3 +27,11 @@ test "a bone may be of no use to the curator who added it" {
     put(:thigh, 0, 0), put(:thigh, 0, 1), put(:hoof, 1, 0), put(:shin, 2, 0), put(:claw, 4, 0),
   ]) == "Ann added a claw that the Marsh Periscope has no place for."
 }
+
+test "each theory has its own opinion of a bone" {
+  game = played(:periscope, :goose, [put(:thigh, 0, 0), put(:shin, 1, 0), put(:claw, 2, 0)])
+  readings = Side.all.map(side => reading_of(game, side))
+  expect opinions(game, readings, 2) == "Shin. Marsh Periscope: leg, +1. Dread Goose: leg, +3."
+  expect opinions(game, readings, 3)
+    == "Claw. Marsh Periscope: no place for it. Dread Goose: leg, +3."
+}

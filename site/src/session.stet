@@ -36,7 +36,7 @@ pub live winner = @game.winner()
 pub live is_rivals_turn = @winner is none and @setup.is_rival(@game.turn())
 pub live is_own_turn = @winner is none and not @is_rivals_turn
 pub live can_take_back = @setup.latest_own_move(@game) is not none
-live readings = Side.all.map(side => reading_of(@game, side))
+pub live readings = Side.all.map(side => reading_of(@game, side))
 
 pub live offers: List<Offer> = if @is_rivals_turn {
   offers_of(@intended?.bone).filter(offer => offer.move == @intended)

@@ -6,6 +6,7 @@ import ./game { Side, mover }
 import ./hall { Hall, Street }
 import ./placard { Placard }
 import ./pose { Placed }
+import ./remarks { opinions }
 import ./session
 import ./targets { Targets }
 import ./viewing
@@ -53,10 +54,16 @@ pub view Stage() {
 }
 
 view Skeleton(placed: [Placed]) {
+  live tips = List.filled_by(
+    session.game.mount.piece_count(),
+    piece => opinions(session.game, session.readings, piece),
+  )
+
   <g class="skeleton">
     for piece, it in placed key piece {
       <PlacedBone
         placed={it}
+        data-tip={@tips.get(piece)}
         class.latest={piece > 0 and piece == placed.size - 1}
         class.stray={
           viewing.lens is some(side) and session.reading(side).places.get(piece) is some(none)

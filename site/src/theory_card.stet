@@ -35,12 +35,13 @@ pub view TheoryCard(side: Side) {
     <svg
       viewBox={bounds(@placed).padded(16.0).view_box()}
       role="img"
-      aria-label="Diagram of the {@creature.nickname}"
+      aria-label="Diagram of the {@creature.nickname}. {@creature.description()}"
     >
       <Flesh placed={@placed}/>
       for piece, it in @placed key piece {
         <PlacedBone
           placed={it}
+          data-tip={it.bone.label}
           class="fit-{@shown.fits[piece].name}"
           class.changing={@shown.fits[piece] != @now.fits[piece]}
           class.sought={
