@@ -76,6 +76,11 @@ dialog footer { display: flex; justify-content: end }
 .reading-dialog li { margin-block: 0.6em }
 .reading-dialog strong { color: var(--brass) }
 
+@media (max-width: 1000px) {
+  .masthead button { flex: none; width: 34px; padding: 0 }
+  .masthead button span { display: none }
+}
+
 @media (max-width: 860px) {
   .museum {
     grid-template:
@@ -90,7 +95,5 @@ dialog footer { display: flex; justify-content: end }
   }
 
   .masthead { gap: 0; flex-wrap: nowrap }
-  .masthead h1 { font-size: clamp(0.9rem, 4vw, 1.4rem); line-height: 1.05 }
-  .masthead button { flex: none; width: 34px; padding: 0 }
-  .masthead button span { display: none }
+  .masthead h1 { font-size: clamp(0.85rem, 3.9vw, 1.4rem); line-height: 1.05 }
 }

@@ -8,6 +8,7 @@ import ./game { Side }
 import ./how_to_play { HowToPlay }
 import ./new_game { NewGame }
 import ./session
+import ./sound
 import ./stage { Stage }
 import ./theory_card { TheoryCard }
 
@@ -49,6 +50,9 @@ view Masthead() {
     <Tool label="Escaped" on.click={@popup = :collection}><Icon name={icons.footprints}/></Tool>
     <Tool label="Rules" on.click={@popup = :how_to_play}>
       <Icon name={icons.circle_question_mark}/>
+    </Tool>
+    <Tool label={if sound.is_on { "Mute" } else { "Unmute" }} on.click={sound.toggle()}>
+      <Icon name={if sound.is_on { icons.volume_2 } else { icons.volume_x }}/>
     </Tool>
   </header>
 }

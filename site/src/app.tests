@@ -110,3 +110,18 @@ test "a bone on the mount says what each theory takes it for" {
   expect tab.attribute(css(".skeleton [data-bone=spine]"), "data-tip")
     == "Spine. Marsh Periscope: tail, +3. Dread Goose: body, +1."
 }
+
+test "muting is remembered" {
+  tab = open_tab("/")
+  tab.click("Mute")
+  tab.reload()
+  tab.click("Unmute")
+  expect tab.is_visible("Mute")
+}
+
+test "random clicks, keys and reloads never break the page" {
+  set_time_limit(2m)
+  tab = open_tab("/")
+  tab.set_frame_rate(5)
+  tab.run_random_steps(150)
+}

@@ -9,6 +9,7 @@ import ./reading { Reading, reading_of }
 import ./record { Record, Seed, shelve }
 import ./rival { Rank }
 import ./setup { Setup }
+import ./sound
 
 // Each tab plays its own game, and the one that moved last is what a reload brings back.
 live saved = storage.slot("game", Record {})
@@ -53,6 +54,7 @@ pub fn reading(side: Side) -> Reading { @readings[Int(side)] }
 pub fn can_pick(bone: Bone) -> Bool { @winner is none and @game.mount.left(bone) > 0 }
 
 pub fn hold(bone: Bone?) {
+  if bone is not none { sound.allow() }
   @held = bone
   @hinted = none
   @aimed = none
@@ -68,6 +70,7 @@ pub fn attach(move: Move) {
 fn play(move: Move) -> Bool {
   if not @game.play(@game.turn(), move) { return false }
   @intended = none
+  sound.knock(move.bone)
   save()
 
   // A bone may be picked up during the rival's turn, and the rival may then use the last of them.

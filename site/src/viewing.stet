@@ -6,6 +6,7 @@ import ./game { Side }
 import ./interpretation { theory_pose }
 import ./scene { Scene, eased, mounted_scene, opening_scene, standing_scene, theory_scene }
 import ./session
+import ./sound
 
 const glide_ms = 800.0
 
@@ -53,6 +54,7 @@ pub action walk_out() {
   restart if running
 
   @lens = session.winner else return
+  sound.fanfare()
   @walk_time = if prefers_stillness() { gait.arrives_at } else { 0.0 }
   var last_frame = await Window.next_frame()
   while @walk_time is some(seconds) and seconds < gait.arrives_at {
