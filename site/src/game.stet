@@ -84,7 +84,11 @@ pub fn Game.best_match(self, side: Side) -> Match {
   best_match(@diagram(side), tree_of(@mount))
 }
 
-pub fn Game.score(self, side: Side) -> Int { @best_match(side).score }
+pub fn Game.score(self, side: Side) -> Int {
+  claim any best: Match { is_best(best, @diagram(side), tree_of(@mount)) and best.score == result }
+
+  @best_match(side).score
+}
 
 // The beast needs a label, so a tie goes to the curator who didn't get the first move.
 pub fn Game.winner(self) -> Side? {

@@ -8,11 +8,14 @@ pub data Move { bone: Bone, socket: Socket }
 // `packed` is what the crate held at the start. Move n made piece n + 1.
 pub type Mount { pub readonly packed: List<Bone>, pub readonly moves: List<Move> }
   // No bone is used twice: the mount never has more of a kind than were packed.
-  claim every bone: Bone { times_used(@moves, bone) <= @packed.count(it => it == bone) }
+  claim every bone: Bone { @moves.count(it => it.bone == bone) <= @packed.count(it => it == bone) }
   // Each bone hangs from an earlier piece. So all of them lead back to the hips, with no loops.
   claim every at, move in @moves { move.socket.piece <= at }
   // Each bone sits in a socket that exists, and whose joint fits it.
-  claim every move in @moves { fits(move, bone_of(@moves, move.socket.piece)) }
+  claim every move in @moves {
+    host = bone_of(@moves, move.socket.piece)
+    move.socket.slot < host.sockets and move.bone.plug == host.offers
+  }
   // No socket holds two bones.
   claim every later in 0..@moves.size {
     every earlier in 0..later { @moves[earlier].socket != @moves[later].socket }
@@ -25,8 +28,6 @@ fn bone_of(moves: [Move], piece: Size) -> Bone {
 }
 
 fn fits(move: Move, host: Bone) -> Bool {
-  claim result == (move.socket.slot < host.sockets and move.bone.plug == host.offers)
-
   move.socket.slot < host.sockets and move.bone.plug == host.offers
 }
 
@@ -54,6 +55,15 @@ pub fn Mount.is_free(self, socket: Socket) -> Bool {
 }
 
 pub fn Mount.allows(self, move: Move) -> Bool {
+  // Any bone that's left may go in any empty socket whose joint fits, and nowhere else.
+  spec piece = move.socket.piece
+  spec host = if 0 < piece <= @moves.size { @moves[piece - 1].bone } else { Bone.hips }
+  claim result == (
+    piece <= @moves.size and move.socket.slot < host.sockets and move.bone.plug == host.offers
+      and (every other in @moves { other.socket != move.socket })
+      and @moves.count(it => it.bone == move.bone) < @packed.count(it => it == move.bone)
+  )
+
   @is_free(move.socket) and fits(move, @bone_at(move.socket.piece)) and @left(move.bone) > 0
 }
 
