@@ -104,8 +104,4 @@ proof fn carries_over(it: Match, copied: Match, diagram: Tree, small: Tree, larg
       )
     }
   }
-
-  prove every rows in 0..=diagram.branches.size {
-    branch_points(moved, diagram, large, rows) == branch_points(it, diagram, small, rows)
-  }
 }

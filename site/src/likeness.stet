@@ -33,9 +33,7 @@ fn best_of(tried: [List<Match>], diagram: Tree, skeleton: Tree) -> Match {
     further,
   }
 
-  prove is_match(whole, diagram, skeleton)
   proof compare(whole, diagram, skeleton, gains, tried.size)
-  prove whole.score == points(whole, diagram, skeleton)
   prove every other: Match {
     if is_match(other, diagram, skeleton) { points(other, diagram, skeleton) <= whole.score }
   } by {

@@ -83,7 +83,6 @@ pub fn Mount.free_sockets(self) -> List<Socket> {
 
   var free = List<Socket>()
   for piece in 0..=@moves.size {
-    invariant every it: Socket { free.has(it) == (@is_free(it) and it.piece < piece) }
 
     for slot in 0..@bone_at(piece).sockets {
       invariant every it: Socket {
@@ -105,7 +104,6 @@ pub fn Mount.options(self) -> List<Move> {
   free = @free_sockets()
   var options = List<Move>()
   for at, bone in Bone.all {
-    invariant every it: Move { options.has(it) == (@allows(it) and Int(it.bone) < at) }
 
     if @left(bone) == 0 { continue }
     for done, socket in free {

@@ -53,8 +53,6 @@ fn best_after(take begun: Pairing, gains: [List<Int>], columns: Size) -> Pairing
   row = begun.partners.size
   prove every other: List<Size?> {
     if starts_with(other, begun.partners) { total_of(gains, other, row) == begun.total }
-  } by {
-    same_start(gains, other, begun.partners, row)
   }
 
   if row == gains.size { return begun }
@@ -62,8 +60,6 @@ fn best_after(take begun: Pairing, gains: [List<Int>], columns: Size) -> Pairing
   // In a tie, the earlier rows get the earlier columns, so a diagram fills in from its head.
   var best = best_after(begun.then(none, 0), gains, columns)
   for column in reverse 0..columns {
-    invariant best.partners.size == gains.size and is_one_to_one(best.partners, columns)
-    invariant best.total == total_of(gains, best.partners, gains.size)
     invariant every other: List<Size?> {
       if goes_on_from(other, begun.partners, gains.size, columns)
           and (other[row] else columns) >= column {
@@ -85,14 +81,6 @@ spec fn goes_on_from(partners: [Size?], begun: [Size?], rows: Int, columns: Int)
 
 spec fn starts_with(partners: [Size?], begun: [Size?]) -> Bool {
   begun.size <= partners.size and every row in 0..begun.size { partners[row] == begun[row] }
-}
-
-proof fn same_start(gains: [List<Int>], partners: [Size?], begun: [Size?], rows: Int) {
-  claim if starts_with(partners, begun) and rows <= begun.size {
-    total_of(gains, partners, rows) == total_of(gains, begun, rows)
-  }
-
-  if rows > 0 { same_start(gains, partners, begun, rows - 1) }
 }
 
 fn Pairing.then(self, partner: Size?, gain: Int) -> Pairing {

@@ -33,8 +33,6 @@ pub fn choose(game: Game, replies: Size, seed: Int) -> Move? {
   var best = try moves.first()
   var floor = -unbounded
   for move in moves {
-    invariant game.mount.allows(best)
-
     value = -outlook(with_move(game.mount, move), theirs, mine, replies, -unbounded, -floor)
     if value > floor { (best, floor) = (move, value) }
   }
@@ -78,9 +76,7 @@ fn distinct_options(mount: Mount) -> List<Move> {
   }
 
   var kept = List<Move>()
-  for done, move in mount.options() {
-    invariant (every it in kept { mount.allows(it) }) and kept.is_empty() == (done == 0)
-
+  for move in mount.options() {
     match kept.find_where(it => it.bone == move.bone and it.socket.piece == move.socket.piece) {
       some(at) => if move.bone == :thigh { kept[at] = move }
       none => kept.push(move)

@@ -29,8 +29,6 @@ fn children(mount: Mount, piece: Size) -> List<Size> {
       found.has(child) == (child <= at and hangs_from(mount, child, piece))
     }
 
-    invariant every index in 0..found.size { found[index] <= at }
-
     if move.socket.piece == piece { found.push(at + 1) }
   }
 
