@@ -39,6 +39,7 @@ test "a whole game's scores, tallies, diagrams and label are the ones worked out
   wait(5s)
   expect tab.texts(css(".placard.side-second text"))
     == ["Sunday Sailback", "Velifer dominicus", "Identified by Prof. Rust"]
+  expect tab.count(css(".picture .side-second .beast [data-bone]")) == 9
 }
 
 test "a tie says who gets the label, and playing again clears the hall" {

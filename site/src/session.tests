@@ -1,0 +1,61 @@
+import json
+import test_tabs { BrowserTab, css, open_tab, wait }
+import ./helpers { put, wandered }
+import ./steps { pick, prompt, wait_for_rival }
+
+with test_tabs
+
+fn resume(record: Record) -> BrowserTab {
+  tab = open_tab("/")
+  tab.store(:local, "game", json.encode(record))
+  tab.reload()
+  tab
+}
+
+fn latest_move(tab: BrowserTab) -> Move? {
+  (try json.try_decode<Record>(try tab.stored(:local, "game"))).moves.last()
+}
+
+// A game with the rival to move, in which each rank would do something else.
+fn telling_position() -> Game {
+  for pick in 0..100 {
+    position = wandered(:periscope, :goose, [u8(pick), u8(pick * 2), u8(pick + 7)])
+    if Set.of(Rank.all.map(rank => rival.choose(position, rank.replies, 3))).size == 3 {
+      return position
+    }
+  }
+
+  panic("the ranks always agreed")
+}
+
+test "each rank plays its own move" {
+  set_time_limit(2m)
+  position = telling_position()
+  for rank in Rank.all {
+    tab = resume(Record { setup: Setup { rival: rank }, moves: position.mount.moves })
+    wait_for_rival()
+    expect latest_move(tab) == rival.choose(position, rank.replies, 3)
+    tab.close()
+  }
+}
+
+test "the bone in hand goes if the rival uses the last of them" {
+  record = Record { moves: [put(:spine, 0, 0)] }
+  expect rival.choose(record.game(), 1, 1)?.bone == :ribcage
+  tab = resume(record)
+  pick(tab, "Ribcage")
+  wait_for_rival()
+  expect prompt(tab) == "Your move. Pick a bone from the crate."
+}
+
+test "the mount shows each free socket's joint, and grays a bone that a theory has no place for" {
+  moves = [put(:thigh, 0, 0), put(:shin, 1, 0), put(:claw, 2, 0), put(:taper, 0, 1)]
+  tab = resume(Record { moves })
+  expect tab.count(css(".picture .socket[data-joint=ball]")) == 2
+  expect tab.count(css(".picture .socket[data-joint=peg]")) == 1
+  tab.click("As Marsh Periscope")
+  wait(1s)
+  expect tab.count(css(".stray")) == 1 and tab.count(css(".stray[data-bone=claw]")) == 1
+  tab.click("As Dread Goose")
+  expect tab.count(css(".stray")) == 0
+}
