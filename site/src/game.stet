@@ -85,7 +85,9 @@ pub fn Game.best_match(self, side: Side) -> Match {
 }
 
 pub fn Game.score(self, side: Side) -> Int {
-  claim any best: Match { is_best(best, @diagram(side), tree_of(@mount)) and best.score == result }
+  claim any best: Match {
+    is_best(best, @diagram(side), tree_of(@mount)) and best.score == result
+  }
 
   @best_match(side).score
 }

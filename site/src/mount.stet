@@ -8,7 +8,9 @@ pub data Move { bone: Bone, socket: Socket }
 // `packed` is what the crate held at the start. Move n made piece n + 1.
 pub type Mount { pub readonly packed: List<Bone>, pub readonly moves: List<Move> }
   // No bone is used twice: the mount never has more of a kind than were packed.
-  claim every bone: Bone { @moves.count(it => it.bone == bone) <= @packed.count(it => it == bone) }
+  claim every bone: Bone {
+    @moves.count(it => it.bone == bone) <= @packed.count(it => it == bone)
+  }
   // Each bone hangs from an earlier piece. So all of them lead back to the hips, with no loops.
   claim every at, move in @moves { move.socket.piece <= at }
   // Each bone sits in a socket that exists, and whose joint fits it.
@@ -58,11 +60,12 @@ pub fn Mount.allows(self, move: Move) -> Bool {
   // Any bone that's left may go in any empty socket whose joint fits, and nowhere else.
   spec piece = move.socket.piece
   spec host = if 0 < piece <= @moves.size { @moves[piece - 1].bone } else { Bone.hips }
-  claim result == (
-    piece <= @moves.size and move.socket.slot < host.sockets and move.bone.plug == host.offers
+  claim result
+    == (piece <= @moves.size
+      and move.socket.slot < host.sockets
+      and move.bone.plug == host.offers
       and (every other in @moves { other.socket != move.socket })
-      and @moves.count(it => it.bone == move.bone) < @packed.count(it => it == move.bone)
-  )
+      and @moves.count(it => it.bone == move.bone) < @packed.count(it => it == move.bone))
 
   @is_free(move.socket) and fits(move, @bone_at(move.socket.piece)) and @left(move.bone) > 0
 }
@@ -83,7 +86,6 @@ pub fn Mount.free_sockets(self) -> List<Socket> {
 
   var free = List<Socket>()
   for piece in 0..=@moves.size {
-
     for slot in 0..@bone_at(piece).sockets {
       invariant every it: Socket {
         free.has(it) == (@is_free(it) and (it.piece, it.slot) < (piece, slot))
@@ -104,7 +106,6 @@ pub fn Mount.options(self) -> List<Move> {
   free = @free_sockets()
   var options = List<Move>()
   for at, bone in Bone.all {
-
     if @left(bone) == 0 { continue }
     for done, socket in free {
       invariant every it: Move {
