@@ -109,6 +109,8 @@ test "a bone on the mount says what each theory takes it for" {
   place(tab, "Spine", "the hips, socket 1")
   expect tab.attribute(css(".skeleton [data-bone=spine]"), "data-tip")
     == "Spine. Marsh Periscope: tail, +3. Dread Goose: body, +1."
+  pick(tab, "Thigh")
+  expect tab.count(css(".skeleton [data-tip]")) == 0
 }
 
 test "muting is remembered" {

@@ -53,6 +53,7 @@ pub view Stage() {
   if not viewing.is_walking_out { <Lenses/> }
 }
 
+// The tooltips are off while a bone is in hand, since one could cover a socket's tag.
 view Skeleton(placed: [Placed]) {
   live tips = List.filled_by(
     session.game.mount.piece_count(),
@@ -63,7 +64,7 @@ view Skeleton(placed: [Placed]) {
     for piece, it in placed key piece {
       <PlacedBone
         placed={it}
-        data-tip={@tips.get(piece)}
+        data-tip={if session.held is none { @tips.get(piece) } else { none }}
         class.latest={piece > 0 and piece == placed.size - 1}
         class.stray={
           viewing.lens is some(side) and session.reading(side).places.get(piece) is some(none)
