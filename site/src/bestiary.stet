@@ -36,6 +36,8 @@ pub fn Creature.parts(self) -> List<Part> {
 
 // A diagram is mounted by the game's own rules, so it's a skeleton that could be built.
 pub fn Creature.diagram(self) -> Mount {
+  claim result.moves == @parts().map(part => part.move)
+
   moves = @parts().map(part => part.move)
   var mount = Mount(moves.map(move => move.bone))
   for move in moves {

@@ -9,6 +9,8 @@ import ./tree { Tree, tree_of }
 pub type Side = first | second
 
 pub fn Side.other(self) -> Side {
+  claim result != self
+
   if self == :first { :second } else { :first }
 }
 
@@ -17,21 +19,57 @@ pub type Game {
   pub readonly second: Creature,
   pub readonly mount: Mount,
 }
+  // The crate is the one that was packed for these two creatures.
+  claim @mount.packed == pack(@first, @second)
 
 pub fn Game.new(first: Creature, second: Creature) -> Game {
+  claim result.first == first and result.second == second
+  claim result.mount.moves.is_empty() and result.turn() == :first
+
+  // The crate has as many of each kind as the diagram that shows more.
+  claim every bone: Bone {
+    result.mount.left(bone) == max(needs(first, bone), needs(second, bone))
+  }
+
   Game { first, second, mount: Mount(pack(first, second)) }
 }
 
 // The crate has enough for either creature and no more, so the bones that both need are scarce.
 fn pack(first: Creature, second: Creature) -> List<Bone> {
-  Bone.all.flat_map(bone => List.filled(max(needs(first, bone), needs(second, bone)), bone))
+  claim every bone: Bone {
+    result.count(it => it == bone) == max(needs(first, bone), needs(second, bone))
+  }
+
+  var packed = List<Bone>()
+  for at, kind in Bone.all {
+    invariant every bone: Bone {
+      packed.count(it => it == bone)
+        == if Int(bone) < at { max(needs(first, bone), needs(second, bone)) } else { 0 }
+    }
+
+    packed.append(List.filled(max(needs(first, kind), needs(second, kind)), kind))
+  }
+
+  packed
 }
 
 fn needs(creature: Creature, bone: Bone) -> Size {
+  claim result == creature.parts().count(it => it.move.bone == bone)
+
   creature.parts().count(part => part.move.bone == bone)
 }
 
+// The two have the same creatures on the same sides, and began with the same bones.
+pub spec fn Game.has_same_crate(self, other: Game) -> Bool {
+  @first == other.first and @second == other.second and @mount.packed == other.mount.packed
+}
+
 pub fn Game.creature(self, side: Side) -> Creature {
+  claim result == match side {
+    :first => @first
+    :second => @second
+  }
+
   if side == :first { @first } else { @second }
 }
 
@@ -66,6 +104,9 @@ pub fn Game.play(edit self, side: Side, move: Move) -> Bool {
 
 // The game as it would be after the side whose turn it is made this move.
 pub fn Game.after(self, move: Move) -> Game {
+  claim result.has_same_crate(self)
+  claim result.mount.moves == if @mount.allows(move) { @mount.moves + [move] } else { @mount.moves }
+
   var next = self
   _ = next.play(@turn(), move)
   next
@@ -73,6 +114,15 @@ pub fn Game.after(self, move: Move) -> Game {
 
 // The game as it was after its first `count` moves.
 pub fn Game.rewound(self, count: Size) -> Game {
+  require count <= @mount.moves.size
+  claim result.has_same_crate(self) and result.mount.moves == @mount.moves[..count]
+
+  // The bones of the later moves are back in the crate.
+  claim every bone: Bone {
+    result.mount.left(bone)
+      == @mount.left(bone) + @mount.moves[count..].count(it => it.bone == bone)
+  }
+
   var earlier = Game(@first, @second)
   for at, move in @mount.moves[..count] { _ = earlier.play(mover(at), move) }
   earlier

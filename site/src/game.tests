@@ -1,4 +1,4 @@
-import ./helpers { put }
+import ./helpers { played, put, wandered }
 
 test "the crate has as many of each bone as the creature that needs more" {
   crate = Game(:periscope, :goose).mount
@@ -35,4 +35,24 @@ test "the game ends when nothing fits, and the better likeness wins" {
 test "a tie goes to the curator who moved second" {
   game = footstool([:hoof, :hoof, :claw, :claw])
   expect game.score(:first) == 16 and game.score(:second) == 16 and game.winner() == :second
+}
+
+test "every pair of creatures gets a crate that could build either, with nothing to spare" {
+  for one in Creature.all {
+    for other in Creature.all {
+      built = [one, other].map(it => played(one, other, it.diagram().moves).mount)
+      expect Bone.all.all(bone => built.any(mount => mount.left(bone) == 0))
+    }
+  }
+}
+
+test "rewinding gives each position that the game went through" (
+  one: Creature,
+  other: Creature,
+  picks: [u8; 12],
+) {
+  game = wandered(one, other, picks)
+  for count in 0..=game.mount.moves.size {
+    expect game.rewound(count) == wandered(one, other, picks[..count])
+  }
 }

@@ -22,6 +22,8 @@ pub type Mount { pub readonly packed: List<Bone>, pub readonly moves: List<Move>
   claim every later in 0..@moves.size {
     every earlier in 0..later { @moves[earlier].socket != @moves[later].socket }
   }
+  // Each move was legal when it was made, so the mount can be built again from its moves.
+  claim every at, move in @moves { is_legal(move, @packed, @moves[..at]) }
 
 fn times_used(moves: [Move], bone: Bone) -> Size { moves.count(move => move.bone == bone) }
 
@@ -46,6 +48,7 @@ pub fn Mount.bone_at(self, piece: Size) -> Bone { bone_of(@moves, piece) }
 // How many bones of this kind are still in the crate.
 pub fn Mount.left(self, bone: Bone) -> Int {
   claim result >= 0
+  claim result + @moves.count(it => it.bone == bone) == @packed.count(it => it == bone)
 
   @packed.count(it => it == bone) - times_used(@moves, bone)
 }
@@ -56,16 +59,19 @@ pub fn Mount.is_free(self, socket: Socket) -> Bool {
     and not @moves.any(move => move.socket == socket)
 }
 
+// Any bone that's left may go in any empty socket whose joint fits, and nowhere else.
+pub spec fn is_legal(move: Move, packed: [Bone], moves: [Move]) -> Bool {
+  piece = move.socket.piece
+  host = if 0 < piece <= moves.size { moves[piece - 1].bone } else { Bone.hips }
+  piece <= moves.size
+    and move.socket.slot < host.sockets
+    and move.bone.plug == host.offers
+    and (every other in moves { other.socket != move.socket })
+    and moves.count(it => it.bone == move.bone) < packed.count(it => it == move.bone)
+}
+
 pub fn Mount.allows(self, move: Move) -> Bool {
-  // Any bone that's left may go in any empty socket whose joint fits, and nowhere else.
-  spec piece = move.socket.piece
-  spec host = if 0 < piece <= @moves.size { @moves[piece - 1].bone } else { Bone.hips }
-  claim result
-    == (piece <= @moves.size
-      and move.socket.slot < host.sockets
-      and move.bone.plug == host.offers
-      and (every other in @moves { other.socket != move.socket })
-      and @moves.count(it => it.bone == move.bone) < @packed.count(it => it == move.bone))
+  claim result == is_legal(move, @packed, @moves)
 
   @is_free(move.socket) and fits(move, @bone_at(move.socket.piece)) and @left(move.bone) > 0
 }
