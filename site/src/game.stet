@@ -2,9 +2,9 @@
 import ./bestiary { Creature }
 import ./bones { Bone }
 import ./likeness { best_match }
-import ./matches { Match, is_best }
+import ./matches { Match, is_best, is_score }
 import ./mount { Mount, Move }
-import ./tree { Tree, tree_of }
+import ./tree { Tree, is_true_to, tree_of }
 
 pub type Side = first | second
 
@@ -73,7 +73,11 @@ pub fn Game.creature(self, side: Side) -> Creature {
   if side == :first { @first } else { @second }
 }
 
-pub fn Game.diagram(self, side: Side) -> Tree { tree_of(@creature(side).diagram()) }
+pub fn Game.diagram(self, side: Side) -> Tree {
+  claim result.piece == 0 and is_true_to(result, @creature(side).diagram().moves)
+
+  tree_of(@creature(side).diagram())
+}
 
 // Who makes the move with this number, counting from 0.
 pub fn mover(move_number: Size) -> Side {
@@ -138,6 +142,8 @@ pub fn Game.score(self, side: Side) -> Int {
   claim any best: Match {
     is_best(best, @diagram(side), tree_of(@mount)) and best.score == result
   }
+
+  claim @diagram(side) returns _ and is_score(result, @diagram(side), @mount.moves)
 
   @best_match(side).score
 }

@@ -3,8 +3,9 @@
 // The two sets of hips are paired. Then each branch of the diagram may be paired with a different
 // branch of the skeleton, in any order, and so on outward.
 import ./bones { Bone }
+import ./mount { Move }
 import ./pairing { is_one_to_one }
-import ./tree { Tree }
+import ./tree { Tree, is_true_to }
 
 pub const exact_points = 3
 pub const stand_in_points = 1
@@ -16,6 +17,16 @@ pub data Match { score: Int = 0, partners: List<Size?> = [], further: List<Match
 // The hips are there from the start, so they earn nothing.
 pub fn worth(wanted: Bone, found: Bone) -> Int {
   if wanted == :hips { 0 } else if wanted == found { exact_points } else { stand_in_points }
+}
+
+// `score` is what the best match is worth, between the diagram and the skeleton that these moves
+// build.
+pub spec fn is_score(score: Int, diagram: Tree, moves: [Move]) -> Bool {
+  any skeleton: Tree {
+    skeleton.piece == 0
+      and is_true_to(skeleton, moves)
+      and any best: Match { is_best(best, diagram, skeleton) and best.score == score }
+  }
 }
 
 // The match is fair, its score is what it's worth, and no fair match is worth more.
