@@ -133,7 +133,7 @@ pub fn Game.rewound(self, count: Size) -> Game {
 }
 
 pub fn Game.best_match(self, side: Side) -> Match {
-  claim is_best(result, @diagram(side), tree_of(@mount))
+  claim is_best(result, @diagram(side), tree_of(@mount)) and result.score >= 0
 
   best_match(@diagram(side), tree_of(@mount))
 }
@@ -143,6 +143,7 @@ pub fn Game.score(self, side: Side) -> Int {
     is_best(best, @diagram(side), tree_of(@mount)) and best.score == result
   }
 
+  claim result >= 0
   claim @diagram(side) returns _ and is_score(result, @diagram(side), @mount.moves)
 
   @best_match(side).score

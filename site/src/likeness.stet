@@ -4,7 +4,7 @@ import ./pairing { gain, total_of }
 import ./tree { Tree }
 
 pub fn best_match(diagram: Tree, skeleton: Tree) -> Match {
-  claim is_best(result, diagram, skeleton)
+  claim is_best(result, diagram, skeleton) and result.score >= 0
 
   tried = diagram.branches.map(wanted => skeleton.branches.map(found => best_match(wanted, found)))
   best_of(tried, diagram, skeleton)
@@ -19,7 +19,7 @@ fn best_of(tried: [List<Match>], diagram: Tree, skeleton: Tree) -> Match {
     }
   }
 
-  claim is_best(result, diagram, skeleton)
+  claim is_best(result, diagram, skeleton) and result.score >= 0
 
   gains = tried.map(row => row.map(it => it.score))
   best = pairing.best(gains, skeleton.branches.size)

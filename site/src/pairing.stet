@@ -29,6 +29,7 @@ pub spec fn total_of(gains: [List<Int>], partners: [Size?], rows: Int) -> Int {
 pub fn best(gains: [List<Int>], columns: Size) -> Pairing {
   claim result.partners.size == gains.size and is_one_to_one(result.partners, columns)
   claim result.total == total_of(gains, result.partners, gains.size)
+  claim result.total >= 0
   claim every other: List<Size?> {
     if other.size == gains.size and is_one_to_one(other, columns) {
       total_of(gains, other, gains.size) <= result.total
@@ -44,6 +45,7 @@ fn best_after(take begun: Pairing, gains: [List<Int>], columns: Size) -> Pairing
   proved require begun.total == total_of(gains, begun.partners, begun.partners.size)
   claim result.partners.size == gains.size and is_one_to_one(result.partners, columns)
   claim result.total == total_of(gains, result.partners, gains.size)
+  claim result.total >= begun.total
   claim every other: List<Size?> {
     if goes_on_from(other, begun.partners, gains.size, columns) {
       total_of(gains, other, gains.size) <= result.total

@@ -24,6 +24,21 @@ test "each rank's move is as good as any, by the scores that the players see" {
   }
 }
 
+test "the Intern's and the Keeper's moves are as good as any, in generated games" (
+  one: Creature,
+  other: Creature,
+  picks: [u8; 18],
+  count: u8,
+  looks_ahead: Bool,
+  seed: u16,
+) {
+  set_time_limit(2m)
+  (game, replies) = (wandered(one, other, picks[..Int(count) % 19]), Int(looks_ahead))
+  move = choose(game, replies, seed) else return
+  expect slow_lead(game.after(move), game.turn(), replies)
+    == slow_lead(game, game.turn(), replies + 1)
+}
+
 test "there's no move once the game is over" {
   game = wandered(:goose, :pincer, List.filled(40, u8(0)))
   expect game.is_over() and choose(game, 1, 0) is none
