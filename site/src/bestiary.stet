@@ -22,8 +22,13 @@ data Chain { role: Role, piece: Size, slot: Size, bones: List<(Bone, Int)> }
 
 // The diagram's bones. As on a mount, part n is piece n + 1.
 pub fn Creature.parts(self) -> List<Part> {
+  claim result.size == 16 and every part in result { part.move.bone != :hips }
+
   var parts = List<Part>()
-  for chain in chains(self) {
+  all = chains(self)
+  for done, chain in all {
+    invariant parts.size == all[..done].sum(it => it.bones.size)
+
     var socket = Socket { piece: chain.piece, slot: chain.slot }
     for (bone, angle) in chain.bones {
       parts.push(Part { move: Move { bone, socket }, role: chain.role, angle })
@@ -63,6 +68,11 @@ fn chain(role: Role, piece: Size, slot: Size, take bones: List<(Bone, Int)>) -> 
 }
 
 fn chains(creature: Creature) -> List<Chain> {
+  claim result.sum(it => it.bones.size) == 16
+  claim every chain in result {
+    every it in chain.bones { it.0 != :hips }
+  }
+
   match creature {
     :periscope => [
       chain(:body, 0, 0, [(:ribcage, -8)]),

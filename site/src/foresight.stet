@@ -46,7 +46,9 @@ pub spec fn Position.can_lead(self, lead: Int, depth: Int) -> Bool {
   decreases max(depth, 0)
 
   if depth <= 0 or not (any move: Move { @allows(move) }) { return @leads_by(lead) }
-  any move: Move { @allows(move) and not @after(move).can_lead(1 - lead, depth - 1) }
+  any move: Move {
+    @allows(move) and not @after(move).can_lead(1 - lead, depth - 1)
+  }
 }
 
 pub spec fn Position.leads_by(self, lead: Int) -> Bool {
@@ -60,7 +62,9 @@ pub spec fn Position.leads_by(self, lead: Int) -> Bool {
 // The lead in these definitions is the one that the players see.
 pub proof fn lead_is_the_players(game: Game, lead: Int) {
   spec side = game.turn()
+
   require game.score(side) returns _ and game.score(side.other()) returns _
+
   claim position_of(game).leads_by(lead) == (game.score(side) - game.score(side.other()) >= lead)
 
   (mine, theirs) = (game.diagram(side), game.diagram(side.other()))
@@ -68,13 +72,21 @@ pub proof fn lead_is_the_players(game: Game, lead: Int) {
 }
 
 // For someone who doesn't look ahead, no other move would show a larger lead on the page.
-pub proof fn best_at_a_glance(game: Game, best: Move, other: Move, chosen: Game, passed_over: Game) {
+pub proof fn best_at_a_glance(
+  game: Game,
+  best: Move,
+  other: Move,
+  chosen: Game,
+  passed_over: Game,
+) {
   spec (side, opponent) = (game.turn(), game.turn().other())
+
   require position_of(game).is_best(best, 0) and game.mount.allows(other)
   require chosen.has_same_crate(game) and chosen.mount.moves == game.mount.moves + [best]
   require passed_over.has_same_crate(game) and passed_over.mount.moves == game.mount.moves + [other]
   require chosen.score(side) returns _ and chosen.score(opponent) returns _
   require passed_over.score(side) returns _ and passed_over.score(opponent) returns _
+
   claim chosen.score(side) - chosen.score(opponent)
     >= passed_over.score(side) - passed_over.score(opponent)
 
@@ -94,11 +106,15 @@ pub proof fn lead_is_settled(mount: Mount, mine: Tree, theirs: Tree, own: Int, o
   claim position(mount, mine, theirs).leads_by(own - other)
   claim not position(mount, mine, theirs).leads_by(own - other + 1)
 
-  prove every score: Int { if is_score(score, mine, mount.moves) { score <= own } } by {
+  prove every score: Int {
+    if is_score(score, mine, mount.moves) { score <= own }
+  } by {
     never_falls(mine, mount, mount, score, own)
   }
 
-  prove every score: Int { if is_score(score, theirs, mount.moves) { other <= score } } by {
+  prove every score: Int {
+    if is_score(score, theirs, mount.moves) { other <= score }
+  } by {
     never_falls(theirs, mount, mount, other, score)
   }
 }
@@ -111,7 +127,9 @@ pub proof fn less_is_easier(it: Position, less: Int, more: Int, depth: Int) {
 
   if depth > 0 {
     prove every move: Move {
-      if it.after(move).can_lead(1 - less, depth - 1) { it.after(move).can_lead(1 - more, depth - 1) }
+      if it.after(move).can_lead(1 - less, depth - 1) {
+        it.after(move).can_lead(1 - more, depth - 1)
+      }
     } by {
       less_is_easier(it.after(move), 1 - more, 1 - less, depth - 1)
     }

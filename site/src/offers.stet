@@ -1,8 +1,9 @@
 // The places where the bone in hand could go, and what each would do to the scores.
 import ./anatomy { extent }
+import ./any_build { never_falls }
 import ./bones { Bone }
 import ./camera { Camera, Frame }
-import ./game { Game }
+import ./game { Game, Side }
 import ./layout { stance_for }
 import ./mount { Move }
 import ./point { Point, point }
@@ -12,16 +13,35 @@ import ./pose { Placed }
 pub data Gains { first: Int, second: Int }
 
 pub fn gains_of(game: Game, move: Move) -> Gains {
+  claim game.score(:first) + result.first == game.after(move).score(:first)
+  claim game.score(:second) + result.second == game.after(move).score(:second)
+
+  // A tag puts a plus sign before each.
+  claim result.first >= 0 and result.second >= 0
+
   after = game.after(move)
-  Gains {
-    first: after.score(:first) - game.score(:first),
-    second: after.score(:second) - game.score(:second),
-  }
+  Gains { first: gain(game, after, :first), second: gain(game, after, :second) }
+}
+
+fn gain(game: Game, later: Game, side: Side) -> Int {
+  proved require later.has_same_crate(game) and game.mount.moves.is_prefix_of(later.mount.moves)
+  claim result == later.score(side) - game.score(side) and result >= 0
+
+  (before, after) = (game.score(side), later.score(side))
+  proof never_falls(game.diagram(side), game.mount, later.mount, before, after)
+  after - before
 }
 
 pub data Offer { move: Move, gains: Gains, ghost: Placed }
 
 pub fn offers_for(bone: Bone, game: Game, placed: [Placed]) -> List<Offer> {
+  // The bone is offered wherever it may go and nowhere else, with that move's own gains.
+  claim every move: Move {
+    result.any(it => it.move == move) == (move.bone == bone and game.mount.allows(move))
+  }
+
+  claim every offer in result { offer.gains == gains_of(game, offer.move) }
+
   game.mount.options().filter(move => move.bone == bone).map(move => Offer {
     move,
     gains: gains_of(game, move),

@@ -13,6 +13,18 @@ test "a bone is offered at each socket that it fits, with what each side would g
   expect offers.map(it => (it.gains.first, it.gains.second)) == [(1, 1), (1, 3)]
 }
 
+test "one bone never adds more than 3 to a score" (
+  one: Creature,
+  other: Creature,
+  picks: [u8; 10],
+) {
+  game = wandered(one, other, picks)
+  for move in game.mount.options() {
+    Gains { first, second } = gains_of(game, move)
+    expect first <= 3 and second <= 3
+  }
+}
+
 test "tags never cover each other or leave the picture" (
   one: Creature,
   other: Creature,

@@ -1,8 +1,10 @@
 // A side's best match, laid out piece by piece for the drawings.
 import ./bestiary { Part }
+import ./bones { Bone }
 import ./game { Game, Side }
-import ./matches { Match }
-import ./tree { Tree, tree_of }
+import ./matches { Match, branch_points, is_match, points, worth }
+import ./mount { Mount, Move }
+import ./tree { Tree, is_true_to, tree_of }
 
 pub type Fit = missing | stand_in | exact
 
@@ -11,6 +13,14 @@ pub type Fit = missing | stand_in | exact
 pub data Reading { score: Int, fits: List<Fit>, places: List<Size?> }
 
 pub fn reading_of(game: Game, side: Side) -> Reading {
+  claim result.score == game.score(side)
+
+  // The tally adds up to the score, and counts each of the diagram's 16 bones once.
+  claim 3 * result.count(:exact) + result.count(:stand_in) == result.score
+  claim result.count(:exact) + result.count(:stand_in) + result.count(:missing) == 16
+  claim result.places[0] == 0
+  claim result.is_fair(game.creature(side).parts().map(part => part.move), game.mount.moves)
+
   best = game.best_match(side)
   var reading = Reading {
     score: best.score,
@@ -18,16 +28,109 @@ pub fn reading_of(game: Game, side: Side) -> Reading {
     places: List<Size?>.filled(game.mount.piece_count(), none),
   }
 
-  reading.note(best, game.diagram(side), tree_of(game.mount))
+  diagram = game.creature(side).diagram()
+  reading.note(best, tree_of(diagram), tree_of(game.mount), diagram, game.mount)
   reading
 }
 
-fn Reading.note(edit self, best: Match, wanted: Tree, found: Tree) {
+// Each marked bone of the diagram has one piece of the mount, and is exact just if that's the very
+// bone. The marks go outward from the hips: a piece's host is taken for the host of its place.
+pub spec fn Reading.is_fair(self, diagram: [Move], moves: [Move]) -> Bool {
+  @fits.size == diagram.size + 1
+    and @places.size == moves.size + 1
+    and (every place, fit in @fits { (fit != :missing) == @places.any(it => it == place) })
+    and every piece in 0..@places.size {
+      if @places[piece] is some(place) {
+        place < @fits.size
+          and (@fits[place] == :exact) == (kind(diagram, place) == kind(moves, piece))
+          and @hangs_alike(piece, place, diagram, moves)
+          and every earlier in 0..piece { @places[earlier] != place }
+      }
+    }
+}
+
+spec fn Reading.hangs_alike(self, piece: Int, place: Int, diagram: [Move], moves: [Move]) -> Bool {
+  if piece == 0 or place == 0 { return piece == place }
+  0 <= host(moves, piece) < @places.size and @places[host(moves, piece)] == host(diagram, place)
+}
+
+spec fn kind(moves: [Move], piece: Int) -> Bone {
+  if 0 < piece <= moves.size { moves[piece - 1].bone } else { :hips }
+}
+
+spec fn host(moves: [Move], piece: Int) -> Size {
+  if 0 < piece <= moves.size { moves[piece - 1].socket.piece } else { 0 }
+}
+
+spec fn Reading.tally(self) -> Int {
+  3 * @fits.count(it => it == :exact) + @fits.count(it => it == :stand_in)
+}
+
+// The marks that `before` had are still there. Each new one is at `place` or `piece`, or else hangs
+// from another new one.
+spec fn Reading.grows_from(
+  self,
+  before: Reading,
+  place: Size,
+  piece: Size,
+  diagram: [Move],
+  moves: [Move],
+) -> Bool {
+  @fits.size == before.fits.size
+    and @places.size == before.places.size
+    and (every at in 0..@fits.size {
+      if @fits[at] != before.fits[at] {
+        before.fits[at] == :missing
+          and (at == place or before.fits.get(host(diagram, at)) == :missing)
+      }
+    })
+    and every at in 0..@places.size {
+      if @places[at] != before.places[at] {
+        before.places[at] is none
+          and (at == piece or before.places.get(host(moves, at)) is some(none))
+      }
+    }
+}
+
+// Marks the match of one branch of the diagram with one of the mount.
+fn Reading.note(edit self, best: Match, wanted: Tree, found: Tree, diagram: Mount, mount: Mount) {
+  proved require is_true_to(wanted, diagram.moves) and is_true_to(found, mount.moves)
+  proved require is_match(best, wanted, found)
+    and every move in diagram.moves { move.bone != :hips }
+  proved require @is_fair(diagram.moves, mount.moves)
+  proved require @fits[wanted.piece] == :missing and @places[found.piece] is none
+  proved require @hangs_alike(found.piece, wanted.piece, diagram.moves, mount.moves)
+  claim @is_fair(diagram.moves, mount.moves) and @score == old @score
+  claim @places[found.piece] == wanted.piece
+  claim @grows_from(old self, wanted.piece, found.piece, diagram.moves, mount.moves)
+  claim @tally()
+    == (old self).tally() + points(best, wanted, found) + (if wanted.piece == 0 { 3 } else { 0 })
+
   @fits[wanted.piece] = if wanted.bone == found.bone { :exact } else { :stand_in }
   @places[found.piece] = wanted.piece
+  spec start = @tally()
+  prove start
+    == (old self).tally() + worth(wanted.bone, found.bone) + (if wanted.piece == 0 { 3 } else { 0 })
   for row, partner in best.partners {
+    invariant @is_fair(diagram.moves, mount.moves) and @score == old @score
+    invariant @places[found.piece] == wanted.piece
+    invariant @grows_from(old self, wanted.piece, found.piece, diagram.moves, mount.moves)
+    invariant @tally() == start + branch_points(best, wanted, found, row)
+    invariant every later in row..wanted.branches.size {
+      @fits[wanted.branches[later].piece] == :missing
+    }
+
+    invariant every column, branch in found.branches {
+      @places[branch.piece] is none or best.partners[..row].has(column)
+    }
+
     if partner is some(column) {
-      @note(best.further[row], wanted.branches[row], found.branches[column])
+      prove every other, branch in found.branches {
+        host(mount.moves, branch.piece) == found.piece
+          and (other == column or branch.piece != found.branches[column].piece)
+      }
+
+      @note(best.further[row], wanted.branches[row], found.branches[column], diagram, mount)
     }
   }
 }
@@ -42,5 +145,12 @@ pub fn Reading.fit_of(self, piece: Size) -> Fit {
 
 // The part of the diagram that a piece of the mount is taken for. The hips aren't a part.
 pub fn Reading.part_of(self, piece: Size, parts: [Part]) -> Part? {
+  claim result
+    == if @places[piece] is some(place) and 0 < place <= parts.size {
+      parts[place - 1]
+    } else {
+      none
+    }
+
   parts.get((try @places[piece]) - 1)
 }
