@@ -1,6 +1,7 @@
 // Puts into words what a bone does for each theory.
 import ./bestiary { Part }
 import ./game { Game, Side, mover }
+import ./harm { harm_of }
 import ./matches { worth }
 import ./reading { Reading, reading_of }
 
@@ -22,20 +23,17 @@ fn use_of_latest(game: Game, side: Side) -> Text {
 }
 
 fn sabotage(game: Game, victim: Side) -> Text? {
-  (piece, creature) = (game.mount.moves.size, game.creature(victim))
-  (bone, parts, reading) = (game.mount.bone_at(piece), creature.parts(), reading_of(game, victim))
-  if bone.sockets == 0 and reading.places[piece] is some(place) and bones_beyond(place, parts) > 0 {
-    lost = bones_beyond(place, parts).with_noun("bone", "bones")
-    return "That stops the {creature.nickname}'s {parts[place - 1].role.name} {lost} short."
-  }
+  proved require not game.mount.moves.is_empty()
 
-  for at, part in parts {
-    if part.move.bone == bone and reading.fits[at + 1] != :exact and game.mount.left(bone) == 0 {
-      return "It was the last {bone.name}, and the {creature.nickname} still lacks one."
+  (creature, bone) = (game.creature(victim), game.mount.bone_at(game.mount.moves.size))
+  parts = creature.parts()
+  match try harm_of(game.mount, parts, reading_of(game, victim)) {
+    :cut_short(place) => {
+      lost = bones_beyond(place, parts).with_noun("bone", "bones")
+      "That stops the {creature.nickname}'s {parts[place - 1].role.name} {lost} short."
     }
+    :last_one => "It was the last {bone.name}, and the {creature.nickname} still lacks one."
   }
-
-  none
 }
 
 fn bones_beyond(piece: Size, parts: [Part]) -> Int {

@@ -1,4 +1,5 @@
-import ./helpers { played, put }
+import ./bestiary { Creature }
+import ./helpers { played, put, wandered }
 import ./mount { Move }
 
 fn said(moves: [Move]) -> Text? { remark(played(:periscope, :goose, moves), ["Ann", "Bo"]) }
@@ -20,6 +21,83 @@ test "a remark notices when the last of a bone that the other side lacks is take
     == "Bo added a ribcage to the Dread Goose's neck. "
       + "It was the last ribcage, and the Marsh Periscope still lacks one."
   expect said([put(:ribcage, 0, 0)]) == "Ann added a ribcage to the Marsh Periscope's body."
+}
+
+test "a dead end at a fork cuts off both of its prongs" {
+  // The Pickpocket's leg is whole, so the club is where its arm has a wishbone with two claws.
+  moves = [put(:ribcage, 0, 0), put(:thigh, 1, 0), put(:hoof, 2, 0), put(:thigh, 1, 1)]
+  expect remark(played(:periscope, :pincer, moves + [put(:club, 4, 0)]), ["Ann", "Bo"])
+    == "Ann added a club to the Marsh Periscope's leg. "
+      + "That stops the Pickpocket's arm 2 bones short."
+}
+
+test "the only skull is news as a dead end first, and otherwise as the last of its kind" {
+  expect said([put(:taper, 0, 0), put(:skull, 1, 0)])
+    == "Bo added a skull to the Dread Goose's tail. "
+      + "That stops the Marsh Periscope's neck 3 bones short."
+  expect said([put(:thigh, 0, 0), put(:skull, 1, 0)])
+    == "Bo added a skull to the Dread Goose's leg. "
+      + "It was the last skull, and the Marsh Periscope still lacks one."
+}
+
+test "the last of a bone is no news if the other side's diagram has none" {
+  expect said([put(:thigh, 0, 0), put(:shin, 1, 0), put(:skull, 2, 0)])
+    == "Ann added a skull that the Marsh Periscope has no place for."
+}
+
+// The slow model goes up from each bone of the diagram, where the code goes down.
+fn is_beyond(piece: Size, place: Size, diagram: [Move]) -> Bool {
+  var at = piece
+  while at > 0 {
+    at = diagram[at - 1].socket.piece
+    if at == place { return true }
+  }
+
+  false
+}
+
+// What should be said of the latest move's harm, after the sentence about its use.
+fn slow_harm(game: Game) -> Text {
+  (moves, victim) = (game.mount.moves, game.turn())
+  (creature, reading) = (game.creature(victim), reading_of(game, victim))
+  (bone, diagram) = (moves[moves.size - 1].bone, creature.diagram().moves)
+  pieces = List.filled_by(16, at => at + 1)
+  if reading.places[moves.size] is some(place) and bone.sockets == 0 {
+    lost = pieces.count(piece => is_beyond(piece, place, diagram))
+    role = creature.parts()[place - 1].role.name
+    if lost == 1 {
+      return " That stops the {creature.nickname}'s {role} 1 bone short."
+    }
+
+    if lost > 1 {
+      return " That stops the {creature.nickname}'s {role} {lost} bones short."
+    }
+  }
+
+  is_last = moves.count(it => it.bone == bone) == game.mount.packed.count(it => it == bone)
+  wanted = diagram.count(it => it.bone == bone)
+  found = pieces.count(it => diagram[it - 1].bone == bone and reading.fits[it] == :exact)
+  if is_last and found < wanted {
+    return " It was the last {bone.name}, and the {creature.nickname} still lacks one."
+  }
+
+  ""
+}
+
+test "after each move of a game, the remark names the mover and tells of just the harm done" (
+  one: Creature,
+  other: Creature,
+  picks: [u8; 24],
+) {
+  whole = wandered(one, other, picks)
+  for count in 1..=whole.mount.moves.size {
+    game = whole.rewound(count)
+    (use, harm) = (remark(game, ["Ann", "Bo"]) else "").cut('.')
+    name = if count % 2 == 1 { "Ann" } else { "Bo" }
+    expect use.starts_with("{name} added a {game.mount.moves[count - 1].bone.name} ")
+    expect use.contains(if count % 2 == 1 { one.nickname } else { other.nickname })
+    expect harm == slow_harm(game)
+  }
 }
 
 test "a bone may be of no use to the curator who added it" {
