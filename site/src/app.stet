@@ -8,9 +8,21 @@ import ./game { Side }
 import ./how_to_play { HowToPlay }
 import ./new_game { NewGame }
 import ./session
+import ./sitting { Sitting }
 import ./sound
 import ./stage { Stage }
 import ./theory_card { TheoryCard }
+
+// The game is only ever replaced by starting a new one, or by loading the saved one.
+claim never uses Sitting.new except [session.begin, session.restored]
+claim never uses Sitting.resumed except [session.restored]
+
+// Only their own controls start a new game or take a move back.
+claim never uses session.begin except [NewGame]
+claim never uses Sitting.take_back except [Masthead]
+
+// Nothing else writes to the saved game or the wall of beasts.
+claim never uses Storage.set except [session.save, sound.toggle]
 
 type Popup = new_game | collection | how_to_play
 

@@ -1,14 +1,14 @@
 // The game that's being played, the bone that's in hand, and the rival's turns.
 import storage
 import ./bones { Bone }
-import ./game { Game, Side }
+import ./game { Side }
 import ./layout { mounted_pose }
 import ./mount { Move }
 import ./offers { Offer, offers_for }
 import ./reading { Reading, reading_of }
 import ./record { Record, Seed, shelve }
-import ./rival { Rank }
 import ./setup { Setup }
+import ./sitting { Sitting }
 import ./sound
 
 // Each tab plays its own game, and the one that moved last is what a reload brings back.
@@ -16,21 +16,19 @@ live saved = storage.slot("game", Record {})
 live shelf = storage.slot("escaped", List<Record>())
 pub live escaped = @shelf.value
 
-pub var setup = @saved.value.setup
-pub var game = @saved.value.game()
-pub var held: Bone? = none
+var sitting = restored()
+pub live setup = @sitting.setup
+pub live game = @sitting.game
+live seed = @sitting.seed
+live intended = @sitting.intended
 
-// The rival's luck is fixed for a game, so taking a move back doesn't change its answer.
-var seed: Seed = @saved.found?.seed else fresh_seed()
+pub var held: Bone? = none
 
 // The move that the pointer or the focus is on, which the diagrams show before it's made.
 var aimed: Move? = none
 
 // The move that was given as a hint, until another bone is picked up.
 pub var hinted: Move? = none
-
-// The move that the rival is about to make.
-var intended: Move? = none
 
 pub live pose = mounted_pose(@game.mount)
 pub live winner = @game.winner()
@@ -64,18 +62,14 @@ pub fn aim(move: Move?) { @aimed = move }
 
 // A person's move.
 pub fn attach(move: Move) {
-  if @is_own_turn and play(move) { hold(none) }
+  if not @sitting.attach(move) { return }
+  note_move(move)
+  hold(none)
 }
 
-fn play(move: Move) -> Bool {
-  if not @game.play(@game.turn(), move) { return false }
-  @intended = none
+fn note_move(move: Move) {
   sound.knock(move.bone)
   save()
-
-  // A bone may be picked up during the rival's turn, and the rival may then use the last of them.
-  if @held is some(bone) and not can_pick(bone) { hold(none) }
-  true
 }
 
 task rival_plays {
@@ -83,42 +77,40 @@ task rival_plays {
   restart on @game, @seed
 
   await sleep(700ms)
-  rank = @setup.rival else return
-  move = rival.choose(@game, rank.replies, @seed + @game.mount.moves.size) else return
-  @intended = move
+  @sitting.think()
   await sleep(900ms)
-  _ = play(move)
+  note_move(@sitting.answer() else return)
+
+  // A bone may be picked up during the rival's turn, and the rival may then use the last of them.
+  if @held is some(bone) and not can_pick(bone) { hold(none) }
 }
 
 // Picks up the bone that the Director would, and aims it.
 pub fn hint() {
-  if not @is_own_turn { return }
-  move = rival.choose(@game, Rank.director.replies, @seed) else return
+  move = @sitting.hint() else return
   hold(move.bone)
   aim(move)
   @hinted = move
 }
 
 pub fn take_back() {
-  count = @setup.latest_own_move(@game) else return
-  go_to(@game.rewound(count))
-}
-
-pub fn begin(chosen: Setup) {
-  @setup = chosen
-  @seed = fresh_seed()
-  go_to(Game(chosen.first, chosen.second))
-}
-
-fn go_to(take position: Game) {
-  @game = position
-  @intended = none
+  if not @sitting.take_back() { return }
   hold(none)
   save()
 }
 
+pub fn begin(chosen: Setup) {
+  @sitting = Sitting(chosen, fresh_seed())
+  hold(none)
+  save()
+}
+
+fn restored() -> Sitting {
+  Sitting.resumed(@saved.found else return Sitting(Setup {}, fresh_seed()))
+}
+
 fn save() {
-  now = Record { setup: @setup, seed: @seed, moves: @game.mount.moves }
+  now = @sitting.record()
   @saved.set(now)
   if @winner is not none { @shelf.change(it => shelve(edit it, now)) }
 }

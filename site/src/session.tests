@@ -1,6 +1,8 @@
 import json
 import test_tabs { BrowserTab, css, open_tab, wait }
 import ./helpers { put, wandered }
+import ./game { Game }
+import ./rival { Rank }
 import ./steps { pick, prompt, wait_for_rival }
 
 with test_tabs

@@ -1,0 +1,123 @@
+// A game together with who is playing it. The page keeps its game in one of these, so whatever a
+// handler does to the game has to go through the methods here.
+import ./foresight { position_of }
+import ./game { Game, mover }
+import ./mount { Move }
+import ./record { Record, Seed, loads_as_it_was_saved }
+import ./rival { Rank }
+import ./setup { Setup }
+
+// The rival's luck is fixed by `seed`, so taking a move back doesn't change its answer. `intended`
+// is the move that the rival is about to make.
+pub type Sitting {
+  pub readonly setup: Setup,
+  pub readonly seed: Seed,
+  pub readonly game: Game,
+  pub readonly intended: Move?,
+}
+  claim @game.first == @setup.first and @game.second == @setup.second
+  // The rival only has a move in mind on its own turn, and it's a best one in this very position.
+  claim if @intended is some(move) {
+    @setup.rival is some(rank)
+      and @game.turn() == @setup.rival_side
+      and position_of(@game).is_best(move, rank.replies)
+  }
+  claim every method { @setup == old @setup and @seed == old @seed }
+  // On the rival's turn, the only bone that can be added is the one that it intended.
+  claim every method except [take_back] {
+    if (old self).is_rivals_side() and @game != old @game {
+      (old @intended) is some(move) and @has_added(move, old @game)
+    }
+  }
+  // Nothing moves for a person.
+  claim every method except [attach, take_back] {
+    if not (old self).is_rivals_side() { @game == old @game }
+  }
+
+spec fn Sitting.is_rivals_side(self) -> Bool {
+  @setup.rival is not none and @game.turn() == @setup.rival_side
+}
+
+spec fn Sitting.has_added(self, move: Move, before: Game) -> Bool {
+  @game.has_same_crate(before) and @game.mount.moves == before.mount.moves + [move]
+}
+
+pub fn Sitting.new(setup: Setup, seed: Seed) -> Sitting {
+  claim result.setup == setup and result.seed == seed and result.game.mount.moves.is_empty()
+
+  Sitting { setup, seed, game: Game(setup.first, setup.second), intended: none }
+}
+
+pub fn Sitting.resumed(record: Record) -> Sitting {
+  claim result.setup == record.setup and result.seed == record.seed and result.game == record.game()
+
+  Sitting { setup: record.setup, seed: record.seed, game: record.game(), intended: none }
+}
+
+pub fn Sitting.record(self) -> Record {
+  claim result.setup == @setup and result.seed == @seed and result.game() == @game
+
+  record = Record { setup: @setup, seed: @seed, moves: @game.mount.moves }
+  proof loads_as_it_was_saved(record, @game)
+  record
+}
+
+// A person's move. Returns false, and changes nothing, if it's the rival's turn or it isn't legal.
+pub fn Sitting.attach(edit self, move: Move) -> Bool {
+  claim result == (not (old self).is_rivals_side() and (old @game).mount.allows(move))
+  claim if result { @has_added(move, old @game) } else { identical(self, old self) }
+
+  not @setup.is_rival(@game.turn()) and @game.play(@game.turn(), move)
+}
+
+// The rival makes up its mind, if it's its turn and there's a move to make.
+pub fn Sitting.think(edit self) {
+  claim @game == old @game
+  claim (@intended is not none)
+    == (@is_rivals_side() and any move: Move { @game.mount.allows(move) })
+
+  if @setup.rival is some(rank) and @game.turn() == @setup.rival_side {
+    @intended = rival.choose(@game, rank.replies, @seed + @game.mount.moves.size)
+  }
+}
+
+// The rival makes the move that it intended, if any, which is returned.
+pub fn Sitting.answer(edit self) -> Move? {
+  claim result == old @intended and @intended is none
+  claim if result is some(move) { @has_added(move, old @game) } else { @game == old @game }
+
+  move = try @intended.take()
+  _ = @game.play(@game.turn(), move)
+  move
+}
+
+// A move that the Director might make in a person's place.
+pub fn Sitting.hint(self) -> Move? {
+  claim (result is not none)
+    == (not @is_rivals_side() and any move: Move { @game.mount.allows(move) })
+  claim if result is some(move) { position_of(@game).is_best(move, 2) }
+
+  if @setup.is_rival(@game.turn()) { return none }
+  rival.choose(@game, Rank.director.replies, @seed)
+}
+
+// Goes back to just before the latest move that a person made. Returns false if there's none.
+pub fn Sitting.take_back(edit self) -> Bool {
+  spec before = old @game.mount.moves
+  claim result == any at in 0..before.size { not @setup.is_rival(mover(at)) }
+  claim if not result { identical(self, old self) }
+
+  // It's that person's turn again in the same game, and no other move of theirs is lost.
+  claim if result {
+    @game.has_same_crate(old @game)
+      and @game.mount.moves.is_prefix_of(before)
+      and @game.mount.moves.size < before.size
+      and not @is_rivals_side()
+      and every at in @game.mount.moves.size + 1..before.size { @setup.is_rival(mover(at)) }
+  }
+
+  count = @setup.latest_own_move(@game) else return false
+  @intended = none
+  @game = @game.rewound(count)
+  true
+}
