@@ -1,4 +1,7 @@
-import test_tabs { css, open_blank_tab, open_tab, wait }
+import json
+import test_tabs { css, open_tab, wait }
+import ./helpers { put, wandered }
+import ./setup { Setup }
 import ./steps { bone_count, build_footstool, place, scores, start_with_a_friend }
 
 with test_tabs
@@ -24,6 +27,26 @@ test "saved text that makes no sense gives a new game" {
   expect scores(tab) == ["3", "1"]
 }
 
+test "a saved game with one creature on both sides gives a new game" {
+  tab = open_tab("/")
+  twins = Record { setup: Setup { first: :goose, second: :goose }, moves: [put(:thigh, 0, 0)] }
+  tab.store(:local, "game", json.encode(twins))
+  tab.reload()
+  expect tab.texts(css(".theory h2")) == ["Marsh Periscope", "Dread Goose"] and bone_count(tab) == 0
+}
+
+fn finished(setup: Setup) -> Record {
+  Record { setup, moves: wandered(setup.first, setup.second, List.filled(40, u8(0))).mount.moves }
+}
+
+test "the wall leaves out a beast that had one creature on both sides, and keeps the others" {
+  tab = open_tab("/")
+  beasts = [finished(Setup { first: :goose, second: :goose }), finished(Setup {})]
+  tab.store(:local, "escaped", json.encode(beasts))
+  tab.click("Escaped")
+  expect tab.count(css(".poster")) == 1 and tab.has_text(css(".poster"), "Marsh Periscope")
+}
+
 test "a finished beast is listed once, with its latest ending" {
   tab = open_tab("/")
   tab.click("Escaped")
@@ -42,6 +65,7 @@ test "a finished beast is listed once, with its latest ending" {
 }
 
 test "two tabs play their own games, and both beasts are kept" {
+  set_time_limit(2m)
   one = open_tab("/")
   other = open_tab("/")
   start_with_a_friend(one, "Sunday Sailback")

@@ -14,7 +14,7 @@ import ./sound
 // Each tab plays its own game, and the one that moved last is what a reload brings back.
 live saved = storage.slot("game", Record {})
 live shelf = storage.slot("escaped", List<Record>())
-pub live escaped = @shelf.value
+pub live escaped = @shelf.value.filter(it => it.setup.has_two_theories())
 
 var sitting = restored()
 pub live setup = @sitting.setup
@@ -106,7 +106,8 @@ pub fn begin(chosen: Setup) {
 }
 
 fn restored() -> Sitting {
-  Sitting.resumed(@saved.found else return Sitting(Setup {}, fresh_seed()))
+  if @saved.found is some(record) and Sitting.resumed(record) is some(resumed) { return resumed }
+  Sitting(Setup {}, fresh_seed())
 }
 
 fn save() {

@@ -11,6 +11,10 @@ pub data Setup {
   rival_side: Side = :second,
 }
 
+// The theories have to be incompatible. Saved text that has one creature twice is still read, since
+// a `where` here would lose the whole wall of beasts for the sake of one.
+pub fn Setup.has_two_theories(self) -> Bool { @first != @second }
+
 pub fn Setup.is_rival(self, side: Side) -> Bool { @rival is not none and side == @rival_side }
 
 pub fn Setup.name_of(self, side: Side) -> Text {
@@ -37,6 +41,11 @@ pub fn Setup.choose(edit self, side: Side, creature: Creature) {
 
 // Each player keeps their creature.
 pub fn Setup.swap_order(edit self) {
+  claim every side: Side {
+    @creature(side) == (old self).creature(side.other())
+      and @is_rival(side) == (old self).is_rival(side.other())
+  }
+
   (@first, @second) = (@second, @first)
   @rival_side = @rival_side.other()
 }

@@ -16,6 +16,8 @@ pub type Sitting {
   pub readonly intended: Move?,
 }
   claim @game.first == @setup.first and @game.second == @setup.second
+  // The two sides never have the same creature.
+  claim @game.first != @game.second
   // The rival only has a move in mind on its own turn, and it's a best one in this very position.
   claim if @intended is some(move) {
     @setup.rival is some(rank)
@@ -43,14 +45,19 @@ spec fn Sitting.has_added(self, move: Move, before: Game) -> Bool {
 }
 
 pub fn Sitting.new(setup: Setup, seed: Seed) -> Sitting {
+  require setup.first != setup.second
   claim result.setup == setup and result.seed == seed and result.game.mount.moves.is_empty()
 
   Sitting { setup, seed, game: Game(setup.first, setup.second), intended: none }
 }
 
-pub fn Sitting.resumed(record: Record) -> Sitting {
-  claim result.setup == record.setup and result.seed == record.seed and result.game == record.game()
+pub fn Sitting.resumed(record: Record) -> Sitting? {
+  claim (result is none) == (record.setup.first == record.setup.second)
+  claim if result is some(it) {
+    it.setup == record.setup and it.seed == record.seed and it.game == record.game()
+  }
 
+  if not record.setup.has_two_theories() { return none }
   Sitting { setup: record.setup, seed: record.seed, game: record.game(), intended: none }
 }
 
