@@ -1,0 +1,119 @@
+// Plays the page by random steps, beside a plain list of moves, and reads everything back.
+import json
+import random
+import test_tabs { BrowserTab, css, open_tab, wait }
+import ./bestiary { Creature }
+import ./bones { Bone }
+import ./game { Game, Side }
+import ./helpers { played, wandered }
+import ./reading { reading_of }
+import ./record { Record }
+import ./rival { Rank }
+import ./setup { Setup }
+import ./steps { bone_count, pick, scores }
+
+with test_tabs
+
+// The rival moves after 1.6 seconds, which is during the second pause.
+const pause_time = 900ms
+
+type Model { record: Record, pauses: Int = 0 }
+
+fn Model.game(self) -> Game {
+  played(@record.setup.first, @record.setup.second, @record.moves)
+}
+
+fn Model.is_rivals_turn(self) -> Bool {
+  @record.setup.rival is not none and @record.moves.size % 2 == Int(@record.setup.rival_side)
+}
+
+// Tries to make a move, whoever's turn it is.
+fn Model.grab(edit self, tab: BrowserTab, bone_pick: Size, socket_pick: Size) {
+  game = @game()
+  options = game.mount.options()
+  if options.is_empty() { return }
+  bone = options[bone_pick % options.size].bone
+  pick(tab, bone.label)
+  if @is_rivals_turn() {
+    expect tab.count(css(".tag")) == min(@pauses, 1)
+    if @pauses > 0 { tab.fire_event(css(".tag"), "click") }
+    pick(tab, bone.label)
+    return
+  }
+
+  moves = options.filter(move => move.bone == bone)
+  expect tab.texts(css(".tag text")) == moves.flat_map(
+    move => Side.all.map(side => "+{game.after(move).score(side) - game.score(side)}")
+  )
+  at = socket_pick % moves.size
+  tab.fire_event(css("#tag-{at}"), "click")
+  @record.moves.push(moves[at])
+}
+
+fn Model.pause(edit self) {
+  wait(pause_time)
+  rank = @record.setup.rival else return
+  if not @is_rivals_turn() { return }
+  move = rival.choose(@game(), rank.replies, @record.seed + @record.moves.size) else return
+  @pauses = (@pauses + 1) % 2
+  if @pauses == 0 { @record.moves.push(move) }
+}
+
+fn Model.take_back(edit self, tab: BrowserTab) {
+  var earlier = copy self
+  while earlier.record.moves.pop() is not none {
+    if not earlier.is_rivals_turn() {
+      tab.click("Take back")
+      self = Model { record: earlier.record }
+      return
+    }
+  }
+
+  expect tab.is_disabled("Take back")
+}
+
+fn Model.read_back(self, tab: BrowserTab) {
+  game = @game()
+  expect json.try_decode<Record>(tab.stored(:local, "game") else "") == @record
+  expect bone_count(tab) == @record.moves.size
+  expect scores(tab) == Side.all.map(side => "{game.score(side)}")
+  expect tab.texts(css(".compartment .left"))
+    == Bone.all.filter(bone => game.mount.packed.has(bone)).map(bone => "×{game.mount.left(bone)}")
+  for side in Side.all {
+    reading = reading_of(game, side)
+    expect tab.texts(css(".side-{side.name} .tally li")).map(it => it.cut(' ').0.to_int())
+      == [reading.count(:exact), reading.count(:stand_in), reading.count(:missing)]
+  }
+}
+
+test "whatever a person does while the rival thinks, the page shows and saves the game so far" {
+  set_time_limit(2m)
+  rank = each(none, some(Rank.intern), some(Rank.keeper), some(Rank.director))
+  rival_side = each(Side.first, Side.second)
+  seed = (rank?.replies else 3) * 2 + Int(rival_side)
+  var dice = random.new(seed)
+  [first, second] = dice.sample(Creature.all, 2) else panic("there are enough creatures")
+  setup = Setup { first, second, rival: rank, rival_side }
+  moves = wandered(first, second, dice.bytes(dice.below(8))).mount.moves
+  var model = Model { record: Record { setup, seed, moves } }
+
+  // With no sound, the simulated browser will do.
+  tab = open_tab("/")
+  tab.set_frame_rate(2)
+  tab.click("Mute")
+  tab.store(:local, "game", json.encode(model.record))
+  tab.reload()
+  for _ in 0..30 {
+    match dice.below(10) {
+      0..=3 => model.grab(tab, dice.below(100), dice.below(100))
+      4..=7 => model.pause()
+      8 => model.take_back(tab)
+      else => {
+        tab.reload()
+        model.pauses = 0
+      }
+    }
+
+    model.read_back(tab)
+  }
+}
