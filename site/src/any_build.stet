@@ -4,7 +4,7 @@ import ./any_order { is_copy, more_bones_never_hurt }
 import ./game { Game, Side }
 import ./matches { Match, is_best, is_score }
 import ./mount { Mount, Move }
-import ./tree { Tree, hangs_from, is_true_to }
+import ./tree { Tree, is_true_to }
 
 // Two games that have built the same skeleton give a creature the same score.
 pub proof fn the_build_does_not_matter(
@@ -139,8 +139,6 @@ proof fn trees_are_copies(one: Tree, other: Tree, small: [Move], large: [Move], 
       and is_copy(copied.further[row], one.branches[row], other.branches[column])
   } by {
     branch = one.branches[row]
-    prove hangs_from(small, branch.piece, one.piece)
-    prove hangs_from(large, homes[branch.piece], other.piece)
     if column_of(homes, branch.piece, other) is some(found) {
       trees_are_copies(branch, other.branches[found], small, large, homes)
     }

@@ -2,9 +2,8 @@
 // lets the rival try just one of them for each bone. Nothing here runs.
 import ./bones { Bone }
 import ./foresight { Position }
-import ./matches { is_score }
 import ./mount { Move, Socket }
-import ./tree { Tree, hangs_from, is_true_to }
+import ./tree { Tree, is_true_to }
 
 // The two put the same kind of bone on the same piece.
 pub spec fn are_alike(one: Move, other: Move) -> Bool {
@@ -78,8 +77,6 @@ proof fn twins_lead_alike(
   require are_twins(one, other, a, b)
   claim one.can_lead(lead, depth) == other.can_lead(lead, depth)
 
-  prove are_twins(other, one, a, b)
-
   twins_score_alike(one, other, a, b, lead)
   twins_score_alike(other, one, a, b, lead)
   if depth > 0 {
@@ -90,6 +87,7 @@ proof fn twins_lead_alike(
             == other.after(traded(move, a, b)).can_lead(1 - lead, depth - 1)
       }
     } by {
+      // A move in either twin is answered by the traded move in the other, and they stay twins.
       twins_move_alike(one, other, a, b, move)
       twins_lead_alike(one.after(move), other.after(traded(move, a, b)), a, b, 1 - lead, depth - 1)
     }
@@ -111,8 +109,6 @@ proof fn twins_move_alike(one: Position, other: Position, a: Socket, b: Socket, 
   require are_twins(one, other, a, b) and one.allows(move)
   claim other.allows(traded(move, a, b))
   claim are_twins(one.after(move), other.after(traded(move, a, b)), a, b)
-
-  prove other.moves == one.moves.map(it => traded(it, a, b))
 }
 
 proof fn twins_score_alike(one: Position, other: Position, a: Socket, b: Socket, lead: Int) {
@@ -124,21 +120,12 @@ proof fn twins_score_alike(one: Position, other: Position, a: Socket, b: Socket,
   } by {
     trees_ignore_sockets(tree, one.moves, other.moves)
   }
-
-  prove every score: Int {
-    (if is_score(score, one.mine, one.moves) { is_score(score, other.mine, other.moves) })
-      and if is_score(score, one.theirs, one.moves) { is_score(score, other.theirs, other.moves) }
-  }
 }
 
 proof fn trees_ignore_sockets(tree: Tree, one: [Move], other: [Move]) {
   require one.size == other.size and every at in 0..one.size { are_alike(one[at], other[at]) }
   require is_true_to(tree, one)
   claim is_true_to(tree, other)
-
-  prove every child: Size {
-    hangs_from(one, child, tree.piece) == hangs_from(other, child, tree.piece)
-  }
 
   prove every branch in tree.branches { is_true_to(branch, other) } by {
     trees_ignore_sockets(branch, one, other)

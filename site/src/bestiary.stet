@@ -25,10 +25,7 @@ pub fn Creature.parts(self) -> List<Part> {
   claim result.size == 16 and every part in result { part.move.bone != :hips }
 
   var parts = List<Part>()
-  all = chains(self)
-  for done, chain in all {
-    invariant parts.size == all[..done].sum(it => it.bones.size)
-
+  for chain in chains(self) {
     var socket = Socket { piece: chain.piece, slot: chain.slot }
     for (bone, angle) in chain.bones {
       parts.push(Part { move: Move { bone, socket }, role: chain.role, angle })

@@ -91,9 +91,8 @@ pub proof fn best_at_a_glance(
     >= passed_over.score(side) - passed_over.score(opponent)
 
   lead = passed_over.score(side) - passed_over.score(opponent)
-  prove chosen.turn() == opponent and passed_over.turn() == opponent
-  prove identical(position_of(chosen), position_of(game).after(best))
-  prove identical(position_of(passed_over), position_of(game).after(other))
+
+  // After either move, it's the opponent's lead that the definitions look at.
   lead_is_the_players(chosen, 1 - lead)
   lead_is_the_players(passed_over, 1 - lead)
   prove position_of(game).secures(other, lead, 0)
@@ -151,6 +150,8 @@ pub proof fn none_does_better(
   claim not now.secures(latest, max(best, value) + 1, replies)
 
   less_is_easier(now.after(latest), -max(best, value), -value, replies)
+
+  // An earlier move that fell short of `best + 1` falls short of any more.
   prove every move in earlier { not now.secures(move, max(best, value) + 1, replies) } by {
     less_is_easier(now.after(move), -max(best, value), -best, replies)
   }
@@ -175,6 +176,7 @@ pub proof fn is_the_best(now: Position, best: Move, value: Int, replies: Int) {
     if lead <= value {
       less_is_easier(now.after(best), 1 - value, 1 - lead, replies)
     } else {
+      // No move secures a lead as large as this.
       less_is_easier(now.after(other), 1 - lead, -value, replies)
     }
   }

@@ -40,10 +40,9 @@ pub fn choose(game: Game, replies: Size, seed: Int) -> Move? {
   var best = try moves.first()
   var floor = -unbounded
   for at, move in moves {
-    invariant -unbounded <= floor < unbounded and now.allows(best)
-    invariant if at > 0 { floor > -unbounded }
-    invariant if floor > -unbounded { now.secures(best, floor, replies) }
-    invariant every tried in moves[..at] { not now.secures(tried, floor + 1, replies) }
+    // The best move so far secures `floor`, and none that has been tried secures more.
+    invariant (if floor > -unbounded { now.secures(best, floor, replies) })
+      and every tried in moves[..at] { not now.secures(tried, floor + 1, replies) }
 
     value = -outlook(with_move(game.mount, move), theirs, mine, replies, -unbounded, -floor)
     proof none_does_better(now, moves[..at], move, floor, value, replies)
@@ -70,7 +69,8 @@ fn outlook(mount: Mount, mine: Tree, theirs: Tree, depth: Size, floor: Int, ceil
   var best = floor
   for at, move in moves {
     invariant floor <= best < ceiling and if at > 0 { best > -unbounded }
-    invariant if best > floor { best < unbounded and now.can_lead(best, depth) }
+
+    // None of the moves that have been tried secures more than `best`.
     invariant every tried in moves[..at] { not now.secures(tried, best + 1, depth - 1) }
 
     value = -outlook(with_move(mount, move), theirs, mine, depth - 1, -ceiling, -best)
@@ -121,12 +121,7 @@ fn distinct_options(mount: Mount) -> List<Move> {
   }
 
   var kept = List<Move>()
-  options = mount.options()
-  for done, move in options {
-    invariant every option in options[..done] {
-      any it in kept { are_alike(it, option) }
-    }
-
+  for move in mount.options() {
     match kept.find_where(it => it.bone == move.bone and it.socket.piece == move.socket.piece) {
       some(at) => if move.bone == :thigh { kept[at] = move }
       none => kept.push(move)

@@ -3,7 +3,7 @@
 import ./foresight { position_of }
 import ./game { Game, mover }
 import ./mount { Move }
-import ./record { Record, Seed, loads_as_it_was_saved }
+import ./record { Record, Seed }
 import ./rival { Rank }
 import ./setup { Setup }
 
@@ -64,9 +64,7 @@ pub fn Sitting.resumed(record: Record) -> Sitting? {
 pub fn Sitting.record(self) -> Record {
   claim result.setup == @setup and result.seed == @seed and result.game() == @game
 
-  record = Record { setup: @setup, seed: @seed, moves: @game.mount.moves }
-  proof loads_as_it_was_saved(record, @game)
-  record
+  Record { setup: @setup, seed: @seed, moves: @game.mount.moves }
 }
 
 // A person's move. Returns false, and changes nothing, if it's the rival's turn or it isn't legal.

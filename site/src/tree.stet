@@ -25,17 +25,13 @@ fn children(mount: Mount, piece: Size) -> List<Size> {
 
   var found = List<Size>()
   for at, move in mount.moves {
-    invariant every child: Size {
-      found.has(child) == (child <= at and hangs_from(mount.moves, child, piece))
-    }
-
     if move.socket.piece == piece { found.push(at + 1) }
   }
 
   found
 }
 
-pub spec fn hangs_from(moves: [Move], child: Int, piece: Int) -> Bool {
+spec fn hangs_from(moves: [Move], child: Int, piece: Int) -> Bool {
   0 < child <= moves.size and moves[child - 1].socket.piece == piece
 }
 
