@@ -32,6 +32,8 @@ The brief left the rest open, so these are the page's own choices.
   The match goes on beyond such a stand-in. A bone that has no place earns nothing.
 - Every creature has 16 bones besides its hips. The crate has as many of each kind as the creature
   that needs more, so either could be built.
+- The two theories are always different creatures. A saved game that has one on both sides gives way
+  to a new game, and the wall leaves such a beast out.
 - The game ends when nothing fits. A tie goes to whoever moved second, since the beast needs a label.
 - The Intern looks one move ahead, the Keeper two and the Director three. A hint is a move that the
   Director might make, which isn't always a winning one.
@@ -40,31 +42,78 @@ The brief left the rest open, so these are the page's own choices.
 
 ## What's proved
 
-These hold for every game, in any call that returns.
+These hold for every game, in any call that returns. `stet prove --list-claims` prints the claims.
 
-- The mount never has more of a kind of bone than the crate held. Each bone hangs from an earlier
-  one, in a socket that exists and fits it, and no socket holds two.
+**The mount**
+
+- Every diagram has 16 bones. The crate starts with as many of each kind as the diagram that shows
+  more, and the mount never has more of a kind than that.
+- Each bone hangs from an earlier one, in a socket that exists and fits it, and no socket holds two.
 - A move is accepted exactly when it's that side's turn, the bone is left, and the socket is free
   and fits. It adds that one bone and passes the turn. A refused move changes nothing.
 - The game is over exactly when there's no such move. It then has a winner, whose score is at least
   the other's, and the first curator never wins a tie.
-- The tree that's scored has just the mount's bones, joined as they are on the mount.
-- A score is the worth of a real match, and no match is worth more.
-- Two trees that differ only in the order of their branches score the same, and adding bones to a
-  tree never lowers its score.
-- The rival picks a legal move whenever there is one.
+
+**The scores**
+
+- The tree that's scored has just the mount's bones, joined as they are on the mount. A score is the
+  worth of a real match, and no match is worth more.
+- Two games in which the same bones hang from each other give a creature the same score, whatever
+  the order of the moves, the sockets that they used, or the side that the creature is on.
+- The score that's worked out for a theory's card is that same score. Its tally counts each of the
+  16 bones once, and adds up to the score at 3 for an exact bone and 1 for a stand-in. The marked
+  bones are a real match, and one is marked exact just when it's the very bone.
+- A bone is offered at every socket where it may go, and at no other. Each offer's gains are what
+  that move would add to the two scores, and neither is ever negative.
+
+**The rival, and sabotage**
+
+- It picks a legal move whenever there is one. As far ahead as it looks, no other legal move makes
+  sure of a larger lead against every reply, by the players' own scores for both theories. That
+  includes the moves that its search skips. A hint is such a move, looking three moves ahead.
+- A dead end is reported just when the other theory takes it for a bone that more should hang from,
+  and those bones are then missing. Otherwise the last of a bone is reported just when the crate has
+  no more and that theory still lacks one. Both go by the match that the theory's card shows, though
+  another may be worth as much.
+
+**What the page may do to the game**
+
+- A person's move is accepted exactly when it's legal and it isn't the rival's turn. On the rival's
+  turn, the only bone that can be added is a best one for its rank in that very position. It never
+  moves for a person.
+- Taking back goes to just before a person's latest move, in the same game, with the later bones
+  back in the crate.
+- A game's record reads back from JSON as it was, and replays to the same game. Any other record
+  replays up to its first illegal move.
+- The two sides never have the same creature. A record that has one twice is refused.
+- Adding a beast to the wall keeps the others in order, apart from the same game's earlier ending
+  and any beyond the 24th.
+- The compiler checks that only the sockets' tags and ghosts, and a drop, make a person's move, that
+  only the top bar takes one back, and that only the New game dialog or loading replaces the game.
+  Only the code that saves the game, and the mute button, write to the browser's storage.
+
+## What's checked as it runs
+
+A failure here would be a bug, and would end that click or move.
+
+- That a diagram fits together, each time that it's mounted. A test mounts all six.
+- That a lead in the rival's search is under 1,000 either way.
+- That the New game dialog hands over two different creatures.
 
 ## What's only tested
 
-- That a bone is worth 3 or 1. Scores are compared with sums done by hand, and with a search of
-  every match on small skeletons.
-- That the rival's move is the best that it can see. Each rank is compared with a plain search that
-  uses the players' own scores, on a few positions.
-- That building a skeleton in another order gives a tree that the proof about order applies to.
-- What's in the crate, the diagrams, taking back, and saving. A saved game is replayed through the
-  proved rules when it's loaded.
-- What the page shows: the scores, tallies, tags and remarks, the poses, the walk and the label, and
-  the controls by mouse, touch and keyboard.
+- That the views draw the numbers that were proved, on the right side. Some games are worked out by
+  hand. In eight more, random moves, waits, take-backs and reloads are compared with a plain list of
+  moves, and the scores, tallies, tags, crate and saved game are read back after each.
+- That the page saves after each change, loads what it saved, and puts a finished beast on the wall.
+- That the rival does take its turn, and that the Intern, the Keeper and the Director look one, two
+  and three moves ahead.
+- The words of a remark, and how many bones it says were cut off. They're compared with a plain
+  model after every move of generated games.
+- That the diagrams differ, so that no skeleton suits two theories.
+- The poses, the walk and the label, and the controls by mouse, touch and keyboard.
+
+Scores and the rival's moves are also compared with plain searches, in case a claim is itself wrong.
 
 How the drawings look was only judged by eye, and no test listens to the sound. Bones avoid each
 other where they can, but a crowded skeleton may still overlap itself.
@@ -76,8 +125,10 @@ It's all in site/src.
 | Files | What they have |
 |-|-|
 | bones, mount, bestiary, game | The rules |
-| tree, matches, pairing, likeness, any_order | The score, and its proofs |
-| rival, reading, remarks, offers, setup, record | What's worked out from a game |
+| tree, matches, pairing, likeness, any_order, any_build | The score, and its proofs |
+| rival, foresight, any_socket | The rival, what a best move is, and its proofs |
+| reading, harm, remarks, offers | What's worked out from a game |
+| setup, sitting, record | Who is playing, what each may do, and what's saved |
 | anatomy, shapes, pose, layout, interpretation, gait, camera, scene, point | Geometry |
 | session, viewing, dragging, sound | The page's state |
 | app, and the rest | The views |

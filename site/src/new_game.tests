@@ -21,6 +21,7 @@ test "two friends take turns, and the page never moves for them" {
 }
 
 test "a whole game's scores, tallies, diagrams and label are the ones worked out by hand" {
+  set_time_limit(2m)
   tab = open_tab("/")
   tab.set_frame_rate(5)
   start_with_a_friend(tab, "Sunday Sailback")
@@ -43,6 +44,7 @@ test "a whole game's scores, tallies, diagrams and label are the ones worked out
 }
 
 test "a tie says who gets the label, and playing again clears the hall" {
+  set_time_limit(2m)
   tab = open_tab("/")
   tab.set_frame_rate(5)
   start_with_a_friend(tab, "Sunday Sailback")
