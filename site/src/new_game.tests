@@ -20,6 +20,25 @@ test "two friends take turns, and the page never moves for them" {
   expect bone_count(tab) == 1 and scores(tab) == ["1", "3"]
 }
 
+test "the caption tells two friends the least that a dead end costs" {
+  tab = open_tab("/")
+  tab.set_frame_rate(5)
+  start_with_a_friend(tab, "Committee")
+  place(tab, "Spine", "the hips, socket 1")
+  place(tab, "Taper", "the hips, socket 2")
+  place(tab, "Hoof", "bone 2,")
+  place(tab, "Taper", "the hips, socket 3")
+  place(tab, "Hoof", "bone 4,")
+  place(tab, "Taper", "the hips, socket 4")
+  place(tab, "Ribcage", "bone 1,")
+  place(tab, "Club", "bone 6,")
+  expect scores(tab) == ["14", "16"]
+  expect tab.texts(css(".remark")) == [
+    "Prof. Rust added a club to the Committee's tail. "
+      + "That stops the Marsh Periscope's leg 1 bone short.",
+  ]
+}
+
 test "a whole game's scores, tallies, diagrams and label are the ones worked out by hand" {
   set_time_limit(2m)
   tab = open_tab("/")

@@ -45,6 +45,59 @@ test "the last of a bone is no news if the other side's diagram has none" {
     == "Ann added a skull that the Marsh Periscope has no place for."
 }
 
+fn said_by_friends(first: Creature, second: Creature, moves: [Move]) -> Text? {
+  remark(played(first, second, moves), ["Dr. Cobalt", "Prof. Rust"])
+}
+
+test "a dead end is no news if it does as well where nothing more should hang" {
+  // The taper and the club are as good a leg as they are a neck, however they were put there.
+  (one, other) = (each(0..4), each(0..4))
+  if one == other { return }
+  (taper, spine) = (put(:taper, 0, one), put(:spine, 0, other))
+  for moves in [[taper, spine, put(:club, 1, 0)], [spine, taper, put(:club, 2, 0)]] {
+    game = played(:committee, :periscope, moves)
+    expect game.score(:first) == 7 and game.score(:second) == 5
+    expect said_by_friends(:committee, :periscope, moves)
+      == "Dr. Cobalt added a club to the Committee's tail."
+  }
+}
+
+test "a dead end that does no harm may still be the last of its kind" {
+  moves = [put(:taper, 0, 0), put(:spine, 0, 1), put(:club, 1, 0)]
+  expect said_by_friends(:committee, :pincer, moves)
+    == "Dr. Cobalt added a club to the Committee's tail. "
+      + "It was the last club, and the Pickpocket still lacks one."
+}
+
+test "the last of a bone is no news if a best match has it just where it's wanted" {
+  moves = [put(:sail, 0, 0), put(:thigh, 1, 0), put(:ribcage, 0, 1)]
+  game = played(:mudlark, :goose, moves)
+  expect game.score(:first) == 7 and game.score(:second) == 5
+  expect said_by_friends(:mudlark, :goose, moves)
+    == "Dr. Cobalt added a ribcage to the Reluctant Mudlark's body."
+}
+
+test "a dead end is said to cost the least that any best match loses" {
+  moves = [
+    put(:spine, 0, 0), put(:taper, 0, 1), put(:hoof, 2, 0), put(:taper, 0, 2), put(:hoof, 4, 0),
+    put(:taper, 0, 3), put(:ribcage, 1, 0), put(:club, 6, 0),
+  ]
+  game = played(:periscope, :committee, moves)
+  expect game.score(:first) == 14 and game.score(:second) == 16
+  expect said_by_friends(:periscope, :committee, moves)
+    == "Prof. Rust added a club to the Committee's tail. "
+      + "That stops the Marsh Periscope's leg 1 bone short."
+}
+
+test "harm that every best match agrees on gets its warning" {
+  expect said_by_friends(:goose, :mudlark, [put(:thigh, 0, 0), put(:paddle, 1, 0)])
+    == "Prof. Rust added a paddle to the Reluctant Mudlark's leg. "
+      + "That stops the Dread Goose's leg 1 bone short."
+  expect said_by_friends(:mudlark, :committee, [put(:sail, 0, 0), put(:ribcage, 1, 0)])
+    == "Prof. Rust added a ribcage to the Committee's neck. "
+      + "It was the last ribcage, and the Reluctant Mudlark still lacks one."
+}
+
 // The slow model goes up from each bone of the diagram, where the code goes down.
 fn is_beyond(piece: Size, place: Size, diagram: [Move]) -> Bool {
   var at = piece
