@@ -1,7 +1,6 @@
 // Puts into words what a bone does for each theory.
-import ./bestiary { Part }
 import ./game { Game, Side, mover }
-import ./harm { harm_of }
+import ./harm { bones_beyond, harm_of }
 import ./matches { worth }
 import ./reading { Reading, reading_of }
 
@@ -27,22 +26,13 @@ fn sabotage(game: Game, victim: Side) -> Text? {
 
   (creature, bone) = (game.creature(victim), game.mount.bone_at(game.mount.moves.size))
   parts = creature.parts()
-  match try harm_of(game.mount, parts, reading_of(game, victim)) {
+  match try harm_of(game, victim) {
     :cut_short(place) => {
       lost = bones_beyond(place, parts).with_noun("bone", "bones")
       "That stops the {creature.nickname}'s {parts[place - 1].role.name} {lost} short."
     }
     :last_one => "It was the last {bone.name}, and the {creature.nickname} still lacks one."
   }
-}
-
-fn bones_beyond(piece: Size, parts: [Part]) -> Int {
-  var count = 0
-  for at, part in parts {
-    if part.move.socket.piece == piece { count += 1 + bones_beyond(at + 1, parts) }
-  }
-
-  count
 }
 
 // What each theory makes of one bone of the mount. `readings` are in the order of the sides.

@@ -109,32 +109,68 @@ fn is_beyond(piece: Size, place: Size, diagram: [Move]) -> Bool {
   false
 }
 
-// What should be said of the latest move's harm, after the sentence about its use.
-fn slow_harm(game: Game) -> Text {
-  (moves, victim) = (game.mount.moves, game.turn())
-  (creature, reading) = (game.creature(victim), reading_of(game, victim))
-  (bone, diagram) = (moves[moves.size - 1].bone, creature.diagram().moves)
-  pieces = List.filled_by(16, at => at + 1)
-  if reading.places[moves.size] is some(place) and bone.sockets == 0 {
-    lost = pieces.count(piece => is_beyond(piece, place, diagram))
-    role = creature.parts()[place - 1].role.name
-    if lost == 1 {
-      return " That stops the {creature.nickname}'s {role} 1 bone short."
-    }
+// A match gives each piece of the diagram its piece of the mount, if any. These are all that go on
+// from `begun`, apart from those that could be bettered by pairing one more bone.
+fn slow_matches(diagram: [Move], moves: [Move], begun: [Size?]) -> List<List<Size?>> {
+  wanted = diagram.get(begun.size - 1) else return [begun]
+  var matches = List<List<Size?>>(), free = 0
+  for at, found in moves {
+    if begun[wanted.socket.piece] != found.socket.piece or begun.has(at + 1) { continue }
+    free += 1
+    matches.append(slow_matches(diagram, moves, begun + [at + 1]))
+  }
 
-    if lost > 1 {
-      return " That stops the {creature.nickname}'s {role} {lost} bones short."
-    }
+  if free <= diagram[begun.size..].count(it => it.socket.piece == wanted.socket.piece) {
+    matches.append(slow_matches(diagram, moves, begun + [none]))
+  }
+
+  matches
+}
+
+fn slow_worth(pieces: [Size?], diagram: [Move], moves: [Move]) -> Int {
+  var total = 0
+  for at, wanted in diagram {
+    piece = pieces[at + 1] else continue
+    total += if moves[piece - 1].bone == wanted.bone { 3 } else { 1 }
+  }
+
+  total
+}
+
+// What may be said of the latest move's harm, after the sentence about its use. There's a choice
+// only where different parts tie for the smallest loss.
+fn slow_harms(game: Game) -> List<Text> {
+  (moves, victim) = (game.mount.moves, game.turn())
+  (creature, score) = (game.creature(victim), game.score(victim))
+  (bone, diagram) = (moves[moves.size - 1].bone, creature.diagram().moves)
+  best = slow_matches(diagram, moves, [0]).filter(it => slow_worth(it, diagram, moves) == score)
+  expect not best.is_empty()
+
+  pieces = List.filled_by(16, at => at + 1)
+  losses = best.map(it => {
+    place = it.find(moves.size) else return (0, Text(""))
+    lost = pieces.count(piece => is_beyond(piece, place, diagram))
+    (lost, Text(creature.parts()[place - 1].role.name))
+  })
+
+  if bone.sockets == 0 and losses.all(it => it.0 > 0) {
+    return losses.filter(it => losses.all(other => it.0 <= other.0)).map(((lost, role)) => {
+      bones = if lost == 1 { "bone" } else { "bones" }
+      " That stops the {creature.nickname}'s {role} {lost} {bones} short."
+    })
   }
 
   is_last = moves.count(it => it.bone == bone) == game.mount.packed.count(it => it == bone)
-  wanted = diagram.count(it => it.bone == bone)
-  found = pieces.count(it => diagram[it - 1].bone == bone and reading.fits[it] == :exact)
-  if is_last and found < wanted {
-    return " It was the last {bone.name}, and the {creature.nickname} still lacks one."
+  wanted = pieces.filter(place => diagram[place - 1].bone == bone)
+  is_lacking = best.all(it => {
+    not wanted.all(place => it[place] is some(piece) and moves[piece - 1].bone == bone)
+  })
+
+  if is_last and is_lacking {
+    return [" It was the last {bone.name}, and the {creature.nickname} still lacks one."]
   }
 
-  ""
+  [""]
 }
 
 test "after each move of a game, the remark names the mover and tells of just the harm done" (
@@ -149,7 +185,7 @@ test "after each move of a game, the remark names the mover and tells of just th
     name = if count % 2 == 1 { "Ann" } else { "Bo" }
     expect use.starts_with("{name} added a {game.mount.moves[count - 1].bone.name} ")
     expect use.contains(if count % 2 == 1 { one.nickname } else { other.nickname })
-    expect harm == slow_harm(game)
+    expect slow_harms(game).has(harm else panic("the first sentence has a full stop"))
   }
 }
 
