@@ -40,6 +40,18 @@ The brief left the rest open, so these are the page's own choices.
 - The creatures are the same size, but they aren't perfectly balanced. In trial games between equal
   rivals, the Dread Goose lost most often.
 
+After a move, the caption may warn of harm to the other theory. A best match is any match that's
+worth that theory's present score. A card shows one of them, but a warning goes by them all.
+
+- It warns of a dead end exactly when the new bone has no socket, and every best match takes it for
+  a bone that more should hang from. It names the smallest loss among those matches, with its part.
+  If different parts tie for that, it names any of them.
+- Otherwise it warns of the last bone exactly when the crate has no more of that kind, and every
+  best match leaves a bone of that kind in the diagram without an exact one.
+- Otherwise it gives no warning.
+
+A warning is about the skeleton as it stands, and later bones may change the best match.
+
 ## What's proved
 
 These hold for every game, in any call that returns. `stet prove --list-claims` prints the claims.
@@ -71,10 +83,10 @@ These hold for every game, in any call that returns. `stet prove --list-claims` 
 - It picks a legal move whenever there is one. As far ahead as it looks, no other legal move makes
   sure of a larger lead against every reply, by the players' own scores for both theories. That
   includes the moves that its search skips. A hint is such a move, looking three moves ahead.
-- A dead end is reported just when the other theory takes it for a bone that more should hang from,
-  and those bones are then missing. Otherwise the last of a bone is reported just when the crate has
-  no more and that theory still lacks one. Both go by the match that the theory's card shows, though
-  another may be worth as much.
+- Each warning is chosen exactly when its rule above says, going by every best match. So no match
+  that's worth as much contradicts it, and harm that they all agree on gets its warning.
+- For a dead end, some best match takes the bone for the place that's named, and then has nothing
+  beyond it. No best match has a smaller loss. Counting the bones in a loss is only tested.
 
 **What the page may do to the game**
 
@@ -108,8 +120,8 @@ A failure here would be a bug, and would end that click or move.
 - That the page saves after each change, loads what it saved, and puts a finished beast on the wall.
 - That the rival does take its turn, and that the Intern, the Keeper and the Director look one, two
   and three moves ahead.
-- The words of a remark, and how many bones it says were cut off. They're compared with a plain
-  model after every move of generated games.
+- The words of a remark, that it's about the other theory, and how many bones it says were cut off.
+  They're compared with a plain search for the best matches after every move of generated games.
 - That the diagrams differ, so that no skeleton suits two theories.
 - The poses, the walk and the label, and the controls by mouse, touch and keyboard.
 
@@ -127,7 +139,7 @@ It's all in site/src.
 | bones, mount, bestiary, game | The rules |
 | tree, matches, pairing, likeness, any_order, any_build | The score, and its proofs |
 | rival, foresight, any_socket | The rival, what a best move is, and its proofs |
-| reading, harm, remarks, offers | What's worked out from a game |
+| ties, reading, harm, remarks, offers | What's worked out from a game |
 | setup, sitting, record | Who is playing, what each may do, and what's saved |
 | anatomy, shapes, pose, layout, interpretation, gait, camera, scene, point | Geometry |
 | session, viewing, dragging, sound | The page's state |

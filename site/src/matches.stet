@@ -52,12 +52,22 @@ pub spec fn is_match(it: Match, diagram: Tree, skeleton: Tree) -> Bool {
 // The match takes this piece of the skeleton for this place in the diagram.
 pub spec fn takes(it: Match, diagram: Tree, skeleton: Tree, piece: Int, place: Int) -> Bool {
   (skeleton.piece == piece and diagram.piece == place)
-    or any row in 0..diagram.branches.size {
-      it.partners.get(row) is some(some(column))
-        and row < it.further.size
-        and column < skeleton.branches.size
-        and takes(it.further[row], diagram.branches[row], skeleton.branches[column], piece, place)
-    }
+    or any row in 0..diagram.branches.size { row_takes(it, diagram, skeleton, row, piece, place) }
+}
+
+pub spec fn row_takes(
+  it: Match,
+  diagram: Tree,
+  skeleton: Tree,
+  row: Int,
+  piece: Int,
+  place: Int,
+) -> Bool {
+  some(some(column)) = it.partners.get(row) else return false
+  0 <= row < diagram.branches.size
+    and row < it.further.size
+    and column < skeleton.branches.size
+    and takes(it.further[row], diagram.branches[row], skeleton.branches[column], piece, place)
 }
 
 pub spec fn points(it: Match, diagram: Tree, skeleton: Tree) -> Int {

@@ -2,8 +2,9 @@
 import ./bestiary { Part }
 import ./bones { Bone }
 import ./game { Game, Side }
-import ./matches { Match, branch_points, is_match, points, worth }
+import ./matches { Match, branch_points, is_best, is_match, points, row_takes, takes, worth }
 import ./mount { Mount, Move }
+import ./ties { agrees, best_matches, takes_alike }
 import ./tree { Tree, is_true_to, tree_of }
 
 pub type Fit = missing | stand_in | exact
@@ -21,16 +22,71 @@ pub fn reading_of(game: Game, side: Side) -> Reading {
   claim result.places[0] == 0
   claim result.is_fair(game.creature(side).parts().map(part => part.move), game.mount.moves)
 
-  best = game.best_match(side)
-  var reading = Reading {
-    score: best.score,
-    fits: List.filled(game.creature(side).parts().size + 1, Fit.missing),
-    places: List<Size?>.filled(game.mount.piece_count(), none),
+  reading_by(game.best_match(side), game.creature(side).diagram(), game.mount)
+}
+
+// A reading for each match that's worth the side's score.
+pub fn best_readings(game: Game, side: Side) -> List<Reading> {
+  spec wanted = game.diagram(side)
+  spec found = tree_of(game.mount)
+  claim result.size > 0
+  claim every reading in result {
+    reading.is_fair(game.creature(side).parts().map(part => part.move), game.mount.moves)
+      and any best: Match {
+        is_best(best, wanted, found) and reading.shows(best, wanted, found)
+      }
+  }
+
+  claim every best: Match {
+    if is_best(best, wanted, found) {
+      any reading in result { reading.shows(best, wanted, found) }
+    }
   }
 
   diagram = game.creature(side).diagram()
-  reading.note(best, tree_of(diagram), tree_of(game.mount), diagram, game.mount)
+  matches = best_matches(tree_of(diagram), tree_of(game.mount))
+  readings = matches.map(best => reading_by(best, diagram, game.mount))
+  prove every best: Match {
+    every at, it in matches {
+      if agrees(it, best) { readings[at].shows(best, wanted, found) }
+    }
+  } by {
+    prove every piece in 0..readings[at].places.size {
+      every place: Size {
+        takes(it, wanted, found, piece, place) == takes(best, wanted, found, piece, place)
+      }
+    } by {
+      takes_alike(it, best, wanted, found, piece, place)
+    }
+  }
+
+  readings
+}
+
+fn reading_by(best: Match, diagram: Mount, mount: Mount) -> Reading {
+  proved require is_best(best, tree_of(diagram), tree_of(mount))
+  proved require every move in diagram.moves { move.bone != :hips }
+  claim result.score == best.score and result.tally() == best.score + 3
+  claim result.places[0] == 0 and result.is_fair(diagram.moves, mount.moves)
+  claim result.shows(best, tree_of(diagram), tree_of(mount))
+
+  var reading = Reading {
+    score: best.score,
+    fits: List.filled(diagram.piece_count(), Fit.missing),
+    places: List<Size?>.filled(mount.piece_count(), none),
+  }
+
+  reading.note(best, tree_of(diagram), tree_of(mount), diagram, mount)
   reading
+}
+
+// Each piece of the mount is marked with just the place that this match takes it for.
+pub spec fn Reading.shows(self, it: Match, diagram: Tree, skeleton: Tree) -> Bool {
+  every piece in 0..@places.size {
+    every place: Size {
+      (@places[piece] == place) == takes(it, diagram, skeleton, piece, place)
+    }
+  }
 }
 
 // Each marked bone of the diagram has one piece of the mount, and is exact just if that's the very
@@ -105,6 +161,12 @@ fn Reading.note(edit self, best: Match, wanted: Tree, found: Tree, diagram: Moun
   claim @grows_from(old self, wanted.piece, found.piece, diagram.moves, mount.moves)
   claim @tally()
     == (old self).tally() + points(best, wanted, found) + (if wanted.piece == 0 { 3 } else { 0 })
+  claim every piece in 0..@places.size {
+    every place: Size {
+      (@places[piece] == place)
+        == ((old @places)[piece] == place or takes(best, wanted, found, piece, place))
+    }
+  }
 
   @fits[wanted.piece] = if wanted.bone == found.bone { :exact } else { :stand_in }
   @places[found.piece] = wanted.piece
@@ -122,6 +184,15 @@ fn Reading.note(edit self, best: Match, wanted: Tree, found: Tree, diagram: Moun
 
     invariant every column, branch in found.branches {
       @places[branch.piece] is none or best.partners[..row].has(column)
+    }
+
+    invariant every piece in 0..@places.size {
+      every place: Size {
+        (@places[piece] == place)
+          == ((old @places)[piece] == place
+            or (piece == found.piece and place == wanted.piece)
+            or any done in 0..row { row_takes(best, wanted, found, done, piece, place) })
+      }
     }
 
     if partner is some(column) {

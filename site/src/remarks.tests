@@ -32,9 +32,12 @@ test "a dead end at a fork cuts off both of its prongs" {
 }
 
 test "the only skull is news as a dead end first, and otherwise as the last of its kind" {
+  expect said([put(:ribcage, 0, 0), put(:spine, 1, 0), put(:taper, 2, 0), put(:skull, 3, 0)])
+    == "Bo added a skull to the Dread Goose's neck. "
+      + "That stops the Marsh Periscope's neck 1 bone short."
   expect said([put(:taper, 0, 0), put(:skull, 1, 0)])
     == "Bo added a skull to the Dread Goose's tail. "
-      + "That stops the Marsh Periscope's neck 3 bones short."
+      + "It was the last skull, and the Marsh Periscope still lacks one."
   expect said([put(:thigh, 0, 0), put(:skull, 1, 0)])
     == "Bo added a skull to the Dread Goose's leg. "
       + "It was the last skull, and the Marsh Periscope still lacks one."

@@ -1,5 +1,7 @@
 // All the matches that tie for the best score. likeness.stet finds just one, which is quicker.
-import ./matches { Match, branch_points, is_best, is_match, points, row_points, worth }
+import ./matches {
+  Match, branch_points, is_best, is_match, points, row_points, row_takes, takes, worth,
+}
 import ./pairing { is_one_to_one }
 import ./tree { Tree }
 
@@ -44,6 +46,34 @@ pub spec fn agrees(it: Match, other: Match) -> Bool {
           and row < other.further.size
           and agrees(it.further[row], other.further[row])
       }
+  }
+}
+
+pub proof fn takes_alike(
+  it: Match,
+  other: Match,
+  diagram: Tree,
+  skeleton: Tree,
+  piece: Int,
+  place: Int,
+) {
+  require is_match(it, diagram, skeleton) and agrees(it, other)
+  claim takes(it, diagram, skeleton, piece, place) == takes(other, diagram, skeleton, piece, place)
+
+  prove every row in 0..diagram.branches.size {
+    row_takes(it, diagram, skeleton, row, piece, place)
+      == row_takes(other, diagram, skeleton, row, piece, place)
+  } by {
+    if it.partners[row] is some(column) {
+      takes_alike(
+        it.further[row],
+        other.further[row],
+        diagram.branches[row],
+        skeleton.branches[column],
+        piece,
+        place,
+      )
+    }
   }
 }
 
