@@ -66,7 +66,10 @@ pub fn best_readings(game: Game, side: Side) -> List<Reading> {
 fn reading_by(best: Match, diagram: Mount, mount: Mount) -> Reading {
   proved require is_best(best, tree_of(diagram), tree_of(mount))
   proved require every move in diagram.moves { move.bone != :hips }
-  claim result.score == best.score and result.tally() == best.score + 3
+  claim result.score == best.score
+  claim 3 * result.count(:exact) + result.count(:stand_in) == best.score
+  claim result.count(:exact) + result.count(:stand_in) + result.count(:missing)
+    == diagram.moves.size
   claim result.places[0] == 0 and result.is_fair(diagram.moves, mount.moves)
   claim result.shows(best, tree_of(diagram), tree_of(mount))
 
@@ -199,6 +202,12 @@ fn Reading.note(edit self, best: Match, wanted: Tree, found: Tree, diagram: Moun
       prove every other, branch in found.branches {
         host(mount.moves, branch.piece) == found.piece
           and (other == column or branch.piece != found.branches[column].piece)
+      }
+
+      // No later branch of the diagram is this one or hangs from it, so none gets marked.
+      prove every later in row + 1..wanted.branches.size {
+        host(diagram.moves, wanted.branches[later].piece) == wanted.piece
+          and wanted.branches[later].piece != wanted.branches[row].piece
       }
 
       @note(best.further[row], wanted.branches[row], found.branches[column], diagram, mount)

@@ -10,16 +10,6 @@ pub fn best_matches(diagram: Tree, skeleton: Tree) -> List<Match> {
 
   begun = ways_to_begin(diagram, skeleton, diagram.branches.size)
   most = begun.map(it => it.score).max() else panic("a match may leave every branch out")
-  prove every it in begun {
-    is_match(it, diagram, skeleton)
-      and it.score == points(it, diagram, skeleton)
-      and it.score <= most
-  }
-
-  prove every other: Match {
-    if is_match(other, diagram, skeleton) { points(other, diagram, skeleton) <= most }
-  }
-
   begun.filter(it => it.score == most)
 }
 
@@ -93,7 +83,6 @@ fn ways_to_begin(diagram: Tree, skeleton: Tree, rows: Size) -> List<Match> {
   shorter = ways_to_begin(diagram, skeleton, rows - 1)
   var longer = List<Match>()
   for done, begun in shorter {
-    invariant every it in longer { is_begun(it, diagram, skeleton, rows) }
     invariant every other: Match {
       if is_match(other, diagram, skeleton)
           and any it in shorter[..done] { keeps_up(it, other, diagram, skeleton, rows - 1) } {
@@ -125,7 +114,6 @@ fn ways_on(begun: Match, tried: [List<Match>], diagram: Tree, skeleton: Tree) ->
 
   var ways = List<Match>()
   for column, ties in tried {
-    invariant every it in ways { is_begun(it, diagram, skeleton, row + 1) }
     invariant every other: Match {
       if is_match(other, diagram, skeleton)
           and keeps_up(begun, other, diagram, skeleton, row)
@@ -166,17 +154,11 @@ fn extended(begun: Match, partner: Size?, further: Match, diagram: Tree, skeleto
     }
   }
 
-  longer = Match {
+  Match {
     score: begun.score + further.score,
     partners: begun.partners + [partner],
     further: begun.further + [further],
   }
-
-  prove every rows in 0..=row {
-    branch_points(longer, diagram, skeleton, rows) == branch_points(begun, diagram, skeleton, rows)
-  }
-
-  longer
 }
 
 // It's a fair match of the diagram's first `rows` branches, and its score is what those earn.
