@@ -1,6 +1,7 @@
 import ./bestiary { Creature }
 import ./helpers { played, put, wandered }
 import ./mount { Move }
+import ./reading { best_readings }
 
 fn said(moves: [Move]) -> Text? { remark(played(:periscope, :goose, moves), ["Ann", "Bo"]) }
 
@@ -190,6 +191,18 @@ test "after each move of a game, the remark names the mover and tells of just th
     expect use.contains(if count % 2 == 1 { one.nickname } else { other.nickname })
     expect slow_harms(game).has(harm else panic("the first sentence has a full stop"))
   }
+}
+
+test "a crowded skeleton with 192 best matches gets the warning that the plain search gives" {
+  game = played(:goose, :mudlark, [
+    put(:thigh, 0, 1), put(:sail, 0, 2), put(:thigh, 0, 0), put(:wishbone, 1, 0), put(:beak, 3, 0),
+    put(:shin, 4, 1), put(:thigh, 0, 3), put(:paddle, 6, 0), put(:ribcage, 2, 0), put(:shin, 7, 0),
+    put(:shin, 4, 0), put(:paddle, 11, 0), put(:thigh, 9, 2), put(:wing, 10, 0), put(:taper, 9, 1),
+    put(:wing, 15, 0), put(:claw, 13, 0), put(:taper, 9, 0), put(:claw, 18, 0),
+  ])
+  expect best_readings(game, :second).size == 192
+  (_, harm) = (remark(game, ["Ann", "Bo"]) else "").cut('.')
+  expect slow_harms(game).has(harm else panic("the first sentence has a full stop"))
 }
 
 test "a bone may be of no use to the curator who added it" {
