@@ -110,6 +110,7 @@ A failure here would be a bug, and would end that click or move.
 
 - That a diagram fits together, each time that it's mounted. A test mounts all six.
 - That a lead in the rival's search is under 1,000 either way.
+- That the search for every best match finds at least one.
 - That the New game dialog hands over two different creatures.
 
 ## What's only tested
