@@ -31,9 +31,11 @@ pub fn harm_of(game: Game, victim: Side) -> Harm? {
 
   // Some best match takes it for the place that's named, and none loses fewer bones.
   claim if result is some(:cut_short(place)) {
-    0 < place <= shown.size and any best: Match {
-      is_best(best, diagram, skeleton) and takes(best, diagram, skeleton, latest, place)
-    }
+    0 < place <= shown.size
+      and (any part in shown { part.move.socket.piece == place })
+      and any best: Match {
+        is_best(best, diagram, skeleton) and takes(best, diagram, skeleton, latest, place)
+      }
   }
 
   claim if result is some(:cut_short(place)) {
