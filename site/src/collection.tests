@@ -78,3 +78,14 @@ test "two tabs play their own games, and both beasts are kept" {
   expect other.texts(css(".poster span")) == ["Dr. Cobalt won 16 to 14", "Dr. Cobalt won 16 to 12"]
   expect other.texts(css(".poster small")) == ["Not a Sunday Sailback", "Not a Dread Goose"]
 }
+
+test "a second tab that opens on the same game doesn't erase the first tab's beast" {
+  set_time_limit(2m)
+  one = open_tab("/")
+  start_with_a_friend(one, "Sunday Sailback")
+  other = open_tab("/")
+  build_footstool(one, ["Hoof", "Hoof", "Claw", "Club"])
+  build_footstool(other, ["Claw", "Claw", "Claw", "Claw"])
+  other.click("Escaped")
+  expect other.texts(css(".poster span")) == ["Prof. Rust won 16 to 12", "Dr. Cobalt won 16 to 14"]
+}
