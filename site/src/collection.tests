@@ -1,5 +1,7 @@
 import json
-import test_tabs { css, open_tab, wait }
+import random
+import test_tabs { BrowserTab, css, open_blank_tab, open_tab, wait }
+import ./bones { Bone }
 import ./helpers { put, wandered }
 import ./setup { Setup }
 import ./steps { bone_count, build_footstool, place, scores, start_with_a_friend }
@@ -88,4 +90,47 @@ test "a second tab that opens on the same game doesn't erase the first tab's bea
   build_footstool(other, ["Claw", "Claw", "Claw", "Claw"])
   other.click("Escaped")
   expect other.texts(css(".poster span")) == ["Prof. Rust won 16 to 12", "Dr. Cobalt won 16 to 14"]
+}
+
+// A tab whose game is one bone from its end. `ending` is that bone once it's attached, and
+// `taken_back` is the ending that this tab last took back.
+type Visitor { tab: BrowserTab, ending: Bone? = none, taken_back: Bone? = none }
+
+fn endings_on_the_wall(tab: BrowserTab) -> List<Bone> {
+  text = tab.stored(:local, "escaped") else return []
+  beasts = json.try_decode<List<Record>>(text) else panic("the wall can be read")
+  beasts.filter_map(it => it.moves.last()?.bone)
+}
+
+test "whatever three tabs do with one game, a beast only gives way to the tab that took it back" {
+  set_time_limit(2m)
+  var dice = random.new(each(0..4))
+  feet: List<Bone> = [:skull, :beak, :claw, :hoof, :wing]
+  moves =
+    List.filled_by(4, at => put(:thigh, 0, at)) + List.filled_by(3, at => put(:hoof, at + 1, 0))
+
+  // With no sound, the simulated browser will do.
+  first = open_blank_tab()
+  first.store(:local, "muted", "true")
+  first.store(:local, "game", json.encode(Record { setup: Setup { rival: none }, moves }))
+  first.visit("/")
+  var visitors = [first, open_tab("/"), open_tab("/")].map(tab => Visitor { tab })
+  var wall = List<Bone>(), saved: Bone? = none
+  for _ in 0..20 {
+    edit it = visitors[dice.below(3)]
+    if dice.below(5) == 0 {
+      it.tab.reload()
+      (it.ending, it.taken_back) = (saved, none)
+    } else if it.ending is not none {
+      it.tab.click("Take back")
+      (it.ending, it.taken_back, saved) = (none, it.ending, none)
+    } else {
+      foot = feet[dice.below(feet.size)]
+      place(it.tab, foot.label, "bone 4,")
+      (it.ending, saved) = (foot, foot)
+      wall = [foot] + wall.filter(other => other != foot and other != it.taken_back)
+    }
+
+    expect endings_on_the_wall(it.tab) == wall
+  }
 }
