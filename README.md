@@ -35,6 +35,10 @@ The brief left the rest open, so these are the page's own choices.
 - The two theories are always different creatures. A saved game that has one on both sides gives way
   to a new game, and the wall leaves such a beast out.
 - The game ends when nothing fits. A tie goes to whoever moved second, since the beast needs a label.
+- If you take back a finished game and finish it again, the new beast takes the old one's place on
+  the wall. With a reload in between, both are kept.
+- Each tab plays its own game, and keeps its own beasts on the one wall. A reload or a new tab gets
+  the game that was saved last, by whichever tab.
 - The Intern looks one move ahead, the Keeper two and the Director three. A hint is a move that the
   Director might make, which isn't always a winning one.
 - The creatures are the same size, but they aren't perfectly balanced. In trial games between equal
@@ -98,8 +102,8 @@ These hold for every game, in any call that returns. `stet prove --list-claims` 
 - A game's record reads back from JSON as it was, and replays to the same game. Any other record
   replays up to its first illegal move.
 - The two sides never have the same creature. A record that has one twice is refused.
-- Adding a beast to the wall keeps the others in order, apart from the same game's earlier ending
-  and any beyond the 24th.
+- Adding a beast to the wall keeps the others in order, apart from a copy of it, any beyond the
+  24th, and the ending that was last taken back since this game was begun or loaded.
 - The compiler checks that only the sockets' tags and ghosts, and a drop, make a person's move, that
   only the top bar takes one back, and that only the New game dialog or loading replaces the game.
   Only the code that saves the game, and the mute button, write to the browser's storage.

@@ -6,7 +6,7 @@ import ./setup { Setup }
 
 pub type Seed = Int where 0 <= it < 1_000_000_000
 
-// The seed is the rival's luck, and also tells one game from another.
+// The seed is the rival's luck. Several tabs may load one record, so it doesn't tell games apart.
 pub data Record { setup: Setup = Setup {}, seed: Seed = 0, moves: List<Move> = [] }
 pub Record is Json
 
@@ -40,15 +40,16 @@ pub proof fn reads_back(record: Record) {
 
 pub const shelf_size = 24
 
-// The finished beasts, latest first. A game that's finished again replaces its earlier ending.
-pub fn shelve(edit shelf: List<Record>, record: Record) {
+// The finished beasts, latest first and once each. `taken_back` is the ending that this one
+// replaces, if any.
+pub fn shelve(edit shelf: List<Record>, record: Record, taken_back: Record?) {
   claim 1 <= shelf.size <= shelf_size and shelf[0] == record
 
-  // The other games follow in their order, and only those that there's no room for are dropped.
-  spec others = (old shelf).filter(it => it.seed != record.seed)
+  // The other beasts follow in their order, and only those that there's no room for are dropped.
+  spec others = (old shelf).filter(it => it != record and it != taken_back)
   claim shelf[1..] == others[..min(others.size, shelf_size - 1)]
 
-  shelf.retain(other => other.seed != record.seed)
+  shelf.retain(other => other != record and other != taken_back)
   shelf.insert(0, record)
   shelf.truncate(shelf_size)
 }

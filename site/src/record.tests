@@ -7,8 +7,8 @@ test "a saved game stops at the first move that breaks a rule" {
 
 test "the shelf keeps the latest 24 games, once each" {
   var shelf = List<Record>()
-  for seed in 0..30 { shelve(edit shelf, Record { seed }) }
+  for seed in 0..30 { shelve(edit shelf, Record { seed }, none) }
   expect shelf.size == 24 and shelf[0].seed == 29 and shelf[23].seed == 6
-  shelve(edit shelf, Record { seed: 27, moves: [put(:thigh, 0, 0)] })
+  shelve(edit shelf, Record { seed: 27, moves: [put(:thigh, 0, 0)] }, Record { seed: 27 })
   expect shelf.size == 24 and shelf[..4].map(it => it.seed) == [27, 29, 28, 26]
 }

@@ -111,9 +111,9 @@ fn restored() -> Sitting {
 }
 
 fn save() {
-  now = @sitting.record()
+  (now, taken_back) = (@sitting.record(), @sitting.taken_back)
   @saved.set(now)
-  if @winner is not none { @shelf.change(it => shelve(edit it, now)) }
+  if @winner is not none { @shelf.change(it => shelve(edit it, now, taken_back)) }
 }
 
 fn fresh_seed() -> Seed { Random.below(1_000_000_000) }

@@ -8,12 +8,14 @@ import ./rival { Rank }
 import ./setup { Setup }
 
 // The rival's luck is fixed by `seed`, so taking a move back doesn't change its answer. `intended`
-// is the move that the rival is about to make.
+// is the move that the rival is about to make. `taken_back` is the latest ending that was undone in
+// this sitting. It isn't saved, since another tab would then load it as its own.
 pub type Sitting {
   pub readonly setup: Setup,
   pub readonly seed: Seed,
   pub readonly game: Game,
   pub readonly intended: Move?,
+  pub readonly taken_back: Record? = none,
 }
   claim @game.first == @setup.first and @game.second == @setup.second
   // The two sides never have the same creature.
@@ -25,6 +27,7 @@ pub type Sitting {
       and position_of(@game).is_best(move, rank.replies)
   }
   claim every method { @setup == old @setup and @seed == old @seed }
+  claim every method except [take_back] { @taken_back == old @taken_back }
   // On the rival's turn, the only bone that can be added is the one that it intended.
   claim every method except [take_back] {
     if (old self).is_rivals_side() and @game != old @game {
@@ -47,6 +50,7 @@ spec fn Sitting.has_added(self, move: Move, before: Game) -> Bool {
 pub fn Sitting.new(setup: Setup, seed: Seed) -> Sitting {
   require setup.first != setup.second
   claim result.setup == setup and result.seed == seed and result.game.mount.moves.is_empty()
+  claim result.taken_back is none
 
   Sitting { setup, seed, game: Game(setup.first, setup.second), intended: none }
 }
@@ -56,6 +60,8 @@ pub fn Sitting.resumed(record: Record) -> Sitting? {
   claim if result is some(it) {
     it.setup == record.setup and it.seed == record.seed and it.game == record.game()
   }
+
+  claim result?.taken_back is none
 
   if not record.setup.has_two_theories() { return none }
   Sitting { setup: record.setup, seed: record.seed, game: record.game(), intended: none }
@@ -121,7 +127,12 @@ pub fn Sitting.take_back(edit self) -> Bool {
       and every at in @game.mount.moves.size + 1..before.size { @setup.is_rival(mover(at)) }
   }
 
+  // Only a finished game's own ending is ever marked to be replaced on the wall.
+  claim @taken_back
+    == if result and (old @game).is_over() { (old self).record() } else { old @taken_back }
+
   count = @setup.latest_own_move(@game) else return false
+  if @game.is_over() { @taken_back = @record() }
   @intended = none
   @game = @game.rewound(count)
   true
