@@ -134,3 +134,10 @@ test "whatever three tabs do with one game, a beast only gives way to the tab th
     expect endings_on_the_wall(it.tab) == wall
   }
 }
+
+test "a full wall opens at its latest beast" {
+  tab = open_tab("/")
+  tab.store(:local, "escaped", json.encode(List.filled(24, finished(Setup {}))))
+  tab.click("Escaped")
+  expect tab.bounding_box(css(".poster:first-child")).y >= 0.0
+}
