@@ -104,6 +104,27 @@ test "the rules open and close" {
   expect tab.count(css("dialog")) == 0
 }
 
+test "every dialog opens at its heading with the focus in sight, however short the window" {
+  tab = open_tab("/")
+  tab.resize(360, 200)
+  var opened = 0
+  for at in 1..=tab.count(css(".masthead button")) {
+    button = css(".masthead button:nth-of-type({at})")
+    if tab.is_disabled(button) { continue }
+    tab.click(button)
+    if tab.count(css("dialog")) == 0 { continue }
+    opened += 1
+    for part in ["h2", ":focus"] {
+      box = tab.bounding_box(css("dialog {part}"))
+      expect 0.0 <= box.y and box.y + box.height <= 200.0
+    }
+
+    tab.press("escape")
+  }
+
+  expect opened == 3
+}
+
 test "a bone on the mount says what each theory takes it for" {
   tab = open_tab("/")
   place(tab, "Spine", "the hips, socket 1")
