@@ -7,7 +7,7 @@ import ./session
 
 pub view Collection(on.close) {
   <dialog.Dialog class="wide-dialog" aria-label="Escaped beasts" on.close={on.close()}>
-    <h2>"Last seen leaving the building"</h2>
+    <h2 tabindex="-1" autofocus>"Last seen leaving the building"</h2>
     if session.escaped.is_empty() {
       <p>"Nothing has escaped yet. Finish a skeleton, and its picture will hang here."</p>
     } else {

@@ -4,7 +4,7 @@ import ./matches { exact_points, stand_in_points }
 
 pub view HowToPlay(on.close) {
   <dialog.Dialog class="reading-dialog" aria-label="The rules" on.close={on.close()}>
-    <h2>"How to play"</h2>
+    <h2 tabindex="-1" autofocus>"How to play"</h2>
     <p>"The museum has one crate of bones, and two curators who can't agree on what it was."</p>
     <ol>
       <li>

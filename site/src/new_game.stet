@@ -32,6 +32,7 @@ pub view NewGame(on.close) {
             group="rival"
             label="The {rank.title}"
             is_chosen={@draft.rival == rank}
+            autofocus={session.setup.rival == rank}
             on.choose={@draft.rival = rank}
           >
             <strong>"The {rank.title}"</strong><small>{rank.manner}</small>
@@ -41,6 +42,7 @@ pub view NewGame(on.close) {
           group="rival"
           label="A friend"
           is_chosen={@draft.rival is none}
+          autofocus={session.setup.rival is none}
           on.choose={@draft.rival = none}
         >
           <strong>"A friend"</strong><small>"Takes turns at this screen"</small>
@@ -68,20 +70,21 @@ pub view NewGame(on.close) {
           "Swap who starts"
         </button>
         <button type="button" class="cancel" on.click={on.close()}>"Cancel"</button>
-        <button class="primary" autofocus>"Open the crate"</button>
+        <button class="primary">"Open the crate"</button>
       </footer>
     </form>
   </dialog.Dialog>
 }
 
 // A radio button that's drawn as a tile.
-view Choice(group: HtmlName, label: Str, is_chosen: Bool, on.choose, children: view()) {
+view Choice(group: HtmlName, label: Str, is_chosen: Bool, on.choose, children: view(), ...input) {
   <label class="choice">
     <input
       type="radio"
       name={group}
       aria-label={label}
       checked={is_chosen}
+      ...
       on.change={on.choose()}
     />
     children()

@@ -122,3 +122,12 @@ test "a new game drops the rival's unfinished move and the bone in hand" {
   wait(10s)
   expect bone_count(tab) == 0 and tab.count(css(".tag")) == 0
 }
+
+test "the dialog begins at the present opponent, where Enter opens the crate" {
+  tab = open_tab("/")
+  place(tab, "Spine", "the hips, socket 1")
+  tab.press_in("New game", "enter")
+  expect tab.is_focused("The Keeper")
+  tab.press("enter")
+  expect bone_count(tab) == 0 and tab.texts(css(".curator")) == ["You", "The Keeper"]
+}
