@@ -96,6 +96,15 @@ test "a move can be made with the keyboard alone" {
   expect scores(tab) == ["3", "3"] and tab.is_focused(css("#crate"))
 }
 
+test "holding Enter on a bone picks it up, and doesn't attach it" {
+  tab = open_tab("/")
+  tab.focus("Spine, 3 left")
+  tab.key_down("enter")
+  tab.key_repeat("enter")
+  tab.key_up("enter")
+  expect bone_count(tab) == 0 and tab.is_focused(tag("the hips, socket 1"))
+}
+
 test "the rules open and close" {
   tab = open_tab("/")
   tab.click("Rules")
