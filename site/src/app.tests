@@ -105,6 +105,35 @@ test "holding Enter on a bone picks it up, and doesn't attach it" {
   expect bone_count(tab) == 0 and tab.is_focused(tag("the hips, socket 1"))
 }
 
+test "a key that's held down on any control does nothing more as it repeats" {
+  set_time_limit(2m)
+  key = each("enter", "space")
+  tab = open_tab("/")
+  place(tab, "Thigh", "the hips, socket 1")
+  wait_for_rival()
+  saved = tab.stored(:local, "game")
+  pick(tab, "Taper")
+  var controls = List<Text>()
+  for _ in 0..tab.count(css("button:enabled, [role=button]")) + 1 {
+    tab.press("tab")
+    if tab.count(css(":focus")) == 1 { controls.push(tab.name_of(css(":focus"))) }
+  }
+
+  expect Set.of(controls).size == tab.count(css("button:enabled, [role=button]"))
+  for control in Set.of(controls) {
+    tab.store(:local, "game", saved)
+    tab.store(:local, "muted", none)
+    tab.reload()
+    pick(tab, "Taper")
+    tab.focus(control)
+    tab.key_down(key)
+    after_one_press = tab.screen()
+    tab.key_repeat(key)
+    expect tab.screen() == after_one_press
+    tab.key_up(key)
+  }
+}
+
 test "the rules open and close" {
   tab = open_tab("/")
   tab.click("Rules")
