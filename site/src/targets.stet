@@ -47,8 +47,8 @@ view Tag(offer: Offer, at: Point, id: HtmlName) {
     on.focus={session.aim(offer.move)}
     on.blur={session.aim(none)}
     on.click={session.attach(offer.move)}
-    on.keydown.enter.prevent={attach_by_key(offer)}
-    on.keydown.space.prevent={attach_by_key(offer)}
+    on.keydown.enter.prevent={attach_by_key(offer, event)}
+    on.keydown.space.prevent={attach_by_key(offer, event)}
     on.keydown.escape={Window.focus("crate")}
   >
     <path
@@ -66,7 +66,9 @@ view Tag(offer: Offer, at: Point, id: HtmlName) {
   </g>
 }
 
-fn attach_by_key(offer: Offer) {
+// The key that picked the bone up may still be down, so a repeat isn't a choice of socket.
+fn attach_by_key(offer: Offer, event: KeyEvent) {
+  if event.repeat { return }
   session.attach(offer.move)
   Window.focus("crate")
 }
