@@ -50,6 +50,16 @@ test "the bone in hand goes if the rival uses the last of them" {
   expect prompt(tab) == "Your move. Pick a bone from the crate."
 }
 
+test "a bone that the rival takes from under the pointer can't be dragged out" {
+  tab = resume(Record { moves: [put(:spine, 0, 0)] })
+  tab.hover("Ribcage, 1 left")
+  tab.pointer_down()
+  wait_for_rival()
+  tab.hover(css(".prompt"))
+  expect tab.is_disabled("Ribcage, 0 left")
+  expect prompt(tab) == "Your move. Pick a bone from the crate." and tab.count(css(".carried")) == 0
+}
+
 test "the mount shows each free socket's joint, and grays a bone that a theory has no place for" {
   moves = [put(:thigh, 0, 0), put(:shin, 1, 0), put(:claw, 2, 0), put(:taper, 0, 1)]
   tab = resume(Record { moves })
