@@ -24,6 +24,9 @@ live intended = @sitting.intended
 
 pub var held: Bone? = none
 
+// However it got there, the bone in hand is one that the crate still has, in a game that goes on.
+tested claim if @held is some(bone) { @game.mount.left(bone) > 0 and not @game.is_over() }
+
 // The move that the pointer or the focus is on, which the diagrams show before it's made.
 var aimed: Move? = none
 
