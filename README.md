@@ -123,6 +123,7 @@ A failure here would be a bug, and would end that click or move.
   hand. In eight more, random moves, waits, take-backs and reloads are compared with a plain list of
   moves, and the scores, tallies, tags, crate and saved game are read back after each.
 - That the page saves after each change, loads what it saved, and puts a finished beast on the wall.
+- That the bone in hand is one that the crate still has, after every event of every page test.
 - That the rival does take its turn, and that the Intern, the Keeper and the Director look one, two
   and three moves ahead.
 - The words of a remark, that it's about the other theory, and how many bones it says were cut off.

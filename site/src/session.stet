@@ -22,7 +22,9 @@ pub live game = @sitting.game
 live seed = @sitting.seed
 live intended = @sitting.intended
 
-pub var held: Bone? = none
+// A bone may be picked during the rival's turn, and the rival may then use the last of them.
+var picked: Bone? = none
+pub live held: Bone? = if @picked is some(bone) and can_pick(bone) { bone } else { none }
 
 // However it got there, the bone in hand is one that the crate still has, in a game that goes on.
 tested claim if @held is some(bone) { @game.mount.left(bone) > 0 and not @game.is_over() }
@@ -56,7 +58,7 @@ pub fn can_pick(bone: Bone) -> Bool { @winner is none and @game.mount.left(bone)
 
 pub fn hold(bone: Bone?) {
   if bone is not none { sound.allow() }
-  @held = bone
+  @picked = bone
   @hinted = none
   @aimed = none
 }
@@ -83,9 +85,6 @@ task rival_plays {
   @sitting.think()
   await sleep(900ms)
   note_move(@sitting.answer() else return)
-
-  // A bone may be picked up during the rival's turn, and the rival may then use the last of them.
-  if @held is some(bone) and not can_pick(bone) { hold(none) }
 }
 
 // Picks up the bone that the Director would, and aims it.

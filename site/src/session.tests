@@ -48,6 +48,8 @@ test "the bone in hand goes if the rival uses the last of them" {
   pick(tab, "Ribcage")
   wait_for_rival()
   expect prompt(tab) == "Your move. Pick a bone from the crate."
+  tab.click("Take back")
+  expect tab.is_enabled("Ribcage, 1 left") and tab.count(css(".tag")) == 0
 }
 
 test "a bone that the rival takes from under the pointer can't be dragged out" {
