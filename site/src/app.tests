@@ -172,6 +172,16 @@ test "a bone on the mount says what each theory takes it for" {
   expect tab.count(css(".skeleton [data-tip]")) == 0
 }
 
+test "the keyboard can ask what each theory takes a bone for" {
+  tab = open_tab("/")
+  place(tab, "Spine", "the hips, socket 1")
+  tab.press_in("Mute", "tab")
+  tab.press("right")
+  wait(400ms)
+  expect tab.texts(css("[role=tooltip]"))
+    == ["Spine. Marsh Periscope: tail, +3. Dread Goose: body, +1."]
+}
+
 test "muting is remembered" {
   tab = open_tab("/")
   tab.click("Mute")
