@@ -1,4 +1,5 @@
 import json
+import random
 import test_tabs { BrowserTab, css, open_tab, wait }
 import ./helpers { put, wandered }
 import ./game { Game }
@@ -60,6 +61,30 @@ test "a bone that the rival takes from under the pointer can't be dragged out" {
   tab.hover(css(".prompt"))
   expect tab.is_disabled("Ribcage, 0 left")
   expect prompt(tab) == "Your move. Pick a bone from the crate." and tab.count(css(".carried")) == 0
+}
+
+test "the keyboard reaches all that a tooltip tells the mouse, in any pose" {
+  set_time_limit(2m)
+  lens = each("As mounted", "As Marsh Periscope", "As Dread Goose")
+  moves = wandered(:periscope, :goose, random.new(lens.size).bytes(9)).mount.moves
+  tab = resume(Record { setup: Setup { rival: none }, moves })
+  tab.set_frame_rate(5)
+  tab.click(lens)
+  wait(1s)
+
+  // A diagram's tooltips only name its bones, as the crate does under the same drawings.
+  expect tab.count(css("[data-tip]")) == tab.count(css(".theory [data-tip]")) + moves.size + 1
+  tab.press_in("Mute", "tab")
+  for piece in 0..=moves.size {
+    wait(400ms)
+    tip = tab.attribute(css(".skeleton > :nth-child({piece + 1})"), "data-tip") else ""
+    expect tab.name_of(css(":focus")) == tip and tab.has_text(css("[role=tooltip]"), tip)
+    tab.press("right")
+  }
+
+  // The whole skeleton is one stop on the way to the crate.
+  tab.press("tab")
+  expect tab.is_focused("As mounted")
 }
 
 test "the mount shows each free socket's joint, and grays a bone that a theory has no place for" {
