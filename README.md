@@ -5,7 +5,8 @@ diagram of an invented creature. They take turns to attach a bone to one shared 
 finished beast walks out of the building under the winner's label.
 
 Pick a bone from the crate, and then a socket: click or tap both, drag with a mouse, or use Tab and
-Enter. Each socket's tag shows what both theories would gain. The buttons above the mount swing the
+Enter. Each socket's tag shows what both theories would gain. To see what each theory takes a mounted
+bone for, point at it, or Tab to the hips and use ← and →. The buttons above the mount swing the
 same bones round into the pose that either theory sees in them. **New game** has six creatures, three
 rivals, and a game for two people at one screen. The browser keeps the game in progress, and the
 last 24 beasts under **Escaped**.
@@ -151,7 +152,7 @@ It's all in site/src.
 | session, viewing, dragging, sound | The page's state |
 | app, and the rest | The views |
 
-The page uses Stet's look, icons, dialogs and tooltips. It leaves these parts:
+The page uses Stet's look, icons, dialogs, tooltips and list keys. It leaves these parts:
 
 - extra/undo, because a game is already a list of moves, and taking back has to work after a reload.
 - extra/zoomable, because the camera always fits the whole skeleton.

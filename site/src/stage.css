@@ -4,6 +4,8 @@
 .pin { fill: var(--side); stroke: var(--ivory); stroke-width: 1.5 }
 
 .latest { animation: arrive 1.2s ease-out }
+.skeleton > :global(g) { outline: none }
+.skeleton > :global(g:focus-visible) { --bone: var(--brass) }
 .stray { --bone: #8d8a80 }
 .imagined { opacity: 0.75; animation: appear 0.8s }
 .picture :global(.beast) { animation: awaken 1.2s }

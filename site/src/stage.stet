@@ -1,4 +1,5 @@
 // The picture of the hall, with the skeleton in it.
+import widgets/list_keys
 import ./anatomy { seat }
 import ./curators { Curator, Daydreams }
 import ./drawing { Beast, Flesh, JointMark, PlacedBone }
@@ -53,7 +54,8 @@ pub view Stage() {
   if not viewing.is_walking_out { <Lenses/> }
 }
 
-// The tooltips are off while a bone is in hand, since one could cover a socket's tag.
+// The tooltips are off while a bone is in hand, since one could cover a socket's tag. Tab stops at
+// the hips, and the arrow keys go through the bones in the order that they were attached.
 view Skeleton(placed: [Placed]) {
   live tips = List.filled_by(
     session.game.mount.piece_count(),
@@ -64,7 +66,13 @@ view Skeleton(placed: [Placed]) {
     for piece, it in placed key piece {
       <PlacedBone
         placed={it}
+        id="piece-{piece}"
+        role="img"
+        aria-label={@tips.get(piece)}
+        tabindex={if piece == 0 and session.held is none { 0 } else { -1 }}
         data-tip={if session.held is none { @tips.get(piece) } else { none }}
+        data-tip-keys={if piece == 0 and placed.size > 1 { "← →" } else { none }}
+        on.keydown={step_from(piece, placed.size, event)}
         class.latest={piece > 0 and piece == placed.size - 1}
         class.stray={
           viewing.lens is some(side) and session.reading(side).places.get(piece) is some(none)
@@ -72,6 +80,15 @@ view Skeleton(placed: [Placed]) {
       />
     }
   </g>
+}
+
+fn step_from(piece: Size, count: Size, event: KeyEvent) {
+  // Alt and an arrow is the browser's Back or Forward.
+  if event.alt or event.meta { return }
+  move = list_keys.move_for(event.key, :row) else return
+  next = list_keys.item_after(move, piece, count, :wrap, _ => true) else return
+  event.prevent_default()
+  Window.focus("piece-{next}")
 }
 
 // Each bone is pinned in the color of whoever attached it, and the free sockets are brass.
