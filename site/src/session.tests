@@ -98,3 +98,14 @@ test "the mount shows each free socket's joint, and grays a bone that a theory h
   tab.click("As Dread Goose")
   expect tab.count(css(".stray")) == 0
 }
+
+test "a hint's star isn't hidden by a neighboring tag" {
+  moves = [
+    put(:spine, 0, 0), put(:ribcage, 1, 0), put(:spine, 2, 0), put(:taper, 0, 1), put(:taper, 3, 0),
+    put(:club, 4, 0), put(:skull, 5, 0), put(:spine, 2, 1), put(:taper, 0, 2), put(:taper, 2, 2),
+  ]
+  tab = resume(Record { setup: Setup { second: :committee, rival: none }, moves })
+  tab.resize(390, 800)
+  tab.click("Hint")
+  expect not tab.bounding_box(css(".star")).overlaps(tab.bounding_box(css(".tag:not(.aimed)")))
+}
