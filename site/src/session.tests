@@ -109,3 +109,21 @@ test "a hint's star isn't hidden by a neighboring tag" {
   tab.click("Hint")
   expect not tab.bounding_box(css(".star")).overlaps(tab.bounding_box(css(".tag:not(.aimed)")))
 }
+
+// offers.tests has the test that the outlines keep clear of each other.
+test "all that a tag shows is inside its outline" {
+  set_time_limit(2m)
+  (count, width) = (each(0, 5, 10), each(390, 1280))
+  moves = wandered(:periscope, :goose, random.new(count).bytes(count)).mount.moves
+  tab = resume(Record { setup: Setup { rival: none }, moves })
+  tab.resize(width, 800)
+  tab.click("Hint")
+  expect tab.count(css(".tag .star")) == 1
+  for at in 0..tab.count(css(".tag")) {
+    outline = tab.bounding_box(css("#tag-{at} rect"))
+    for box in tab.bounding_boxes(css("#tag-{at} > :not(path)")) {
+      expect outline.x <= box.x and box.x + box.width <= outline.x + outline.width
+      expect outline.y <= box.y and box.y + box.height <= outline.y + outline.height
+    }
+  }
+}
