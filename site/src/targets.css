@@ -7,4 +7,4 @@
 .tag rect { fill: none; stroke: var(--ivory); stroke-width: 1.5 }
 .tag.aimed rect, .tag:focus-visible rect { stroke: var(--brass); stroke-width: 5 }
 .tag text { fill: white; font-size: 16px; font-weight: 700; text-anchor: middle }
-.tag .star { fill: #ffd666; stroke: #2b2116; stroke-width: 3; paint-order: stroke; font-size: 26px }
+.tag .star { fill: #ffd666; stroke: #2b2116; stroke-width: 3; paint-order: stroke; font-size: 21px }

@@ -32,6 +32,10 @@ view Ghost(offer: Offer) {
 // What an offer is worth to each side. This is also the button for the keyboard.
 view Tag(offer: Offer, at: Point, id: HtmlName) {
   (half, radius) = (tag_width / 2.0, tag_height / 2.0)
+  is_starred = session.hinted == offer.move
+
+  // Other tags keep clear only of the outline, so the numbers move apart to make room for a star.
+  apart = if is_starred { 20.0 } else { 15.5 }
 
   <g
     class="tag"
@@ -60,9 +64,9 @@ view Tag(offer: Offer, at: Point, id: HtmlName) {
       d="M0 {-radius}H{half - radius}a{radius} {radius} 0 0 1 0 {tag_height}H0Z"
     />
     <rect x={-half} y={-radius} width={tag_width} height={tag_height} rx={radius}/>
-    <text x={1.0 - half / 2.0} y="5.5">"+{offer.gains.first}"</text>
-    <text x={half / 2.0 - 2.0} y="5.5">"+{offer.gains.second}"</text>
-    if session.hinted == offer.move { <text class="star" y={-radius}>"★"</text> }
+    <text x={-apart} y="5.5">"+{offer.gains.first}"</text>
+    <text x={apart} y="5.5">"+{offer.gains.second}"</text>
+    if is_starred { <text class="star" y="7">"★"</text> }
   </g>
 }
 
