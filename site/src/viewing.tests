@@ -1,4 +1,8 @@
-import test_tabs { BrowserTab, css, open_tab, wait }
+import json
+import test_tabs { BrowserTab, css, open_blank_tab, open_tab, wait }
+import ./helpers { put }
+import ./record { Record }
+import ./setup { Setup }
 import ./steps {
   bone_count, build_footstool, pick, place, play_to_the_end, prompt, scores, start_with_a_friend,
   wait_for_rival,
@@ -80,4 +84,28 @@ test "someone who asks for less motion finds the beast already outside" {
   expect hall_position(tab) == "translate(-1230 0)"
   expect tab.texts(css(".placard .nickname")) == ["Marsh Periscope"]
   expect tab.count(css(".cheering.side-first")) == 1 and tab.count(css(".crushed.side-second")) == 1
+}
+
+// A game between friends whose last bone has just been attached.
+fn just_finished() -> BrowserTab {
+  moves =
+    List.filled_by(4, at => put(:thigh, 0, at)) + List.filled_by(3, at => put(:hoof, at + 1, 0))
+
+  // With no sound, the simulated browser will do.
+  tab = open_blank_tab()
+  tab.store(:local, "muted", "true")
+  tab.store(:local, "game", json.encode(Record { setup: Setup { rival: none }, moves }))
+  tab.visit("/")
+  tab.set_frame_rate(10)
+  place(tab, "Hoof", "bone 4,")
+  tab
+}
+
+test "a beast that's let out at once keeps its label" {
+  tab = just_finished()
+  tab.click("Let it walk")
+  wait(1400ms)
+  expect tab.count(css(".placard")) == 1
+  wait(300ms)
+  expect tab.count(css(".placard")) == 1
 }
