@@ -73,7 +73,7 @@ task finale {
   if @is_walking_out or session.game.mount.moves.is_empty() { look_through(none) }
   if session.winner is none { return }
   await sleep(1500ms)
-  walk_out()
+  if not @is_walking_out { walk_out() }
 }
 
 task follow_window {

@@ -110,18 +110,19 @@ test "a beast that's let out at once keeps its label" {
   expect tab.count(css(".placard")) == 1
 }
 
-test "however soon a walk begins, it goes on as one that was left to begin by itself" {
+test "however soon a walk begins, it goes on just as a later one does" {
   set_time_limit(2m)
   pause = each(0ms, 500ms, 1000ms, 1400ms)
-  alone = just_finished()
-  wait(1500ms + 4s)
-  expected = hall_position(alone)
-  expect expected != "translate(0 0)"
-  alone.close()
-
   tab = just_finished()
   wait(pause)
   tab.click("Let it walk")
   wait(4s)
-  expect hall_position(tab) == expected
+  reached = hall_position(tab)
+  expect reached != "translate(0 0)"
+
+  tab.click("Back to the mount")
+  wait(1s)
+  tab.click("Let it walk")
+  wait(4s)
+  expect hall_position(tab) == reached
 }
