@@ -126,3 +126,10 @@ test "however soon a walk begins, it goes on just as a later one does" {
   wait(4s)
   expect hall_position(tab) == reached
 }
+
+test "the buttons for the two longest names fit on a small phone" {
+  tab = open_tab("/")
+  tab.resize(320, 568)
+  start_with_a_friend(tab, "Reluctant Mudlark")
+  expect not tab.overflows_horizontally(css(".lenses"))
+}
