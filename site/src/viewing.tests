@@ -1,5 +1,6 @@
 import json
 import test_tabs { BrowserTab, css, open_blank_tab, open_tab, wait }
+import ./bestiary { Creature }
 import ./helpers { put }
 import ./record { Record }
 import ./setup { Setup }
@@ -132,4 +133,23 @@ test "the buttons for the two longest names fit on a small phone" {
   tab.resize(320, 568)
   start_with_a_friend(tab, "Reluctant Mudlark")
   expect not tab.overflows_horizontally(css(".lenses"))
+}
+
+test "no button or heading is cut off, for any creature at any width" {
+  set_time_limit(2m)
+  tab = open_tab("/")
+  longest = Creature.all.max_by(it => it.nickname.size) else panic("there are creatures")
+  for first in Creature.all.filter(it => it != longest) {
+    tab.store(:local, "game", json.encode(Record { setup: Setup { first, second: longest } }))
+    tab.reload()
+
+    // These are the narrowest widths of each layout, and some phones.
+    for width in [320, 340, 360, 390, 621, 861, 1001] {
+      tab.resize(width, 700)
+      expect not tab.overflows_horizontally(css("html, .masthead, .theory, .lenses, .crate"))
+      for box in tab.bounding_boxes(css("button, h1, h2")) {
+        expect 0.0 <= box.x and box.x + box.width <= F64(width)
+      }
+    }
+  }
 }
