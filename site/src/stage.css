@@ -31,5 +31,5 @@
 
 @media (max-width: 620px) {
   .lenses { top: 4px; left: 4px; max-width: calc(100% - 8px) }
-  .lenses button { padding: 5px 7px; font-size: 0.72rem }
+  .lenses button { padding: 5px min(7px, 1.4vw); font-size: min(0.72rem, 3.2vw) }
 }
