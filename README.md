@@ -19,6 +19,22 @@ only been tried in Chromium.
     stet prove
     stet release        # writes the site to site/dist
 
+## Questions for the owner
+
+The spec is silent on these. Each says what the page does today.
+
+- **Should a game in progress ever be lost without asking?** There's one saved game. Opening a new
+  crate replaces it, and so does a move in an old tab that's far behind. The page could ask first,
+  or keep a game for each tab.
+- **Should the wall keep every ending?** A beast gives way if you take it back and finish again, even
+  if you go back to the hips and build quite another. Keeping them all would let retries of one last
+  move push older beasts off the wall.
+- **Should the creatures be better balanced?** Two Keepers played each pairing ten times from either
+  chair. Of their 100 games each, the Sailback won 72, the Periscope 69, the Mudlark 56, the
+  Pickpocket 48, the Committee 38 and the Goose 17. Changing a diagram would rescore saved beasts.
+- **Should a card show the match that a warning names?** It shows any one best match. For 2 of the
+  147 dead ends in those games, it had the bone in another part than the caption named.
+
 ## The rules
 
 - The curators alternate. A bone goes in any free socket whose joint fits it, ball or peg.
@@ -42,8 +58,7 @@ The brief left the rest open, so these are the page's own choices.
   the game that was saved last, by whichever tab.
 - The Intern looks one move ahead, the Keeper two and the Director three. A hint is a move that the
   Director might make, which isn't always a winning one.
-- The creatures are the same size, but they aren't perfectly balanced. In trial games between equal
-  rivals, the Dread Goose lost most often.
+- The creatures are the same size, but they aren't evenly matched.
 
 After a move, the caption may warn of harm to the other theory. A best match is any match that's
 worth that theory's present score. A card shows one of them, but a warning goes by them all.
@@ -104,7 +119,8 @@ These hold for every game, in any call that returns. `stet prove --list-claims` 
   replays up to its first illegal move.
 - The two sides never have the same creature. A record that has one twice is refused.
 - Adding a beast to the wall keeps the others in order, apart from a copy of it, any beyond the
-  24th, and the ending that was last taken back since this game was begun or loaded.
+  24th, and the one ending that it replaces. A game only marks its own ending to be replaced, when
+  that's taken back. Handing that mark to the wall is only tested.
 - The compiler checks that only the sockets' tags and ghosts, and a drop, make a person's move, that
   only the top bar takes one back, and that only the New game dialog or loading replaces the game.
   Only the code that saves the game, and the mute button, write to the browser's storage.
@@ -116,6 +132,7 @@ A failure here would be a bug, and would end that click or move.
 - That a diagram fits together, each time that it's mounted. A test mounts all six.
 - That a lead in the rival's search is under 1,000 either way.
 - That the search for every best match finds at least one.
+- That the picture has room for every socket's tag.
 - That the New game dialog hands over two different creatures.
 
 ## What's only tested
@@ -124,6 +141,7 @@ A failure here would be a bug, and would end that click or move.
   hand. In eight more, random moves, waits, take-backs and reloads are compared with a plain list of
   moves, and the scores, tallies, tags, crate and saved game are read back after each.
 - That the page saves after each change, loads what it saved, and puts a finished beast on the wall.
+  Three tabs finish, take back and reload one game at random, beside a plain list of beasts.
 - That the bone in hand is one that the crate still has, after every event of every page test.
 - That the rival does take its turn, and that the Intern, the Keeper and the Director look one, two
   and three moves ahead.
@@ -131,6 +149,7 @@ A failure here would be a bug, and would end that click or move.
   They're compared with a plain search for the best matches after every move of generated games.
 - That the diagrams differ, so that no skeleton suits two theories.
 - The poses, the walk and the label, and the controls by mouse, touch and keyboard.
+- That tags don't hide each other, dialogs open at their tops, and buttons fit from 320 pixels up.
 
 Scores and the rival's moves are also compared with plain searches, in case a claim is itself wrong.
 
