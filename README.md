@@ -8,8 +8,9 @@ Pick a bone from the crate, and then a socket: click or tap both, drag with a mo
 Enter. Each socket's tag shows what both theories would gain. To see what each theory takes a mounted
 bone for, point at it, or Tab to the hips and use ← and →. The buttons above the mount swing the
 same bones round into the pose that either theory sees in them. **New game** has six creatures, three
-rivals, and a game for two people at one screen. The browser keeps the game in progress, and the
-last 24 beasts under **Escaped**.
+rivals, and a game for two people at one screen. When a game is over, **Play the return** lets each
+player argue the other theory. The browser keeps the game in progress, and under **Escaped** it keeps
+the standings and the last 24 beasts.
 
 It's written in Stet, and drawn in HTML and SVG. Stet's pages are experimental, and this one has
 only been tried in Chromium.
@@ -18,22 +19,6 @@ only been tried in Chromium.
     stet test           # the page tests need Chromium
     stet prove
     stet release        # writes the site to site/dist
-
-## Questions for the owner
-
-The spec is silent on these. Each says what the page does today.
-
-- **Should a game in progress ever be lost without asking?** There's one saved game. Opening a new
-  crate replaces it, and so does a move in an old tab that's far behind. The page could ask first,
-  or keep a game for each tab.
-- **Should the wall keep every ending?** A beast gives way if you take it back and finish again, even
-  if you go back to the hips and build quite another. Keeping them all would let retries of one last
-  move push older beasts off the wall.
-- **Should the creatures be better balanced?** Two Keepers played each pairing ten times from either
-  chair. Of their 100 games each, the Sailback won 72, the Periscope 69, the Mudlark 56, the
-  Pickpocket 48, the Committee 38 and the Goose 17. Changing a diagram would rescore saved beasts.
-- **Should a card show the match that a warning names?** It shows any one best match. For 2 of the
-  147 dead ends in those games, it had the bone in another part than the caption named.
 
 ## The rules
 
@@ -53,15 +38,18 @@ The brief left the rest open, so these are the page's own choices.
   to a new game, and the wall leaves such a beast out.
 - The game ends when nothing fits. A tie goes to whoever moved second, since the beast needs a label.
 - If you take back a finished game and finish it again, the new beast takes the old one's place on
-  the wall. With a reload in between, both are kept.
-- Each tab plays its own game, and keeps its own beasts on the one wall. A reload or a new tab gets
-  the game that was saved last, by whichever tab.
+  the wall, however different it is. With a reload in between, both are kept.
+- Each tab plays its own game, and keeps its own beasts on the one wall. There's one saved game, so
+  a reload or a new tab gets the game of whichever tab last moved, took back or began one.
+- Opening a new crate abandons an unfinished game or debate, which counts for nothing. New game warns
+  of that, except for a single game with bare hips. A move in an old tab gives no warning.
 - The Intern looks one move ahead, the Keeper two and the Director three. A hint is a move that the
   Director might make, which isn't always a winning one.
-- The creatures are the same size, but they aren't evenly matched.
+- The creatures are the same size, but they aren't evenly matched. A debate makes up for that.
 
 After a move, the caption may warn of harm to the other theory. A best match is any match that's
-worth that theory's present score. A card shows one of them, but a warning goes by them all.
+worth that theory's present score. A card shows any one of them, but a warning goes by them all, so
+the card may have the bone in another part than the warning names.
 
 - It warns of a dead end exactly when the new bone has no socket, and every best match takes it for
   a bone that more should hang from. It names the smallest loss among those matches, with its part.
@@ -71,6 +59,32 @@ worth that theory's present score. A card shows one of them, but a warning goes 
 - Otherwise it gives no warning.
 
 A warning is about the skeleton as it stands, and later bones may change the best match.
+
+### Debates
+
+A game and its return make a debate, in which each player has each theory once.
+
+- A finished game offers **Play the return**, unless it's itself a return. Each press begins a debate
+  of its own.
+- The return has the same opponent, bare hips and a full crate. The same creature starts, but the
+  players exchange creatures, so whoever moved second now starts.
+- Each player keeps their name, figure, color and place on the screen, and blue still comes first.
+  Each card also shows its player's first-game score and running total.
+- Each game has its own winner, tie rule, walk and beast. A player's total is the sum of their own
+  two scores. The larger total wins the debate, and equal totals draw it.
+- Take back goes no further than the start of the return. Nothing that's done in the return changes
+  the first game or its scores.
+- The standings have every tab's debates, against each rival and between Dr. Cobalt and Prof. Rust.
+  Single games don't count, and a debate stays there after its beasts have left the wall.
+- Only a debate's first finish counts, in whichever tab it comes, and that result never changes. A
+  later finish still walks out and hangs on the wall, and its caption says that it isn't counted.
+- A debate is "with help" once Hint or Take back has been used in either game, even before a reload.
+  It counts, and the standings say how many of the wins were with help.
+- Help in a return goes for every tab that has that return. Until then each tab plays its own game,
+  so help in a first game goes with the tab that had it, and with what that tab saves.
+- A reload brings back the return, its totals and whether there was help. If the saved first game is
+  damaged or unfinished, the return goes on as a single game, in the same colors.
+- In a new game, blue starts. During or after a return, New game suggests the first game's setup.
 
 ## What's proved
 
