@@ -4,7 +4,6 @@ import ./caption { Caption }
 import ./collection { Collection }
 import ./crate { Crate }
 import ./dragging
-import ./game { Side }
 import ./how_to_play { HowToPlay }
 import ./new_game { NewGame }
 import ./session
@@ -37,7 +36,7 @@ view Page() {
     on.pointermove={dragging.follow(event)}
   >
     <Masthead/>
-    for side in Side.all key side.name { <TheoryCard side={side}/> }
+    for side in session.setup.shown_sides() key side.name { <TheoryCard side={side}/> }
     <div class="stage"><Stage/><Caption on.play_again={@popup = :new_game}/></div>
     <Crate/>
     <dragging.CarriedBone/>

@@ -9,7 +9,7 @@ const opening = "One crate of bones, and two theories. Make the fossil look more
 pub view Caption(on.play_again) {
   live names = Side.all.map(side => session.setup.name_of(side))
 
-  <div class="caption side-{(session.winner else session.game.turn()).name}">
+  <div class="caption {session.setup.style_of(session.winner else session.game.turn())}">
     <div role="status">
       <p class="prompt">{prompt()}</p>
       <p class="remark">

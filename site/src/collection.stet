@@ -28,7 +28,7 @@ view Poster(record: Record) {
   (high, low) = (@game.score(side), @game.score(side.other()))
   margin = if high == low { "the tie at {high}" } else { "{high} to {low}" }
 
-  <li class="poster side-{side.name}">
+  <li class="poster {record.setup.style_of(side)}">
     <Portrait placed={theory_pose(@game, side).placed()}/>
     <strong>{@game.creature(side).nickname}</strong>
     <span>"{record.setup.name_of(side)} won {margin}"</span>

@@ -1,20 +1,21 @@
 // The two curators, who watch from either end of the hall, and what each of them imagines.
 import ./camera { Camera }
 import ./drawing { Flesh, PlacedBone }
-import ./game { Side }
 import ./pose { diagram_pose }
 import ./session
+import ./setup { Color }
 
-pub view Curator(side: Side) {
+pub view Curator(color: Color) {
+  live side = session.setup.side_of(color)
   live mood: HtmlName = match session.winner {
-    some(winner) => if winner == side { "cheering" } else { "crushed" }
-    none => if session.game.turn() == side { "pointing" } else { "waiting" }
+    some(winner) => if winner == @side { "cheering" } else { "crushed" }
+    none => if session.game.turn() == @side { "pointing" } else { "waiting" }
   }
 
-  // Each is drawn facing right, so the second is a mirror image.
+  // Each is drawn facing right, so the red one is a mirror image.
   <g
-    class="figure side-{side.name} {@mood}"
-    transform={if side == :first { "translate(-400 22)" } else { "translate(400 22) scale(-1 1)" }}
+    class="figure {color.style} {@mood}"
+    transform={if color == :blue { "translate(-400 22)" } else { "translate(400 22) scale(-1 1)" }}
     aria-hidden="true"
   >
     <ellipse class="shadow" rx="30" ry="5"/>
@@ -25,7 +26,7 @@ pub view Curator(side: Side) {
       <path class="collar" d="M2-104L14-100L10-80Z"/>
       <g class="head">
         <circle class="face" cx="3" cy="-119" r="15"/>
-        if side == :first {
+        if color == :blue {
           <path
             class="hair"
             d="M-12-113C-19-136 12-143 18-125Q2-130-3-116ZM-14-143a8 8 0 1 0 .1 0Z"
@@ -42,11 +43,11 @@ pub view Curator(side: Side) {
 
 // Before the first move, both creatures hover round the bare hips, back to back.
 pub view Daydreams(camera: Camera) {
-  for side in Side.all key side.name {
-    placed = diagram_pose(session.game.creature(side)).placed()
+  for color in Color.all key color.name {
+    placed = diagram_pose(session.game.creature(session.setup.side_of(color))).placed()
     <g
-      class="daydream side-{side.name}"
-      transform="{camera.transform()} scale({if side == :first { 1 } else { -1 }} 1)"
+      class="daydream {color.style}"
+      transform="{camera.transform()} scale({if color == :blue { 1 } else { -1 }} 1)"
     >
       <Flesh placed={placed}/>
       for piece, it in placed key piece { <PlacedBone placed={it}/> }

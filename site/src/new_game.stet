@@ -8,7 +8,8 @@ import ./rival { Rank }
 import ./session
 
 pub view NewGame(on.close) {
-  var draft = session.setup
+  // Blue starts a new game, so after a return this suggests the first game again.
+  var draft = if session.setup.starter == :blue { session.setup } else { session.setup.exchanged() }
 
   fn shuffle() {
     count = Creature.all.size

@@ -12,6 +12,10 @@ import ./pose { Placed }
 // What a move adds to the first side's score and to the second's.
 pub data Gains { first: Int, second: Int }
 
+pub fn Gains.for_side(self, side: Side) -> Int {
+  if side == :first { @first } else { @second }
+}
+
 pub fn gains_of(game: Game, move: Move) -> Gains {
   claim game.score(:first) + result.first == game.after(move).score(:first)
   claim game.score(:second) + result.second == game.after(move).score(:second)

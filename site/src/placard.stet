@@ -17,7 +17,7 @@ pub view Placard(side: Side, hips: Point, frame: Frame) {
   // It rides up and down with the hips.
   top = 14.0 + (hips.y - viewing.resting.camera.hips.y) / 2.0
 
-  <g class="placard side-{side.name}">
+  <g class="placard {session.setup.style_of(side)}">
     <path class="pole" d="M{hips.svg()}V{top + 20.0}"/>
     <g transform="translate({middle} {top}) scale({scale})">
       <rect class="board" x={-width / 2.0} width={width} height={height} rx="7"/>

@@ -35,10 +35,11 @@ fn sabotage(game: Game, victim: Side) -> Text? {
   }
 }
 
-// What each theory makes of one bone of the mount. `readings` are in the order of the sides.
-pub fn opinions(game: Game, readings: [Reading], piece: Size) -> Text {
+// What each theory makes of one bone of the mount. `readings` are in the order of the sides, and
+// `order` is the one to tell them in.
+pub fn opinions(game: Game, readings: [Reading], piece: Size, order: [Side] = Side.all) -> Text {
   if piece == 0 { return "Hips. Every match starts here." }
-  views = Side.all.map(side => {
+  views = order.map(side => {
     (creature, reading) = (game.creature(side), readings[Int(side)])
     part =
       reading.part_of(piece, creature.parts()) else return "{creature.nickname}: no place for it."

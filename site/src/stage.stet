@@ -3,12 +3,13 @@ import widgets/list_keys
 import ./anatomy { seat }
 import ./curators { Curator, Daydreams }
 import ./drawing { Beast, Flesh, JointMark, PlacedBone }
-import ./game { Side, mover }
+import ./game { mover }
 import ./hall { Hall, Street }
 import ./placard { Placard }
 import ./pose { Placed }
 import ./remarks { opinions }
 import ./session
+import ./setup { Color }
 import ./targets { Targets }
 import ./viewing
 
@@ -28,7 +29,7 @@ pub view Stage() {
       if viewing.is_walking_out { <Street distance={viewing.distance}/> }
       <g transform="translate({-viewing.distance} 0)">
         <Hall/>
-        for side in Side.all key side.name { <Curator side={side}/> }
+        for color in Color.all key color.name { <Curator color={color}/> }
       </g>
     </g>
     if viewing.is_daydreaming { <Daydreams camera={@camera}/> }
@@ -40,7 +41,7 @@ pub view Stage() {
     if viewing.is_alive and session.winner is some(side) {
       <Placard side={side} hips={@camera.hips} frame={@frame}/>
     }
-    <g class="side-{(viewing.lens else :first).name}" transform={@camera.transform()}>
+    <g class={session.setup.style_of(viewing.lens else :first)} transform={@camera.transform()}>
       if viewing.is_alive {
         <Beast placed={@placed}/>
       } else {
@@ -59,7 +60,7 @@ pub view Stage() {
 view Skeleton(placed: [Placed]) {
   live tips = List.filled_by(
     session.game.mount.piece_count(),
-    piece => opinions(session.game, session.readings, piece),
+    piece => opinions(session.game, session.readings, piece, order: session.setup.shown_sides()),
   )
 
   <g class="skeleton">
@@ -94,7 +95,7 @@ fn step_from(piece: Size, count: Size, event: KeyEvent) {
 // Each bone is pinned in the color of whoever attached it, and the free sockets are brass.
 view Joints(placed: [Placed]) {
   for at, it in placed[1..] key at {
-    <JointMark class="pin side-{mover(at).name}" joint={it.bone.plug} at={it.at}/>
+    <JointMark class="pin {session.setup.style_of(mover(at))}" joint={it.bone.plug} at={it.at}/>
   }
   for socket in session.game.mount.free_sockets() key (socket.piece, socket.slot) {
     host = placed.get(socket.piece) else continue
@@ -111,9 +112,9 @@ view Lenses() {
     <button class="plain" aria-pressed={viewing.lens is none} on.click={viewing.look_through(none)}>
       "As mounted"
     </button>
-    for side in Side.all key side.name {
+    for side in session.setup.shown_sides() key side.name {
       <button
-        class="plain side-{side.name}"
+        class="plain {session.setup.style_of(side)}"
         aria-pressed={viewing.lens == side}
         on.click={viewing.look_through(side)}
       >

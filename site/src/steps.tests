@@ -1,5 +1,17 @@
 // What the page tests do again and again.
-import test_tabs { BrowserTab, css, wait }
+import json
+import test_tabs { BrowserTab, css, open_blank_tab, wait }
+import ./record { Record }
+
+// A tab that has loaded this saved game. With no sound, the simulated browser will do.
+pub fn open_saved(record: Record) -> BrowserTab {
+  tab = open_blank_tab()
+  tab.store(:local, "muted", "true")
+  tab.store(:local, "game", json.encode(record))
+  tab.visit("/")
+  tab.set_frame_rate(2)
+  tab
+}
 
 pub fn scores(tab: BrowserTab) -> List<Text> { tab.texts(css(".score strong")) }
 

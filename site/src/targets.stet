@@ -64,8 +64,8 @@ view Tag(offer: Offer, at: Point, id: HtmlName) {
       d="M0 {-radius}H{half - radius}a{radius} {radius} 0 0 1 0 {tag_height}H0Z"
     />
     <rect x={-half} y={-radius} width={tag_width} height={tag_height} rx={radius}/>
-    <text x={-apart} y="5.5">"+{offer.gains.first}"</text>
-    <text x={apart} y="5.5">"+{offer.gains.second}"</text>
+    <text x={-apart} y="5.5">"+{offer.gains.for_side(session.setup.side_of(:blue))}"</text>
+    <text x={apart} y="5.5">"+{offer.gains.for_side(session.setup.side_of(:red))}"</text>
     if is_starred { <text class="star" y="7">"★"</text> }
   </g>
 }
@@ -81,8 +81,8 @@ fn describe(offer: Offer) -> Text {
   socket = offer.move.socket
   host = session.game.mount.bone_at(socket.piece)
   place = if socket.piece == 0 { "the hips" } else { "bone {socket.piece}, the {host.name}" }
+  gains = session.setup.shown_sides().map(side => "{session.game.creature(side).nickname} +{offer.gains.for_side(side)}")
   "Attach to {place}{if host.sockets > 1 { ", socket {socket.slot + 1}" } else { "" }}: "
-    + "{session.game.first.nickname} +{offer.gains.first}, "
-    + "{session.game.second.nickname} +{offer.gains.second}"
+    + gains.join(", ")
     + (if session.hinted == offer.move { " (starred)" } else { "" })
 }

@@ -17,7 +17,7 @@ pub view TheoryCard(side: Side) {
   }
 
   <section
-    class="theory side-{side.name}"
+    class="theory {session.setup.style_of(side)}"
     class.to-move={session.winner is none and session.game.turn() == side}
     aria-label="The theory of the {@creature.nickname}"
   >

@@ -1,0 +1,52 @@
+import test_tabs { css, wait }
+import ./record { Record }
+import ./steps { build_footstool, open_saved, pick, place, prompt, scores }
+
+const red_starts = Setup { second: :sailback, rival: none, starter: :red }
+
+test "when red starts, blue still has the first card, pose button, figure and daydream"
+    with test_tabs {
+  tab = open_saved(Record { setup: red_starts })
+  expect prompt(tab) == "Prof. Rust's move. Pick a bone from the crate."
+  expect tab.texts(css(".curator")) == ["Dr. Cobalt", "Prof. Rust"]
+  expect tab.texts(css(".theory.side-first h2")) == ["Sunday Sailback"]
+  expect tab.texts(css(".theory.side-second.to-move h2")) == ["Marsh Periscope"]
+  expect tab.texts(css(".lenses button"))
+    == ["As mounted", "As Sunday Sailback", "As Marsh Periscope"]
+  expect tab.texts(css(".lenses .side-first")) == ["As Sunday Sailback"]
+  expect tab.attribute(css(".figure.side-first.waiting"), "transform") == "translate(-400 22)"
+  expect tab.count(css(".figure.side-second.pointing, .caption.side-second")) == 2
+  expect tab.count(css(".daydream.side-first [data-bone=sail]")) == 3
+}
+
+test "when red starts, tags and tooltips put blue first, and a joint has its player's color"
+    with test_tabs {
+  tab = open_saved(Record { setup: red_starts })
+  pick(tab, "Spine")
+  expect tab.texts(css("#tag-0 text")) == ["+1", "+3"]
+  tab.click("Attach to the hips, socket 2: Sunday Sailback +1, Marsh Periscope +3")
+  expect scores(tab) == ["1", "3"]
+  expect tab.count(css(".pin.side-second")) == 1 and tab.count(css(".pin.side-first")) == 0
+  expect tab.is_visible("Prof. Rust added a spine to the Marsh Periscope's tail.")
+  expect tab.attribute(css(".skeleton [data-bone=spine]"), "data-tip")
+    == "Spine. Sunday Sailback: body, +1. Marsh Periscope: tail, +3."
+}
+
+test "when red starts and wins, the beast, its label and its poster are red" with test_tabs {
+  tab = open_saved(Record { setup: red_starts })
+  build_footstool(tab, ["Hoof", "Hoof", "Hoof", "Hoof"])
+  wait(5s)
+  expect tab.texts(css(".placard.side-second .credit")) == ["Identified by Prof. Rust"]
+  expect tab.count(css(".picture .side-second .beast")) == 1
+  expect tab.count(css(".cheering.side-second, .crushed.side-first")) == 2
+  tab.click("Escaped")
+  expect tab.texts(css(".poster.side-second span")) == ["Prof. Rust won 16 to 12"]
+}
+
+test "a new game begins with blue, whoever began this one" with test_tabs {
+  tab = open_saved(Record { setup: red_starts })
+  tab.click("New game")
+  expect tab.is_visible("Dr. Cobalt's theory, which moves first")
+  tab.click("Open the crate")
+  expect prompt(tab) == "Dr. Cobalt's move. Pick a bone from the crate."
+}
