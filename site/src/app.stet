@@ -13,13 +13,15 @@ import ./stage { Stage }
 import ./targets { Targets }
 import ./theory_card { TheoryCard }
 
-// The game is only ever replaced by starting a new one, or by loading the saved one.
+// The game is only ever replaced by starting a new one or its return, or by loading the saved one.
 claim never uses Sitting.new except [session.begin, session.restored]
+claim never uses Sitting.returned except [session.begin_return]
 claim never uses Sitting.resumed except [session.restored]
 
-// Only their own controls make a person's move, start a new game or take a move back.
+// Only their own controls make a person's move, start a new game or a return, or take a move back.
 claim never uses Sitting.attach except [Targets, dragging.drop]
 claim never uses session.begin except [NewGame]
+claim never uses session.begin_return except [Caption]
 claim never uses Sitting.take_back except [Masthead]
 
 // Nothing else writes to the saved game or the wall of beasts.

@@ -35,7 +35,18 @@ view Afterward(on.play_again) {
     } else {
       <button on.click={viewing.walk_out()}>"Let it walk"</button>
     }
-    <button class="primary" on.click={on.play_again()}>"Play again"</button>
+    <button class.primary={not session.offers_return} on.click={on.play_again()}>"Play again"</button>
+    if session.offers_return {
+      <button
+        class="primary"
+        on.click={
+          session.begin_return()
+          Window.focus("crate")
+        }
+      >
+        "Play the return"
+      </button>
+    }
   </div>
 }
 

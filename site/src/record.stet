@@ -1,5 +1,6 @@
 // A game as it's saved: only how it was set up, and its moves.
 import json { Json }
+import ./debate { Debate }
 import ./game { Game }
 import ./mount { Move }
 import ./setup { Setup }
@@ -7,8 +8,29 @@ import ./setup { Setup }
 pub type Seed = Int where 0 <= it < 1_000_000_000
 
 // The seed is the rival's luck. Several tabs may load one record, so it doesn't tell games apart.
-pub data Record { setup: Setup = Setup {}, seed: Seed = 0, moves: List<Move> = [] }
+// Only a return has a `first_game`.
+pub data Record {
+  setup: Setup = Setup {},
+  seed: Seed = 0,
+  moves: List<Move> = [],
+  first_game: FirstGame? = none,
+}
+
 pub Record is Json
+
+// Its creatures and its players aren't saved, since they follow from the return's.
+pub data FirstGame { debate_id: Text, moves: List<Move> }
+
+// A record without its first game, whose text is then skipped.
+data Single { setup: Setup = Setup {}, seed: Seed = 0, moves: List<Move> = [] }
+Single is Json
+
+// A first game that can't be read doesn't take the return with it.
+pub fn read_record(text: Str) -> Record? {
+  if json.try_decode<Record>(text) is some(record) { return record }
+  Single { setup, seed, moves } = try json.try_decode<Single>(text)
+  Record { setup, seed, moves }
+}
 
 // Saved text could have been written by anyone, so the moves go through the rules again.
 pub fn Record.game(self) -> Game {
@@ -27,6 +49,20 @@ pub fn Record.game(self) -> Game {
   game
 }
 
+// The debate that this is the return of, if its first game is all legal and is played to the end.
+pub fn Record.debate(self) -> Debate? {
+  claim if result is some(it) {
+    @first_game == FirstGame { debate_id: it.id, moves: it.first_game.mount.moves }
+      and it.first_game.first == @setup.first
+      and it.first_game.second == @setup.second
+  }
+
+  saved = try @first_game
+  game = Record { setup: @setup, moves: saved.moves, first_game: none }.game()
+  if game.mount.moves != saved.moves { return none }
+  Debate.after(game, saved.debate_id)
+}
+
 // A game that's saved comes back just as it was, with the same bones in its crate.
 pub proof fn loads_as_it_was_saved(record: Record, game: Game) {
   require record.setup.first == game.first and record.setup.second == game.second
@@ -36,6 +72,7 @@ pub proof fn loads_as_it_was_saved(record: Record, game: Game) {
 
 pub proof fn reads_back(record: Record) {
   claim json.try_decode<Record>(json.encode(record)) == record
+  claim read_record(json.encode(record)) == record
 }
 
 pub const shelf_size = 24

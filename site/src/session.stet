@@ -1,4 +1,5 @@
 // The game that's being played, the bone that's in hand, and the rival's turns.
+import page
 import storage
 import ./bones { Bone }
 import ./game { Side }
@@ -6,19 +7,21 @@ import ./layout { mounted_pose }
 import ./mount { Move }
 import ./offers { Offer, offers_for }
 import ./reading { Reading, reading_of }
-import ./record { Record, Seed, shelve }
+import ./record { Record, Seed, read_record, shelve }
 import ./setup { Setup }
 import ./sitting { Sitting }
 import ./sound
 
 // Each tab plays its own game, and the one that moved last is what a reload brings back.
-live saved = storage.slot("game", Record {})
+live saved = storage.slot("game", Record {}, from_text: read_record)
 live shelf = storage.slot("escaped", List<Record>())
 pub live escaped = @shelf.value.filter(it => it.setup.has_two_theories())
 
 var sitting = restored()
 pub live setup = @sitting.setup
 pub live game = @sitting.game
+pub live debate = @sitting.debate
+pub live offers_return = @sitting.offers_return()
 live seed = @sitting.seed
 live intended = @sitting.intended
 
@@ -103,6 +106,12 @@ pub fn take_back() {
 
 pub fn begin(chosen: Setup) {
   @sitting = Sitting(chosen, fresh_seed())
+  hold(none)
+  save()
+}
+
+pub fn begin_return() {
+  @sitting = @sitting.returned(page.uuid(), fresh_seed()) else return
   hold(none)
   save()
 }

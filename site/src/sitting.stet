@@ -1,21 +1,24 @@
 // A game together with who is playing it. The page keeps its game in one of these, so whatever a
 // handler does to the game has to go through the methods here.
+import ./debate { Debate }
 import ./foresight { position_of }
 import ./game { Game, mover }
 import ./mount { Move }
-import ./record { Record, Seed }
+import ./record { FirstGame, Record, Seed }
 import ./rival { Rank }
 import ./setup { Setup }
 
 // The rival's luck is fixed by `seed`, so taking a move back doesn't change its answer. `intended`
 // is the move that the rival is about to make. `taken_back` is the latest ending that was undone in
-// this sitting. It isn't saved, since another tab would then load it as its own.
+// this sitting. It isn't saved, since another tab would then load it as its own. There's a `debate`
+// if the game is a return.
 pub type Sitting {
   pub readonly setup: Setup,
   pub readonly seed: Seed,
   pub readonly game: Game,
   pub readonly intended: Move?,
   pub readonly taken_back: Record? = none,
+  pub readonly debate: Debate? = none,
 }
   claim @game.first == @setup.first and @game.second == @setup.second
   // The two sides never have the same creature.
@@ -27,6 +30,10 @@ pub type Sitting {
       and position_of(@game).is_best(move, rank.replies)
   }
   claim every method { @setup == old @setup and @seed == old @seed }
+  // Both games of a debate have the same creatures in the same order, and the same crate.
+  claim if @debate is some(it) { it.first_game.has_same_crate(@game) }
+  // Nothing that's done in a return changes the first game.
+  claim every method { @debate == old @debate }
   claim every method except [take_back] { @taken_back == old @taken_back }
   // On the rival's turn, the only bone that can be added is the one that it intended.
   claim every method except [take_back] {
@@ -50,7 +57,7 @@ spec fn Sitting.has_added(self, move: Move, before: Game) -> Bool {
 pub fn Sitting.new(setup: Setup, seed: Seed) -> Sitting {
   require setup.first != setup.second
   claim result.setup == setup and result.seed == seed and result.game.mount.moves.is_empty()
-  claim result.taken_back is none
+  claim result.taken_back is none and result.debate is none
 
   Sitting { setup, seed, game: Game(setup.first, setup.second), intended: none }
 }
@@ -58,19 +65,49 @@ pub fn Sitting.new(setup: Setup, seed: Seed) -> Sitting {
 pub fn Sitting.resumed(record: Record) -> Sitting? {
   claim (result is none) == (record.setup.first == record.setup.second)
   claim if result is some(it) {
-    it.setup == record.setup and it.seed == record.seed and it.game == record.game()
+    it.setup == record.setup
+      and it.seed == record.seed
+      and it.game == record.game()
+      and it.debate == record.debate()
   }
 
   claim result?.taken_back is none
 
   if not record.setup.has_two_theories() { return none }
-  Sitting { setup: record.setup, seed: record.seed, game: record.game(), intended: none }
+  Sitting {
+    setup: record.setup,
+    seed: record.seed,
+    game: record.game(),
+    intended: none,
+    debate: record.debate(),
+  }
+}
+
+pub fn Sitting.offers_return(self) -> Bool { @game.is_over() and @debate is none }
+
+// The return of this game, which begins the debate `id`.
+pub fn Sitting.returned(self, id: Str, seed: Seed) -> Sitting? {
+  claim (result is not none) == (@game.is_over() and @debate is none)
+  claim if result is some(it) {
+    it.setup == @setup.exchanged()
+      and it.game.mount.moves.is_empty()
+      and it.game.has_same_crate(@game)
+      and it.debate?.first_game == @game
+      and it.debate?.id == id
+      and it.taken_back is none
+  }
+
+  if not @offers_return() { return none }
+  game = Game(@game.first, @game.second)
+  Sitting { setup: @setup.exchanged(), seed, game, intended: none, debate: Debate.after(@game, id) }
 }
 
 pub fn Sitting.record(self) -> Record {
   claim result.setup == @setup and result.seed == @seed and result.game() == @game
+  claim result.debate() == @debate
 
-  Record { setup: @setup, seed: @seed, moves: @game.mount.moves }
+  first_game = @debate.map(it => FirstGame { debate_id: it.id, moves: it.first_game.mount.moves })
+  Record { setup: @setup, seed: @seed, moves: @game.mount.moves, first_game }
 }
 
 // A person's move. Returns false, and changes nothing, if it's the rival's turn or it isn't legal.

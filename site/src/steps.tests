@@ -2,6 +2,7 @@
 import json
 import test_tabs { BrowserTab, css, open_blank_tab, wait }
 import ./record { Record }
+import ./setup { Setup }
 
 // A tab that has loaded this saved game. With no sound, the simulated browser will do.
 pub fn open_saved(record: Record) -> BrowserTab {
@@ -12,6 +13,18 @@ pub fn open_saved(record: Record) -> BrowserTab {
   tab.set_frame_rate(2)
   tab
 }
+
+pub const friends = Setup { second: :sailback, rival: none }
+pub const four_hooves: List<Text> = ["Hoof", "Hoof", "Hoof", "Hoof"]
+
+// Dr. Cobalt's Periscope has just beaten Prof. Rust's Sailback, 16 to 12.
+pub fn after_the_usual_first_game() -> BrowserTab {
+  tab = open_saved(Record { setup: friends })
+  build_footstool(tab, four_hooves)
+  tab
+}
+
+pub fn totals(tab: BrowserTab) -> List<Text> { tab.texts(css(".theory .total")) }
 
 pub fn scores(tab: BrowserTab) -> List<Text> { tab.texts(css(".score strong")) }
 

@@ -17,6 +17,8 @@
 header { display: flex; justify-content: space-between; align-items: start; gap: 6px }
 h2 { margin: 0; font: 700 1.4rem/1.15 var(--font-heading) }
 .curator { margin: 0; color: var(--side); font-size: 0.75rem; font-weight: 700; letter-spacing: 0.08em; text-transform: uppercase }
+.running { display: flex; flex-wrap: wrap; gap: 0 0.7em; margin: 0; font-size: 0.85rem; line-height: 1.25 }
+.total { color: var(--side) }
 
 .score { position: relative; margin: 0; color: var(--side) }
 .score strong { font: 700 2.4rem/1 var(--font-heading); font-variant-numeric: lining-nums }
@@ -51,6 +53,7 @@ svg :global(.flesh) { fill: #e2d3b0 }
   .theory { padding: 5px 8px; border-top-width: 4px }
   h2 { font-size: 0.95rem }
   .curator { font-size: 0.65rem }
+  .running { font-size: 0.7rem }
   .score strong { font-size: 1.7rem }
   .gain { padding: 0 5px; font-size: 0.75rem }
   svg { flex: auto; height: 26vw; max-height: 190px }

@@ -25,6 +25,12 @@ pub view TheoryCard(side: Side) {
       <div>
         <p class="curator">{session.setup.name_of(side)}</p>
         <h2>{@creature.nickname}</h2>
+        if session.debate is some(debate) {
+          <p class="running">
+            <span class="first-score">"First game {debate.first_score(side)}"</span>
+            <strong class="total">"Total {debate.total(session.game, side)}"</strong>
+          </p>
+        }
       </div>
       <p class="score">
         if session.preview is not none { <span class="gain">"+{@shown.score - @now.score}"</span> }

@@ -1,0 +1,141 @@
+import json
+import test_tabs { BrowserTab, css, open_tab, wait }
+import ./helpers { footstool, put }
+import ./mount { Move }
+import ./record { FirstGame, Record }
+import ./setup { Setup }
+import ./steps {
+  after_the_usual_first_game, bone_count, build_footstool, four_hooves, friends, open_saved, pick,
+  place, play_any, prompt, scores, totals, wait_for_rival,
+}
+
+with test_tabs
+
+const usual_moves = footstool([:hoof, :hoof, :hoof, :hoof])
+
+fn bones_in_crate(tab: BrowserTab) -> Int {
+  tab.texts(css(".compartment .left"))
+    .sum(it => it.replace("×", "").to_int() else panic("it's a count"))
+}
+
+test "the return starts afresh with the creatures exchanged, and a reload keeps it" {
+  tab = after_the_usual_first_game()
+  expect scores(tab) == ["16", "12"] and totals(tab) == []
+  wait(5s)
+  tab.click("Play the return")
+  expect bone_count(tab) == 0 and bones_in_crate(tab) == 24 and tab.is_disabled("Take back")
+  expect prompt(tab) == "Prof. Rust's move. Pick a bone from the crate."
+  expect tab.count(css(".placard")) == 0 and tab.is_focused(css("#crate"))
+  expect totals(tab) == ["Total 16", "Total 12"]
+  build_footstool(tab, [])
+  for _ in 0..2 {
+    expect tab.texts(css(".theory.side-first :is(.curator, h2)"))
+      == ["Dr. Cobalt", "Sunday Sailback"]
+    expect tab.texts(css(".theory.side-second :is(.curator, h2)"))
+      == ["Prof. Rust", "Marsh Periscope"]
+    expect bone_count(tab) == 4 and scores(tab) == ["8", "8"]
+    expect tab.texts(css(".first-score")) == ["First game 16", "First game 12"]
+    expect totals(tab) == ["Total 24", "Total 20"]
+    pick(tab, "Hoof")
+    expect tab.texts(css(".tag text")) == ["+1", "+3", "+1", "+3", "+1", "+3", "+1", "+3"]
+    tab.reload()
+  }
+}
+
+test "only a finished game that isn't a return offers one" {
+  tab = after_the_usual_first_game()
+  tab.click("Take back")
+  expect not tab.is_visible("Play the return")
+  place(tab, "Hoof", "bone 4,")
+  tab.click("Play the return")
+  build_footstool(tab, four_hooves)
+  expect tab.is_visible("Play again") and not tab.is_visible("Play the return")
+}
+
+test "the rival keeps its color and starts the return, and taking back stops at its first bone" {
+  tab = open_saved(Record { setup: Setup {}, moves: usual_moves })
+  tab.click("Play the return")
+  expect tab.texts(css(".theory.side-second :is(.curator, h2)"))
+    == ["The Keeper", "Marsh Periscope"]
+  expect tab.texts(css(".theory.side-first :is(.curator, h2)")) == ["You", "Dread Goose"]
+  expect tab.is_disabled("Take back")
+  wait(10s)
+  expect bone_count(tab) == 1
+    and tab.count(css(".pin.side-second")) == 1
+    and tab.is_disabled("Take back")
+  before = totals(tab)
+  play_any(tab, 0)
+  wait_for_rival()
+  tab.click("Take back")
+  expect bone_count(tab) == 1 and tab.is_disabled("Take back") and totals(tab) == before
+  tab.click("New game")
+  expect tab.is_visible("Your theory, which moves first")
+}
+
+test "a rival that started the first game is still blue, and moves second in the return" {
+  tab = open_saved(Record { setup: Setup { rival_side: :first }, moves: usual_moves })
+  tab.click("Play the return")
+  wait(10s)
+  expect tab.texts(css(".theory.side-first :is(.curator, h2)")) == ["The Keeper", "Dread Goose"]
+  expect bone_count(tab) == 0 and prompt(tab) == "Your move. Pick a bone from the crate."
+}
+
+fn moves_text(moves: [Move]) -> Text {
+  texts = moves.map(
+    it => json.fill(
+      `{"bone":?,"socket":{"piece":?,"slot":?}}`,
+      it.bone.name,
+      it.socket.piece,
+      it.socket.slot,
+    )
+  )
+  "[{texts.join(",")}]"
+}
+
+fn first_game_text(moves: [Move]) -> Text {
+  `{"debate_id":"one","moves":` + moves_text(moves) + "}"
+}
+
+test "a return whose saved first game is damaged or unfinished goes on as a single game" {
+  whole = first_game_text(usual_moves)
+  damaged = each(
+    first_game_text(usual_moves[..7]),
+    first_game_text(usual_moves.reversed()),
+    first_game_text(usual_moves + [put(:club, 8, 0)]),
+    whole.replace("hoof", "horn"),
+    "\{}",
+    "7",
+  )
+
+  first_game = FirstGame { debate_id: "one", moves: usual_moves }
+  record = Record {
+    setup: friends.exchanged(),
+    moves: footstool([:hoof, :hoof, :hoof]),
+    first_game,
+  }
+
+  tab = open_saved(record)
+  expect totals(tab) == ["Total 27", "Total 27"]
+  tab.store(:local, "game", json.encode(record).replace(whole, damaged))
+  tab.reload()
+  expect bone_count(tab) == 7 and scores(tab) == ["11", "15"] and totals(tab) == []
+  place(tab, "Hoof", "bone 4,")
+  expect prompt(tab) == "Nothing else fits. Prof. Rust won, 16 to 12."
+  tab.click("Play the return")
+  expect prompt(tab) == "Dr. Cobalt's move. Pick a bone from the crate."
+  expect totals(tab) == ["Total 12", "Total 16"]
+}
+
+test "a game and a wall that were saved before there were debates load, and the game has a return" {
+  setup = `{"first":"periscope","second":"sailback","rival":null,"rival_side":"second"}`
+  older = `{"setup":` + setup + `,"seed":5,"moves":` + moves_text(usual_moves) + "}"
+  tab = open_saved(Record {})
+  tab.store(:local, "game", older)
+  tab.store(:local, "escaped", "[{older}]")
+  tab.reload()
+  expect prompt(tab) == "Nothing else fits. Dr. Cobalt won, 16 to 12."
+  tab.click("Play the return")
+  expect totals(tab) == ["Total 16", "Total 12"]
+  tab.click("Escaped")
+  expect tab.texts(css(".poster.side-first span")) == ["Dr. Cobalt won 16 to 12"]
+}
