@@ -16,10 +16,11 @@
 
 p { margin: 0 }
 .prompt { color: var(--side-bright); font: 700 1.2rem/1.3 var(--font-heading) }
+.debate { color: var(--brass); font: 700 1.2rem/1.3 var(--font-heading) }
 .remark { color: #dccfb2; font-size: 0.92rem; line-height: 1.3 }
 
 @media (max-width: 860px) {
   .caption { min-height: 78px; padding: 5px 10px }
-  .prompt { font-size: 1rem }
+  .prompt, .debate { font-size: 1rem }
   .remark { font-size: 0.8rem }
 }

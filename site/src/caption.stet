@@ -1,6 +1,6 @@
 // The lines under the mount: what just happened, and what to do next.
 import ./game { Side }
-import ./remarks { remark }
+import ./remarks { debate_verdict, remark }
 import ./session
 import ./viewing
 
@@ -12,6 +12,9 @@ pub view Caption(on.play_again) {
   <div class="caption {session.setup.style_of(session.winner else session.game.turn())}">
     <div role="status">
       <p class="prompt">{prompt()}</p>
+      if session.winner is not none and session.debate is some(debate) {
+        <p class="debate">{debate_verdict(debate, session.game, session.setup)}</p>
+      }
       <p class="remark">
         if viewing.is_walking_out and session.winner is some(side) {
           "The {session.game.creature(side).nickname}. {session.game.creature(side).habits}"

@@ -3,6 +3,7 @@ import widgets/dialog
 import ./drawing { Portrait }
 import ./interpretation { theory_pose }
 import ./record { Record, shelf_size }
+import ./remarks { debate_verdict }
 import ./session
 
 pub view Collection(on.close) {
@@ -32,6 +33,9 @@ view Poster(record: Record) {
     <Portrait placed={theory_pose(@game, side).placed()}/>
     <strong>{@game.creature(side).nickname}</strong>
     <span>"{record.setup.name_of(side)} won {margin}"</span>
+    if record.debate() is some(debate) {
+      <p class="debate">{debate_verdict(debate, @game, record.setup)}</p>
+    }
     <small>"Not a {@game.creature(side.other()).nickname}"</small>
   </li>
 }

@@ -25,3 +25,14 @@ pub fn Debate.total(self, return_game: Game, side: Side) -> Int {
 
   @first_score(side) + return_game.score(side)
 }
+
+// Whoever is ahead, who has won the debate if the return is over. Equal totals are a draw.
+pub fn Debate.leader(self, return_game: Game) -> Side? {
+  claim every side: Side {
+    (result == side) == (@total(return_game, side) > @total(return_game, side.other()))
+  }
+
+  (first, second) = (@total(return_game, :first), @total(return_game, :second))
+  if first == second { return none }
+  if first > second { :first } else { :second }
+}

@@ -5,8 +5,8 @@ import ./mount { Move }
 import ./record { FirstGame, Record }
 import ./setup { Setup }
 import ./steps {
-  after_the_usual_first_game, bone_count, build_footstool, four_hooves, friends, open_saved, pick,
-  place, play_any, prompt, scores, totals, wait_for_rival,
+  after_the_usual_first_game, bone_count, build_footstool, debate_line, four_hooves, friends,
+  open_saved, pick, place, play_any, prompt, scores, totals, wait_for_rival,
 }
 
 with test_tabs
@@ -50,6 +50,46 @@ test "only a finished game that isn't a return offers one" {
   tab.click("Play the return")
   build_footstool(tab, four_hooves)
   expect tab.is_visible("Play again") and not tab.is_visible("Play the return")
+}
+
+test "the return has its own winner and beast, and the larger total wins the debate" {
+  tab = after_the_usual_first_game()
+  expect debate_line(tab) == ""
+  tab.click("Play the return")
+  build_footstool(tab, ["Hoof", "Hoof", "Hoof"])
+  expect debate_line(tab) == ""
+  place(tab, "Claw", "bone 4,")
+  expect prompt(tab) == "Nothing else fits. Prof. Rust won, 16 to 14."
+  expect debate_line(tab) == "Dr. Cobalt won the debate, 30 to 28."
+  wait(5s)
+  expect tab.texts(css(".placard.side-second text"))
+    == ["Marsh Periscope", "Periscopus placidus", "Identified by Prof. Rust"]
+  tab.click("Escaped")
+  expect tab.texts(css(".poster span")) == ["Prof. Rust won 16 to 14", "Dr. Cobalt won 16 to 12"]
+  expect tab.texts(css(".poster.side-second .debate")) == ["Dr. Cobalt won the debate, 30 to 28."]
+  expect tab.count(css(".poster .debate")) == 1
+}
+
+test "equal totals draw the debate, and the same skeleton hangs once in each color" {
+  tab = after_the_usual_first_game()
+  tab.click("Play the return")
+  build_footstool(tab, four_hooves)
+  expect prompt(tab) == "Nothing else fits. Prof. Rust won, 16 to 12."
+  expect debate_line(tab) == "The debate is drawn at 28 each."
+  tab.click("Escaped")
+  expect tab.texts(css(".poster.side-first strong")) == ["Marsh Periscope"]
+  expect tab.texts(css(".poster.side-second strong")) == ["Marsh Periscope"]
+  expect tab.texts(css(".poster .debate")) == ["The debate is drawn at 28 each."]
+}
+
+test "a level return goes to whoever moved second in it" {
+  tab = after_the_usual_first_game()
+  tab.click("Play the return")
+  build_footstool(tab, ["Hoof", "Hoof", "Claw", "Claw"])
+  expect prompt(tab) == "Level at 16 each. Dr. Cobalt won, having moved second."
+  expect debate_line(tab) == "Dr. Cobalt won the debate, 32 to 28."
+  wait(5s)
+  expect tab.texts(css(".placard.side-first .nickname")) == ["Sunday Sailback"]
 }
 
 test "the rival keeps its color and starts the return, and taking back stops at its first bone" {

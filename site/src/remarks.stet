@@ -1,8 +1,10 @@
-// Puts into words what a bone does for each theory.
+// Puts into words what a bone does for each theory, and how a debate ended.
+import ./debate { Debate }
 import ./game { Game, Side, mover }
 import ./harm { bones_beyond, harm_of }
 import ./matches { worth }
 import ./reading { Reading, reading_of }
+import ./setup { Setup }
 
 // `names` has the two curators' names, in the order that they move.
 pub fn remark(game: Game, names: [Text]) -> Text? {
@@ -47,4 +49,11 @@ pub fn opinions(game: Game, readings: [Reading], piece: Size, order: [Side] = Si
   })
 
   "{game.mount.bone_at(piece).label}. {views.join(" ")}"
+}
+
+// `game` is the finished return, and `setup` is that game's.
+pub fn debate_verdict(debate: Debate, game: Game, setup: Setup) -> Text {
+  side = debate.leader(game) else return "The debate is drawn at {debate.total(game, :first)} each."
+  (high, low) = (debate.total(game, side), debate.total(game, side.other()))
+  "{setup.name_of(side)} won the debate, {high} to {low}."
 }

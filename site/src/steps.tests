@@ -24,6 +24,8 @@ pub fn after_the_usual_first_game() -> BrowserTab {
   tab
 }
 
+pub fn debate_line(tab: BrowserTab) -> Text { tab.texts(css(".caption .debate")).join("") }
+
 pub fn totals(tab: BrowserTab) -> List<Text> { tab.texts(css(".theory .total")) }
 
 pub fn scores(tab: BrowserTab) -> List<Text> { tab.texts(css(".score strong")) }
