@@ -13,7 +13,10 @@ pub view Caption(on.play_again) {
     <div role="status">
       <p class="prompt">{prompt()}</p>
       if session.winner is not none and session.debate is some(debate) {
-        <p class="debate">{debate_verdict(debate, session.game, session.setup)}</p>
+        <p class="debate">
+          {debate_verdict(debate, session.game, session.setup)}
+          if session.is_rerun { " This finish isn't counted." }
+        </p>
       }
       <p class="remark">
         if viewing.is_walking_out and session.winner is some(side) {
@@ -38,7 +41,9 @@ view Afterward(on.play_again) {
     } else {
       <button on.click={viewing.walk_out()}>"Let it walk"</button>
     }
-    <button class.primary={not session.offers_return} on.click={on.play_again()}>"Play again"</button>
+    <button class.primary={not session.offers_return} on.click={on.play_again()}>
+      "Play again"
+    </button>
     if session.offers_return {
       <button
         class="primary"

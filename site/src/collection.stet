@@ -5,10 +5,13 @@ import ./interpretation { theory_pose }
 import ./record { Record, shelf_size }
 import ./remarks { debate_verdict }
 import ./session
+import ./standings_table { StandingsTable }
 
 pub view Collection(on.close) {
   <dialog.Dialog class="wide-dialog" aria-label="Escaped beasts" on.close={on.close()}>
     <h2 tabindex="-1" autofocus>"Last seen leaving the building"</h2>
+    <StandingsTable/>
+    <h3>"The wall"</h3>
     if session.escaped.is_empty() {
       <p>"Nothing has escaped yet. Finish a skeleton, and its picture will hang here."</p>
     } else {

@@ -54,5 +54,6 @@ pub fn wandered(first: Creature, second: Creature, picks: [u8]) -> Game {
 
 // Four thighs in the hips, with these bones on their ends. With four feet, nothing else fits.
 pub fn footstool(feet: [Bone]) -> List<Move> {
-  List.filled_by(4, at => put(:thigh, 0, at)) + List.filled_by(feet.size, at => put(feet[at], at + 1, 0))
+  List.filled_by(4, at => put(:thigh, 0, at))
+    + List.filled_by(feet.size, at => put(feet[at], at + 1, 0))
 }

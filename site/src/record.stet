@@ -8,15 +8,19 @@ import ./setup { Setup }
 pub type Seed = Int where 0 <= it < 1_000_000_000
 
 // The seed is the rival's luck. Several tabs may load one record, so it doesn't tell games apart.
-// Only a return has a `first_game`.
+// Only a return has a `first_game`, and it's a rerun once the debate has had another finish.
 pub data Record {
   setup: Setup = Setup {},
   seed: Seed = 0,
   moves: List<Move> = [],
   first_game: FirstGame? = none,
+  is_rerun: Bool = false,
 }
 
 pub Record is Json
+
+// What the wall keeps, and tells beasts apart by. It leaves out how the game got here.
+pub fn Record.beast(self) -> Record { Record { ..self, is_rerun: false } }
 
 // Its creatures and its players aren't saved, since they follow from the return's.
 pub data FirstGame { debate_id: Text, moves: List<Move> }
@@ -58,7 +62,7 @@ pub fn Record.debate(self) -> Debate? {
   }
 
   saved = try @first_game
-  game = Record { setup: @setup, moves: saved.moves, first_game: none }.game()
+  game = Record { ..self, moves: saved.moves }.game()
   if game.mount.moves != saved.moves { return none }
   Debate.after(game, saved.debate_id)
 }

@@ -11,17 +11,21 @@ import ./record { Record, Seed, read_record, shelve }
 import ./setup { Setup }
 import ./sitting { Sitting }
 import ./sound
+import ./standings { Standings }
 
 // Each tab plays its own game, and the one that moved last is what a reload brings back.
 live saved = storage.slot("game", Record {}, from_text: read_record)
 live shelf = storage.slot("escaped", List<Record>())
 pub live escaped = @shelf.value.filter(it => it.setup.has_two_theories())
+live ledger = storage.slot("standings", Standings())
+pub live standings = @ledger.value
 
 var sitting = restored()
 pub live setup = @sitting.setup
 pub live game = @sitting.game
 pub live debate = @sitting.debate
 pub live offers_return = @sitting.offers_return()
+pub live is_rerun = @sitting.is_rerun
 live seed = @sitting.seed
 live intended = @sitting.intended
 
@@ -122,9 +126,18 @@ fn restored() -> Sitting {
 }
 
 fn save() {
+  update_standings()
   (now, taken_back) = (@sitting.record(), @sitting.taken_back)
   @saved.set(now)
-  if @winner is not none { @shelf.change(it => shelve(edit it, now, taken_back)) }
+  if @winner is not none {
+    @shelf.change(it => shelve(edit it, now.beast(), taken_back))
+  }
+}
+
+fn update_standings() {
+  id = @debate?.id else return
+  finish = @sitting.finish() else return
+  if not @ledger.change(it => it.count(id, finish)) { @sitting.mark_as_rerun() }
 }
 
 fn fresh_seed() -> Seed { Random.below(1_000_000_000) }

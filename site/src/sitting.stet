@@ -2,16 +2,17 @@
 // handler does to the game has to go through the methods here.
 import ./debate { Debate }
 import ./foresight { position_of }
-import ./game { Game, mover }
+import ./game { Game, Side, mover }
 import ./mount { Move }
 import ./record { FirstGame, Record, Seed }
 import ./rival { Rank }
 import ./setup { Setup }
+import ./standings { Finish, Outcome }
 
 // The rival's luck is fixed by `seed`, so taking a move back doesn't change its answer. `intended`
 // is the move that the rival is about to make. `taken_back` is the latest ending that was undone in
 // this sitting. It isn't saved, since another tab would then load it as its own. There's a `debate`
-// if the game is a return.
+// if the game is a return, and that's a rerun once the debate is known to have had another finish.
 pub type Sitting {
   pub readonly setup: Setup,
   pub readonly seed: Seed,
@@ -19,6 +20,7 @@ pub type Sitting {
   pub readonly intended: Move?,
   pub readonly taken_back: Record? = none,
   pub readonly debate: Debate? = none,
+  pub readonly is_rerun: Bool = false,
 }
   claim @game.first == @setup.first and @game.second == @setup.second
   // The two sides never have the same creature.
@@ -34,6 +36,9 @@ pub type Sitting {
   claim if @debate is some(it) { it.first_game.has_same_crate(@game) }
   // Nothing that's done in a return changes the first game.
   claim every method { @debate == old @debate }
+  claim every method {
+    if old @is_rerun { @is_rerun }
+  }
   claim every method except [take_back] { @taken_back == old @taken_back }
   // On the rival's turn, the only bone that can be added is the one that it intended.
   claim every method except [take_back] {
@@ -80,6 +85,7 @@ pub fn Sitting.resumed(record: Record) -> Sitting? {
     game: record.game(),
     intended: none,
     debate: record.debate(),
+    is_rerun: record.is_rerun and record.debate() is not none,
   }
 }
 
@@ -95,6 +101,7 @@ pub fn Sitting.returned(self, id: Str, seed: Seed) -> Sitting? {
       and it.debate?.first_game == @game
       and it.debate?.id == id
       and it.taken_back is none
+      and not it.is_rerun
   }
 
   if not @offers_return() { return none }
@@ -107,7 +114,43 @@ pub fn Sitting.record(self) -> Record {
   claim result.debate() == @debate
 
   first_game = @debate.map(it => FirstGame { debate_id: it.id, moves: it.first_game.mount.moves })
-  Record { setup: @setup, seed: @seed, moves: @game.mount.moves, first_game }
+  Record { setup: @setup, seed: @seed, moves: @game.mount.moves, first_game, is_rerun: @is_rerun }
+}
+
+// What this debate has come to, if it's over and this may be its first finish.
+pub fn Sitting.finish(self) -> Finish? {
+  claim (result is not none) == (@debate is not none and @game.is_over() and not @is_rerun)
+  claim if result is some(it) and @debate is some(debate) {
+    it.rival == @setup.rival and every side: Side {
+      (own, others) = (debate.total(@game, side), debate.total(@game, side.other()))
+      is_home = if @setup.rival is none {
+        @setup.color_of(side) == :blue
+      } else {
+        not @setup.is_rival(side)
+      }
+
+      if is_home {
+        (it.outcome == :won) == (own > others) and (it.outcome == :lost) == (own < others)
+      }
+    }
+  }
+
+  debate = try @debate
+  if @is_rerun or not @game.is_over() { return none }
+  home = if @setup.rival is none { @setup.side_of(:blue) } else { @setup.rival_side.other() }
+  outcome: Outcome = match debate.leader(@game) {
+    some(side) => if side == home { :won } else { :lost }
+    none => :drawn
+  }
+
+  Finish { rival: @setup.rival, outcome }
+}
+
+// Another tab finished this debate first.
+pub fn Sitting.mark_as_rerun(edit self) {
+  claim identical(self, Sitting { ..old self, is_rerun: true })
+
+  @is_rerun = true
 }
 
 // A person's move. Returns false, and changes nothing, if it's the rival's turn or it isn't legal.
@@ -166,10 +209,16 @@ pub fn Sitting.take_back(edit self) -> Bool {
 
   // Only a finished game's own ending is ever marked to be replaced on the wall.
   claim @taken_back
-    == if result and (old @game).is_over() { (old self).record() } else { old @taken_back }
+    == if result and (old @game).is_over() { (old self).record().beast() } else { old @taken_back }
+
+  claim @is_rerun == (old @is_rerun or (result and (old @game).is_over() and @debate is not none))
 
   count = @setup.latest_own_move(@game) else return false
-  if @game.is_over() { @taken_back = @record() }
+  if @game.is_over() {
+    @taken_back = @record().beast()
+    if @debate is not none { @is_rerun = true }
+  }
+
   @intended = none
   @game = @game.rewound(count)
   true

@@ -79,3 +79,19 @@ pub fn build_footstool(tab: BrowserTab, feet: [Text]) {
   for socket in 1..=4 { place(tab, "Thigh", "the hips, socket {socket}") }
   for at, foot in feet { place(tab, foot, "bone {at + 1},") }
 }
+
+// The rows of the standings that have anything in them, each as its cells with " | " between.
+pub fn standings_shown(tab: BrowserTab) -> List<Text> {
+  tab.click("Escaped")
+  cells = tab.texts(css(".standings td"))
+  expect cells.is_empty() == tab.has_text(css(".standings"), "No debate has been finished yet.")
+  tab.click("Close")
+  cells.chunks(4).filter(row => row[1..].any(it => it != "0")).map(row => row.join(" | "))
+}
+
+pub fn poster_count(tab: BrowserTab) -> Int {
+  tab.click("Escaped")
+  count = tab.count(css(".poster"))
+  tab.click("Close")
+  count
+}

@@ -81,7 +81,8 @@ fn describe(offer: Offer) -> Text {
   socket = offer.move.socket
   host = session.game.mount.bone_at(socket.piece)
   place = if socket.piece == 0 { "the hips" } else { "bone {socket.piece}, the {host.name}" }
-  gains = session.setup.shown_sides().map(side => "{session.game.creature(side).nickname} +{offer.gains.for_side(side)}")
+  gains = session.setup.shown_sides()
+    .map(side => "{session.game.creature(side).nickname} +{offer.gains.for_side(side)}")
   "Attach to {place}{if host.sockets > 1 { ", socket {socket.slot + 1}" } else { "" }}: "
     + gains.join(", ")
     + (if session.hinted == offer.move { " (starred)" } else { "" })

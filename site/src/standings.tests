@@ -1,0 +1,130 @@
+import json
+import test_tabs { BrowserTab, css, open_tab, wait }
+import ./game { Side }
+import ./helpers { footstool }
+import ./record { FirstGame, Record }
+import ./setup { Setup }
+import ./steps {
+  after_the_usual_first_game, build_footstool, debate_line, four_hooves, friends, open_saved, place,
+  poster_count, standings_shown,
+}
+
+with test_tabs
+
+const cobalt_won: List<Text> = [
+  "Dr. Cobalt v. Prof. Rust | 1 | 0 | 0",
+  "Prof. Rust v. Dr. Cobalt | 0 | 0 | 1",
+]
+
+// With a claw there, Dr. Cobalt wins the debate 30 to 28. With a hoof, it's drawn.
+fn one_foot_from_the_end() -> BrowserTab {
+  tab = after_the_usual_first_game()
+  tab.click("Play the return")
+  build_footstool(tab, ["Hoof", "Hoof", "Hoof"])
+  tab
+}
+
+test "a debate counts when it's finished, and a single game doesn't" {
+  tab = one_foot_from_the_end()
+  expect standings_shown(tab) == []
+  place(tab, "Claw", "bone 4,")
+  tab.reload()
+  expect debate_line(tab) == "Dr. Cobalt won the debate, 30 to 28."
+  expect standings_shown(tab) == cobalt_won and poster_count(tab) == 2
+}
+
+test "the same drawn debate counts again if it's played again from New game" {
+  set_time_limit(2m)
+  tab = one_foot_from_the_end()
+  place(tab, "Hoof", "bone 4,")
+  expect standings_shown(tab)
+    == ["Dr. Cobalt v. Prof. Rust | 0 | 1 | 0", "Prof. Rust v. Dr. Cobalt | 0 | 1 | 0"]
+  tab.click("New game")
+  tab.click("Open the crate")
+  build_footstool(tab, four_hooves)
+  tab.click("Play the return")
+  build_footstool(tab, four_hooves)
+  expect standings_shown(tab)
+    == ["Dr. Cobalt v. Prof. Rust | 0 | 2 | 0", "Prof. Rust v. Dr. Cobalt | 0 | 2 | 0"]
+}
+
+test "a finish after a take-back replaces its beast, but isn't counted" {
+  (foot, verdict) = each(
+    ("Hoof", "The debate is drawn at 28 each."),
+    ("Claw", "Dr. Cobalt won the debate, 30 to 28."),
+  )
+  tab = one_foot_from_the_end()
+  place(tab, "Claw", "bone 4,")
+  tab.click("Take back")
+  place(tab, foot, "bone 4,")
+  for _ in 0..2 {
+    wait(5s)
+    expect debate_line(tab) == "{verdict} This finish isn't counted."
+      and tab.count(css(".placard")) == 1
+    expect standings_shown(tab) == cobalt_won and poster_count(tab) == 2
+    tab.reload()
+  }
+}
+
+test "a finish in a second tab hangs on the wall, but isn't counted" {
+  one = one_foot_from_the_end()
+  other = open_tab("/")
+  place(one, "Claw", "bone 4,")
+  place(other, "Hoof", "bone 4,")
+  expect debate_line(one) == "Dr. Cobalt won the debate, 30 to 28."
+  for _ in 0..2 {
+    expect debate_line(other) == "The debate is drawn at 28 each. This finish isn't counted."
+    expect standings_shown(one) == cobalt_won and standings_shown(other) == cobalt_won
+    expect poster_count(other) == 3
+    other.reload()
+  }
+}
+
+test "each press of Play the return begins a debate of its own" {
+  one = after_the_usual_first_game()
+  other = open_tab("/")
+  for tab in [one, other] { tab.click("Play the return") }
+  build_footstool(one, ["Hoof", "Hoof", "Hoof", "Claw"])
+  build_footstool(other, four_hooves)
+  expect standings_shown(one)
+    == ["Dr. Cobalt v. Prof. Rust | 1 | 1 | 0", "Prof. Rust v. Dr. Cobalt | 0 | 1 | 1"]
+}
+
+test "a debate with a rival goes in that rival's row, whichever of the two made the last move" {
+  (rank, rival_side) =
+    (each(Rank.intern, Rank.keeper, Rank.director), each(Side.first, Side.second))
+
+  // The Sailback won the first game 16 to 12, and no last bone can make up for that.
+  first_game = FirstGame { debate_id: "one", moves: footstool([:claw, :claw, :claw, :claw]) }
+  setup = Setup { second: :sailback, rival: rank, rival_side, starter: :red }
+  tab = open_saved(Record { setup, moves: footstool([:hoof, :hoof, :hoof]), first_game })
+  if rival_side == :first { place(tab, "Claw", "bone 4,") } else { wait(2s) }
+  (winner, cells) = if rival_side == :first {
+    ("The {rank.title}", "0 | 0 | 1")
+  } else {
+    ("You", "1 | 0 | 0")
+  }
+
+  expect debate_line(tab) == "{winner} won the debate, 32 to 26."
+  expect standings_shown(tab) == ["You v. the {rank.title} | {cells}"]
+}
+
+test "a debate stays in the standings after 24 single games have pushed its beasts off the wall" {
+  set_time_limit(2m)
+  tab = one_foot_from_the_end()
+  place(tab, "Claw", "bone 4,")
+  for seed in 0..24 {
+    tab.store(:local, "game", json.encode(Record {
+      setup: friends,
+      seed,
+      moves: footstool([:claw, :claw, :claw]),
+    }))
+
+    tab.reload()
+    place(tab, "Claw", "bone 4,")
+  }
+
+  expect standings_shown(tab) == cobalt_won
+  tab.click("Escaped")
+  expect tab.texts(css(".poster span")) == List.filled(24, Text("Prof. Rust won 16 to 12"))
+}
