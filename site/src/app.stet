@@ -25,7 +25,7 @@ claim never uses session.begin_return except [Caption]
 claim never uses Sitting.take_back except [Masthead]
 
 // Nothing else writes to the saved game, the wall of beasts or the standings.
-claim never uses Storage.set except [session.save, sound.toggle]
+claim never uses Storage.set except [session.save, session.update_standings, sound.toggle]
 
 type Popup = new_game | collection | how_to_play
 

@@ -64,7 +64,7 @@ fn Model.take_back(edit self, tab: BrowserTab) {
   while earlier.record.moves.pop() is not none {
     if not earlier.is_rivals_turn() {
       tab.click("Take back")
-      self = Model { record: earlier.record }
+      self = Model { record: Record { ..earlier.record, had_help: true } }
       return
     }
   }

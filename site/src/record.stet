@@ -9,31 +9,39 @@ pub type Seed = Int where 0 <= it < 1_000_000_000
 
 // The seed is the rival's luck. Several tabs may load one record, so it doesn't tell games apart.
 // Only a return has a `first_game`, and it's a rerun once the debate has had another finish.
+// `had_help` covers the first game too.
 pub data Record {
   setup: Setup = Setup {},
   seed: Seed = 0,
   moves: List<Move> = [],
   first_game: FirstGame? = none,
   is_rerun: Bool = false,
+  had_help: Bool = false,
 }
 
 pub Record is Json
 
 // What the wall keeps, and tells beasts apart by. It leaves out how the game got here.
-pub fn Record.beast(self) -> Record { Record { ..self, is_rerun: false } }
+pub fn Record.beast(self) -> Record { Record { ..self, is_rerun: false, had_help: false } }
 
 // Its creatures and its players aren't saved, since they follow from the return's.
 pub data FirstGame { debate_id: Text, moves: List<Move> }
 
 // A record without its first game, whose text is then skipped.
-data Single { setup: Setup = Setup {}, seed: Seed = 0, moves: List<Move> = [] }
+data Single {
+  setup: Setup = Setup {},
+  seed: Seed = 0,
+  moves: List<Move> = [],
+  had_help: Bool = false,
+}
+
 Single is Json
 
 // A first game that can't be read doesn't take the return with it.
 pub fn read_record(text: Str) -> Record? {
   if json.try_decode<Record>(text) is some(record) { return record }
-  Single { setup, seed, moves } = try json.try_decode<Single>(text)
-  Record { setup, seed, moves }
+  Single { setup, seed, moves, had_help } = try json.try_decode<Single>(text)
+  Record { setup, seed, moves, had_help }
 }
 
 // Saved text could have been written by anyone, so the moves go through the rules again.

@@ -100,6 +100,13 @@ pub fn hint() {
   hold(move.bone)
   aim(move)
   @hinted = move
+
+  // The help has to outlast a reload, but only a move may replace another tab's saved game.
+  if @saved.found is some(record) and @sitting.would_displace(record) {
+    update_standings()
+  } else {
+    save()
+  }
 }
 
 pub fn take_back() {
@@ -136,6 +143,7 @@ fn save() {
 
 fn update_standings() {
   id = @debate?.id else return
+  if @sitting.had_help and not @standings.helped.has(id) { @ledger.change(it => it.note_help(id)) }
   finish = @sitting.finish() else return
   if not @ledger.change(it => it.count(id, finish)) { @sitting.mark_as_rerun() }
 }

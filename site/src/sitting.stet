@@ -21,6 +21,7 @@ pub type Sitting {
   pub readonly taken_back: Record? = none,
   pub readonly debate: Debate? = none,
   pub readonly is_rerun: Bool = false,
+  pub readonly had_help: Bool = false,
 }
   claim @game.first == @setup.first and @game.second == @setup.second
   // The two sides never have the same creature.
@@ -39,6 +40,7 @@ pub type Sitting {
   claim every method {
     if old @is_rerun { @is_rerun }
   }
+  claim every method except [hint, take_back] { @had_help == old @had_help }
   claim every method except [take_back] { @taken_back == old @taken_back }
   // On the rival's turn, the only bone that can be added is the one that it intended.
   claim every method except [take_back] {
@@ -62,7 +64,7 @@ spec fn Sitting.has_added(self, move: Move, before: Game) -> Bool {
 pub fn Sitting.new(setup: Setup, seed: Seed) -> Sitting {
   require setup.first != setup.second
   claim result.setup == setup and result.seed == seed and result.game.mount.moves.is_empty()
-  claim result.taken_back is none and result.debate is none
+  claim result.taken_back is none and result.debate is none and not result.had_help
 
   Sitting { setup, seed, game: Game(setup.first, setup.second), intended: none }
 }
@@ -74,6 +76,7 @@ pub fn Sitting.resumed(record: Record) -> Sitting? {
       and it.seed == record.seed
       and it.game == record.game()
       and it.debate == record.debate()
+      and it.had_help == record.had_help
   }
 
   claim result?.taken_back is none
@@ -86,6 +89,7 @@ pub fn Sitting.resumed(record: Record) -> Sitting? {
     intended: none,
     debate: record.debate(),
     is_rerun: record.is_rerun and record.debate() is not none,
+    had_help: record.had_help,
   }
 }
 
@@ -102,24 +106,47 @@ pub fn Sitting.returned(self, id: Str, seed: Seed) -> Sitting? {
       and it.debate?.id == id
       and it.taken_back is none
       and not it.is_rerun
+      and it.had_help == @had_help
   }
 
   if not @offers_return() { return none }
   game = Game(@game.first, @game.second)
-  Sitting { setup: @setup.exchanged(), seed, game, intended: none, debate: Debate.after(@game, id) }
+  Sitting {
+    setup: @setup.exchanged(),
+    seed,
+    game,
+    intended: none,
+    debate: Debate.after(@game, id),
+    had_help: @had_help,
+  }
 }
 
 pub fn Sitting.record(self) -> Record {
   claim result.setup == @setup and result.seed == @seed and result.game() == @game
-  claim result.debate() == @debate
+  claim result.debate() == @debate and result.had_help == @had_help and result.is_rerun == @is_rerun
 
   first_game = @debate.map(it => FirstGame { debate_id: it.id, moves: it.first_game.mount.moves })
-  Record { setup: @setup, seed: @seed, moves: @game.mount.moves, first_game, is_rerun: @is_rerun }
+  Record {
+    setup: @setup,
+    seed: @seed,
+    moves: @game.mount.moves,
+    first_game,
+    is_rerun: @is_rerun,
+    had_help: @had_help,
+  }
+}
+
+// Whether this record would load, and as something other than this very position.
+pub fn Sitting.would_displace(self, record: Record) -> Bool {
+  record.setup.has_two_theories()
+    and (record.setup, record.seed, record.game(), record.debate())
+      != (@setup, @seed, @game, @debate)
 }
 
 // What this debate has come to, if it's over and this may be its first finish.
 pub fn Sitting.finish(self) -> Finish? {
   claim (result is not none) == (@debate is not none and @game.is_over() and not @is_rerun)
+  claim if result is some(it) { it.had_help == @had_help }
   claim if result is some(it) and @debate is some(debate) {
     it.rival == @setup.rival and every side: Side {
       (own, others) = (debate.total(@game, side), debate.total(@game, side.other()))
@@ -143,7 +170,7 @@ pub fn Sitting.finish(self) -> Finish? {
     none => :drawn
   }
 
-  Finish { rival: @setup.rival, outcome }
+  Finish { rival: @setup.rival, outcome, had_help: @had_help }
 }
 
 // Another tab finished this debate first.
@@ -183,20 +210,23 @@ pub fn Sitting.answer(edit self) -> Move? {
 }
 
 // A move that the Director might make in a person's place.
-pub fn Sitting.hint(self) -> Move? {
+pub fn Sitting.hint(edit self) -> Move? {
   claim (result is not none)
     == (not @is_rivals_side() and any move: Move { @game.mount.allows(move) })
   claim if result is some(move) { position_of(@game).is_best(move, 2) }
+  claim identical(self, Sitting { ..old self, had_help: old @had_help or result is not none })
 
   if @setup.is_rival(@game.turn()) { return none }
-  rival.choose(@game, Rank.director.replies, @seed)
+  move = try rival.choose(@game, Rank.director.replies, @seed)
+  @had_help = true
+  move
 }
 
 // Goes back to just before the latest move that a person made. Returns false if there's none.
 pub fn Sitting.take_back(edit self) -> Bool {
   spec before = old @game.mount.moves
   claim result == any at in 0..before.size { not @setup.is_rival(mover(at)) }
-  claim if not result { identical(self, old self) }
+  claim if result { @had_help } else { identical(self, old self) }
 
   // It's that person's turn again in the same game, and no other move of theirs is lost.
   claim if result {
@@ -219,6 +249,7 @@ pub fn Sitting.take_back(edit self) -> Bool {
     if @debate is not none { @is_rerun = true }
   }
 
+  @had_help = true
   @intended = none
   @game = @game.rewound(count)
   true

@@ -25,7 +25,7 @@ test "taking back drops the move that the rival had in mind, and it gives the sa
   expect sitting.attach(put(:thigh, 0, 0))
   sitting.think()
   intended = copy sitting.intended
-  expect sitting.take_back() and sitting == Sitting(Setup {}, seed)
+  expect sitting.take_back() and sitting == Sitting.resumed(Record { seed, had_help: true })
   expect sitting.attach(put(:thigh, 0, 0))
   sitting.think()
   expect intended is not none and sitting.intended == intended

@@ -5,15 +5,15 @@ import ./helpers { footstool }
 import ./record { FirstGame, Record }
 import ./setup { Setup }
 import ./steps {
-  after_the_usual_first_game, build_footstool, debate_line, four_hooves, friends, open_saved, place,
-  poster_count, standings_shown,
+  after_the_usual_first_game, bone_count, build_footstool, debate_line, four_hooves, friends,
+  open_saved, place, poster_count, standings_shown,
 }
 
 with test_tabs
 
 const cobalt_won: List<Text> = [
-  "Dr. Cobalt v. Prof. Rust | 1 | 0 | 0",
-  "Prof. Rust v. Dr. Cobalt | 0 | 0 | 1",
+  "Dr. Cobalt v. Prof. Rust | 1 | 0 | 0 | 0",
+  "Prof. Rust v. Dr. Cobalt | 0 | 0 | 1 | 0",
 ]
 
 // With a claw there, Dr. Cobalt wins the debate 30 to 28. With a hoof, it's drawn.
@@ -38,14 +38,14 @@ test "the same drawn debate counts again if it's played again from New game" {
   tab = one_foot_from_the_end()
   place(tab, "Hoof", "bone 4,")
   expect standings_shown(tab)
-    == ["Dr. Cobalt v. Prof. Rust | 0 | 1 | 0", "Prof. Rust v. Dr. Cobalt | 0 | 1 | 0"]
+    == ["Dr. Cobalt v. Prof. Rust | 0 | 1 | 0 | 0", "Prof. Rust v. Dr. Cobalt | 0 | 1 | 0 | 0"]
   tab.click("New game")
   tab.click("Open the crate")
   build_footstool(tab, four_hooves)
   tab.click("Play the return")
   build_footstool(tab, four_hooves)
   expect standings_shown(tab)
-    == ["Dr. Cobalt v. Prof. Rust | 0 | 2 | 0", "Prof. Rust v. Dr. Cobalt | 0 | 2 | 0"]
+    == ["Dr. Cobalt v. Prof. Rust | 0 | 2 | 0 | 0", "Prof. Rust v. Dr. Cobalt | 0 | 2 | 0 | 0"]
 }
 
 test "a finish after a take-back replaces its beast, but isn't counted" {
@@ -87,7 +87,7 @@ test "each press of Play the return begins a debate of its own" {
   build_footstool(one, ["Hoof", "Hoof", "Hoof", "Claw"])
   build_footstool(other, four_hooves)
   expect standings_shown(one)
-    == ["Dr. Cobalt v. Prof. Rust | 1 | 1 | 0", "Prof. Rust v. Dr. Cobalt | 0 | 1 | 1"]
+    == ["Dr. Cobalt v. Prof. Rust | 1 | 1 | 0 | 0", "Prof. Rust v. Dr. Cobalt | 0 | 1 | 1 | 0"]
 }
 
 test "a debate with a rival goes in that rival's row, whichever of the two made the last move" {
@@ -100,13 +100,78 @@ test "a debate with a rival goes in that rival's row, whichever of the two made 
   tab = open_saved(Record { setup, moves: footstool([:hoof, :hoof, :hoof]), first_game })
   if rival_side == :first { place(tab, "Claw", "bone 4,") } else { wait(2s) }
   (winner, cells) = if rival_side == :first {
-    ("The {rank.title}", "0 | 0 | 1")
+    ("The {rank.title}", "0 | 0 | 1 | 0")
   } else {
-    ("You", "1 | 0 | 0")
+    ("You", "1 | 0 | 0 | 0")
   }
 
   expect debate_line(tab) == "{winner} won the debate, 32 to 26."
   expect standings_shown(tab) == ["You v. the {rank.title} | {cells}"]
+}
+
+const cobalt_won_with_help: List<Text> = [
+  "Dr. Cobalt v. Prof. Rust | 1 | 0 | 0 | 1",
+  "Prof. Rust v. Dr. Cobalt | 0 | 0 | 1 | 0",
+]
+
+test "a hint in the first game makes a win one with help, even after a reload" {
+  tab = open_saved(Record { setup: friends })
+  tab.click("Hint")
+  tab.reload()
+  build_footstool(tab, ["Claw", "Claw", "Claw", "Claw"])
+  tab.click("Play the return")
+  build_footstool(tab, four_hooves)
+  expect debate_line(tab) == "Prof. Rust won the debate, 32 to 24."
+  expect standings_shown(tab)
+    == ["Dr. Cobalt v. Prof. Rust | 0 | 0 | 1 | 0", "Prof. Rust v. Dr. Cobalt | 1 | 0 | 0 | 1"]
+}
+
+test "taking back the first game's ending is help, and a new game starts without any" {
+  set_time_limit(2m)
+  tab = after_the_usual_first_game()
+  tab.click("Take back")
+  place(tab, "Hoof", "bone 4,")
+  tab.click("Play the return")
+  build_footstool(tab, ["Hoof", "Hoof", "Hoof", "Claw"])
+  expect standings_shown(tab) == cobalt_won_with_help
+  tab.click("New game")
+  tab.click("Open the crate")
+  build_footstool(tab, four_hooves)
+  tab.click("Play the return")
+  build_footstool(tab, ["Hoof", "Hoof", "Hoof", "Claw"])
+  expect standings_shown(tab)[0] == "Dr. Cobalt v. Prof. Rust | 2 | 0 | 0 | 1"
+}
+
+test "help in a return counts after a reload, and in another tab that has that return" {
+  (help, is_elsewhere) = (each("Hint", "Take back"), each(false, true))
+  one = one_foot_from_the_end()
+  other = open_tab("/")
+  one.click(help)
+  if not is_elsewhere {
+    other.reload()
+    if help == "Take back" { place(other, "Hoof", "bone 3,") }
+  }
+
+  place(other, "Claw", "bone 4,")
+  expect standings_shown(other) == cobalt_won_with_help
+}
+
+test "a hint in an old tab is help, but doesn't replace the saved game" {
+  one = one_foot_from_the_end()
+  (other, newer) = (open_tab("/"), open_tab("/"))
+  newer.click("New game")
+  newer.click("Open the crate")
+  one.click("Hint")
+  newer.reload()
+  expect bone_count(newer) == 0
+  place(other, "Claw", "bone 4,")
+  expect standings_shown(other) == cobalt_won_with_help
+}
+
+test "a hint before anything has been saved is remembered" {
+  tab = open_tab("/")
+  tab.click("Hint")
+  expect json.try_decode<Record>(tab.stored(:local, "game") else "")?.had_help == true
 }
 
 test "a debate stays in the standings after 24 single games have pushed its beasts off the wall" {

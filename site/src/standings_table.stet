@@ -6,7 +6,7 @@ import ./session
 import ./setup { Color }
 import ./standings { Standings, Tally }
 
-data Row { players: Text, won: Int, drawn: Int, lost: Int }
+data Row { players: Text, won: Int, drawn: Int, lost: Int, won_with_help: Int }
 Row is fields.Fields
 
 pub view StandingsTable() {
@@ -15,6 +15,7 @@ pub view StandingsTable() {
     column("won", "Won", sortable: false, numeric: true),
     column("drawn", "Drawn", sortable: false, numeric: true),
     column("lost", "Lost", sortable: false, numeric: true),
+    column("won_with_help", "Wins with help", sortable: false, numeric: true),
   ]
   live table = data_table.table(rows_of(session.standings), row => row.players, @columns)
 
@@ -37,5 +38,11 @@ fn rows_of(standings: Standings) -> List<Row> {
 }
 
 fn row_of(players: Str, tally: Tally) -> Row {
-  Row { players, won: tally.won, drawn: tally.drawn, lost: tally.lost }
+  Row {
+    players,
+    won: tally.won,
+    drawn: tally.drawn,
+    lost: tally.lost,
+    won_with_help: tally.won_with_help,
+  }
 }

@@ -81,12 +81,13 @@ pub fn build_footstool(tab: BrowserTab, feet: [Text]) {
 }
 
 // The rows of the standings that have anything in them, each as its cells with " | " between.
+// Those are the players, and then won, drawn, lost and won with help.
 pub fn standings_shown(tab: BrowserTab) -> List<Text> {
   tab.click("Escaped")
   cells = tab.texts(css(".standings td"))
   expect cells.is_empty() == tab.has_text(css(".standings"), "No debate has been finished yet.")
   tab.click("Close")
-  cells.chunks(4).filter(row => row[1..].any(it => it != "0")).map(row => row.join(" | "))
+  cells.chunks(5).filter(row => row[1..].any(it => it != "0")).map(row => row.join(" | "))
 }
 
 pub fn poster_count(tab: BrowserTab) -> Int {
