@@ -1,5 +1,6 @@
 form { display: grid; gap: 14px; max-width: none }
 h2 { margin: 0; font: 700 1.5rem var(--font-heading) }
+.alert { margin: 0 }
 
 fieldset { display: grid; gap: 6px; margin: 0; padding: 0; border: 0 }
 legend { margin-bottom: 6px; padding: 0; color: var(--side-bright, var(--brass)); font-weight: 700 }

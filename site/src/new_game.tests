@@ -1,5 +1,11 @@
-import test_tabs { css, open_tab, wait }
-import ./steps { bone_count, build_footstool, pick, place, prompt, scores, start_with_a_friend }
+import test_tabs { BrowserTab, css, open_tab, wait }
+import ./helpers { footstool }
+import ./record { Record }
+import ./setup { Setup }
+import ./steps {
+  bone_count, build_footstool, friends, open_saved, pick, place, poster_count, prompt, scores,
+  standings_shown, start_with_a_friend, totals,
+}
 
 with test_tabs
 
@@ -130,4 +136,50 @@ test "the dialog begins at the present opponent, where Enter opens the crate" {
   expect tab.is_focused("The Keeper")
   tab.press("enter")
   expect bone_count(tab) == 0 and tab.texts(css(".curator")) == ["You", "The Keeper"]
+}
+
+fn warnings(tab: BrowserTab) -> List<Text> {
+  tab.click("New game")
+  texts = tab.texts(css("dialog .alert"))
+  tab.click("Cancel")
+  texts
+}
+
+const loses_game = "Opening a new crate abandons this game, which then counts for nothing."
+const loses_debate = "Opening a new crate abandons this debate, which then counts for nothing."
+
+test "the dialog warns of an unfinished game or debate, but not of a single game's bare hips" {
+  set_time_limit(2m)
+  tab = open_saved(Record { setup: friends })
+  expect warnings(tab) == []
+  build_footstool(tab, ["Hoof", "Hoof", "Hoof"])
+  expect warnings(tab) == [loses_game]
+  place(tab, "Hoof", "bone 4,")
+  expect warnings(tab) == []
+  tab.click("Play the return")
+  expect warnings(tab) == [loses_debate]
+  build_footstool(tab, ["Hoof", "Hoof", "Hoof"])
+  other = open_tab("/")
+  place(tab, "Hoof", "bone 4,")
+  expect warnings(tab) == []
+  tab.click("Take back")
+  for it in [tab, other] {
+    expect warnings(it)
+      == ["Opening a new crate abandons this game. The debate's first finish still counts."]
+  }
+}
+
+test "an abandoned debate counts for nothing, and its first beast stays on the wall" {
+  tab = open_saved(Record { setup: Setup {}, moves: footstool([:hoof, :hoof]) })
+  place(tab, "Hoof", "bone 3,")
+  wait(2s)
+  tab.click("Play the return")
+  wait(2s)
+  expect warnings(tab) == [loses_debate]
+  expect bone_count(tab) == 1 and totals(tab).size == 2
+  tab.click("New game")
+  tab.click("Open the crate")
+  tab.reload()
+  expect bone_count(tab) == 0 and totals(tab) == []
+  expect standings_shown(tab) == [] and poster_count(tab) == 1
 }
