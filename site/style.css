@@ -72,6 +72,7 @@ dialog { background: #182826; color: var(--ivory) }
 
 /* A dialog scrolls to its focus as it opens, so one that's only read gives that to its heading. */
 dialog h2 { outline: none; font: 700 1.5rem var(--font-heading) }
+dialog h3 { font: 700 1.15rem var(--font-heading) }
 dialog footer { display: flex; justify-content: end }
 .wide-dialog { width: min(900px, 100vw - 16px); max-width: none }
 .reading-dialog { width: min(580px, 100vw - 16px); max-width: none; font-size: 1rem }

@@ -138,6 +138,7 @@ test "the rules open and close" {
   tab = open_tab("/")
   tab.click("Rules")
   expect tab.has_text(css("dialog"), "earns 3, and a stand-in earns 1")
+  expect tab.has_text(css("dialog"), "The two games make a debate: the larger total wins it")
   tab.click("Got it")
   expect tab.count(css("dialog")) == 0
 }

@@ -32,6 +32,29 @@ pub view HowToPlay(on.close) {
         "the higher score names the beast. A tie goes to whoever moved second."
       </li>
     </ol>
+    <h3>"Debates"</h3>
+    <ul>
+      <li>
+        <strong>"Argue both sides. "</strong>
+        "After a game, press Play the return. You exchange creatures, and whoever moved second "
+        "starts. The two games make a debate: the larger total wins it, and equal totals draw."
+      </li>
+      <li>
+        <strong>"Only the first finish counts "</strong>
+        "in the standings, under Escaped. A win is marked \"with help\" if Hint or Take back was "
+        "used in either game. Take back goes no further than the start of the return."
+      </li>
+    </ul>
+    <h3>"Good to know"</h3>
+    <ul>
+      <li>
+        "There's one saved game, from whichever tab was played in last. Opening a new crate "
+        "abandons an unfinished game or debate."
+      </li>
+      <li>"If you take back an ending and finish again, the new beast replaces the old one."</li>
+      <li>"The creatures aren't evenly matched, which a debate makes up for."</li>
+      <li>"If several matches are as good, a card shows any one of them."</li>
+    </ul>
     <footer><button class="primary" on.click={on.close()}>"Got it"</button></footer>
   </dialog.Dialog>
 }
