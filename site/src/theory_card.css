@@ -20,11 +20,11 @@ h2 { margin: 0; font: 700 1.4rem/1.15 var(--font-heading) }
 .running { display: flex; flex-wrap: wrap; gap: 0 0.7em; margin: 0; font-size: 0.85rem; line-height: 1.25 }
 .total { color: var(--side) }
 
-.score { position: relative; margin: 0; color: var(--side) }
+.score { position: relative; flex: none; min-width: 2.4em; margin: 0; padding-bottom: 1.3em; color: var(--side); text-align: right }
 .score strong { font: 700 2.4rem/1 var(--font-heading); font-variant-numeric: lining-nums }
 
-/* This takes no room, or the mount would shift under the finger that's aiming at it. */
-.gain { position: absolute; top: 100%; right: 0; padding: 1px 8px; border-radius: 1em; background: var(--side); color: white; font-weight: 700 }
+/* The score always keeps room for this, or the mount would shift under the finger that's aiming at it. */
+.gain { position: absolute; bottom: 0; right: 0; padding: 0 0.45em; border-radius: 1em; background: var(--side); color: white; font-weight: 700; line-height: 1.3 }
 
 svg { flex: 1; width: 100%; height: auto; min-height: 0 }
 svg :global(.flesh) { fill: #e2d3b0 }
@@ -54,8 +54,8 @@ svg :global(.flesh) { fill: #e2d3b0 }
   h2 { font-size: 0.95rem }
   .curator { font-size: 0.65rem }
   .running { font-size: 0.7rem }
+  .score { font-size: 0.75rem }
   .score strong { font-size: 1.7rem }
-  .gain { padding: 0 5px; font-size: 0.75rem }
   svg { flex: auto; height: 26vw; max-height: 190px }
 }
 
