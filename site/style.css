@@ -100,3 +100,19 @@ dialog footer { display: flex; justify-content: end }
   .masthead { gap: 0; flex-wrap: nowrap }
   .masthead h1 { font-size: clamp(0.85rem, 3.9vw, 1.4rem); line-height: 1.05 }
 }
+
+/* A phone that's held sideways. The other sheets and viewing.stet have this condition too. */
+@media (max-height: 500px) and (min-width: 621px) {
+  .museum {
+    grid-template:
+      "masthead masthead masthead" auto
+      "first stage crate" minmax(0, 1fr)
+      "second stage crate" minmax(0, 1fr) / clamp(160px, 23vw, 280px) minmax(0, 1fr) auto;
+    gap: 6px;
+    height: 100dvh;
+    min-height: 300px;
+    padding: 2px 6px 6px;
+  }
+
+  .masthead h1 { font-size: 1.2rem }
+}

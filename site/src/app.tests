@@ -1,4 +1,9 @@
-import test_tabs { css, open_tab, wait }
+import json
+import test_tabs { BoundingBox, BrowserTab, css, open_blank_tab, open_tab, wait }
+import ./bestiary { Creature }
+import ./helpers { wandered }
+import ./record { FirstGame, Record }
+import ./setup { Setup }
 import ./steps { bone_count, pick, place, play_any, prompt, scores, tag, wait_for_rival }
 
 with test_tabs
@@ -196,4 +201,64 @@ test "random clicks, keys and reloads never break the page" {
   tab = open_tab("/")
   tab.set_frame_rate(5)
   tab.run_random_steps(150)
+}
+
+fn is_inside(box: BoundingBox, outer: BoundingBox) -> Bool {
+  outer.x <= box.x
+    and box.x + box.width <= outer.x + outer.width + 0.5
+    and outer.y <= box.y
+    and box.y + box.height <= outer.y + outer.height + 0.5
+}
+
+fn expect_all_in_sight(tab: BrowserTab, width: Int, height: Int) {
+  window = BoundingBox { x: 0.0, y: 0.0, width: F64(width), height: F64(height) }
+  parts = tab.bounding_boxes(css(".masthead, .theory, .picture, .caption, .crate"))
+  expect parts.size == 6 and is_inside(tab.bounding_box(css(".museum")), window)
+  for at, part in parts {
+    expect is_inside(part, window) and not parts[..at].any(other => other.overlaps(part))
+  }
+
+  for (outer, inner) in [
+    (".theory.side-first", ":is(.score, .running, svg)"),
+    (".theory.side-second", ":is(.score, .running, svg)"),
+    (".stage", ":is(button, p, .skeleton, .tag)"),
+    (".crate", ".ticket"),
+  ] {
+    around = tab.bounding_box(css(outer))
+    for box in tab.bounding_boxes(css("{outer} {inner}")) { expect is_inside(box, around) }
+  }
+
+  expect tab.bounding_box(css(".picture")).height >= 170.0
+}
+
+test "on a phone held sideways, the scores, the mount, the caption and the crate all show" {
+  set_time_limit(2m)
+  (width, height) = each((800, 380), (667, 375), (932, 430))
+
+  // These two have long names, and the most kinds of bone between them.
+  (first, second) = (Creature.mudlark, Creature.pincer)
+  moves = wandered(first, second, List.filled(40, u8(0))).mount.moves
+  tab = open_blank_tab()
+  tab.add_touch_screen()
+  tab.resize(width, height)
+  tab.store(:local, "game", json.encode(Record {
+    setup: Setup { first, second, rival: none },
+    moves,
+  }))
+
+  tab.visit("/")
+  expect_all_in_sight(tab, width, height)
+  tab.tap("Play the return")
+  wait(1s)
+  tab.tap(css(".compartment .name", text: "Ribcage"))
+  wait(1s)
+  expect tab.count(css(".tag")) == 4
+  expect_all_in_sight(tab, width, height)
+
+  // The longest caption is that of a finish which isn't counted.
+  first_game = FirstGame { debate_id: "one", moves }
+  setup = Setup { first, second, rival: none, starter: :red }
+  tab.store(:local, "game", json.encode(Record { setup, moves, first_game, is_rerun: true }))
+  tab.reload()
+  expect_all_in_sight(tab, width, height)
 }

@@ -40,9 +40,15 @@
 .ticket { display: flex; gap: 0.35em; font-size: clamp(0.7rem, 1.1vw, 0.9rem); line-height: 1.2 }
 .left { font-weight: 700 }
 
-@media (max-width: 860px) {
+@media (max-width: 860px), (max-height: 500px) and (min-width: 621px) {
   .crate { display: grid; grid-template-columns: repeat(auto-fill, minmax(64px, 1fr)); gap: 4px; padding: 6px }
   .compartment :global(.loose-bone) { height: 42px }
   .compartment { max-width: none; padding-inline: 0 }
   .ticket { gap: 0.2em; font-size: 0.68rem }
+}
+
+@media (max-height: 500px) and (min-width: 621px) {
+  .crate { grid-template-columns: repeat(3, 64px); grid-auto-rows: minmax(0, 1fr); gap: 3px; padding: 4px }
+  .compartment { min-height: 0 }
+  .compartment :global(.loose-bone) { flex: 1; height: auto; min-height: 0 }
 }

@@ -33,3 +33,8 @@
   .lenses { top: 4px; left: 4px; max-width: calc(100% - 8px) }
   .lenses button { padding: 5px min(7px, 1.4vw); font-size: min(0.72rem, 3.2vw) }
 }
+
+@media (max-height: 500px) and (min-width: 621px) {
+  .lenses { top: 4px; left: 4px; max-width: calc(100% - 8px) }
+  .lenses button { flex: 0 1 auto; min-width: 0; min-height: 24px; padding: 1px min(7px, 0.6vw); font-size: 0.72rem; line-height: 1.1; white-space: normal }
+}

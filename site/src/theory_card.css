@@ -49,7 +49,7 @@ svg :global(.flesh) { fill: #e2d3b0 }
   background: var(--bone);
 }
 
-@media (max-width: 860px) {
+@media (max-width: 860px), (max-height: 500px) and (min-width: 621px) {
   .theory { padding: 5px 8px; border-top-width: 4px }
   h2 { font-size: 0.95rem }
   .curator { font-size: 0.65rem }
@@ -59,6 +59,10 @@ svg :global(.flesh) { fill: #e2d3b0 }
   svg { flex: auto; height: 26vw; max-height: 190px }
 }
 
-@media (max-width: 620px) {
+@media (max-width: 620px), (max-height: 500px) {
   .tally { display: none }
+}
+
+@media (max-height: 500px) and (min-width: 621px) {
+  svg { flex: 1; height: auto }
 }

@@ -38,7 +38,10 @@ pub live shown: Scene = match @walk_time {
 }
 
 fn frame_for_window() -> Frame {
-  if Window.size().0 < 620 { narrow_frame } else { wide_frame }
+  (width, height) = Window.size()
+
+  // On a phone that's held sideways, the cards and the crate stand on either side of the picture.
+  if width < 620 or height <= 500 { narrow_frame } else { wide_frame }
 }
 
 fn prefers_stillness() -> Bool { Window.matches_media("(prefers-reduced-motion: reduce)") }
