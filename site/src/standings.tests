@@ -193,3 +193,14 @@ test "a debate stays in the standings after 24 single games have pushed its beas
   tab.click("Escaped")
   expect tab.texts(css(".poster span")) == List.filled(24, Text("Prof. Rust won 16 to 12"))
 }
+
+test "every column of the standings shows on a small phone" {
+  tab = one_foot_from_the_end()
+  place(tab, "Claw", "bone 4,")
+  tab.resize(320, 568)
+  tab.click("Escaped")
+  expect tab.texts(css(".standings th")) == ["Debates", "Won", "Drawn", "Lost", "Wins with help"]
+  around = tab.bounding_box(css(".standings"))
+  expect tab.bounding_box(css(".standings table")).width <= around.width
+  expect not tab.overflows_horizontally(css("dialog"))
+}
