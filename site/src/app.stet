@@ -10,6 +10,7 @@ import ./session
 import ./sitting { Sitting }
 import ./sound
 import ./stage { Stage }
+import ./standings { Standings }
 import ./targets { Targets }
 import ./theory_card { TheoryCard }
 
@@ -23,6 +24,9 @@ claim never uses Sitting.attach except [Targets, dragging.drop]
 claim never uses session.begin except [NewGame]
 claim never uses session.begin_return except [Caption]
 claim never uses Sitting.take_back except [Masthead]
+
+// A debate is only counted as its game is saved.
+claim never uses Standings.count except [session.update_standings]
 
 // Nothing else writes to the saved game, the wall of beasts or the standings.
 claim never uses Storage.set except [session.save, session.update_standings, sound.toggle]

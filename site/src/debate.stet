@@ -14,11 +14,7 @@ pub fn Debate.after(first_game: Game, id: Str) -> Debate? {
 }
 
 // Here and below, `side` is a player's side in the return. They had the other in the first game.
-pub fn Debate.first_score(self, side: Side) -> Int {
-  claim result == @first_game.score(side.other())
-
-  @first_game.score(side.other())
-}
+pub fn Debate.first_score(self, side: Side) -> Int { @first_game.score(side.other()) }
 
 pub fn Debate.total(self, return_game: Game, side: Side) -> Int {
   claim result == @first_game.score(side.other()) + return_game.score(side)

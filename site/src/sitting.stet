@@ -6,7 +6,7 @@ import ./game { Game, Side, mover }
 import ./mount { Move }
 import ./record { FirstGame, Record, Seed }
 import ./rival { Rank }
-import ./setup { Setup }
+import ./setup { Color, Setup }
 import ./standings { Finish, Outcome }
 
 // The rival's luck is fixed by `seed`, so taking a move back doesn't change its answer. `intended`
@@ -77,6 +77,7 @@ pub fn Sitting.resumed(record: Record) -> Sitting? {
       and it.game == record.game()
       and it.debate == record.debate()
       and it.had_help == record.had_help
+      and it.is_rerun == (record.is_rerun and it.debate is not none)
   }
 
   claim result?.taken_back is none
@@ -118,6 +119,33 @@ pub fn Sitting.returned(self, id: Str, seed: Seed) -> Sitting? {
     intended: none,
     debate: Debate.after(@game, id),
     had_help: @had_help,
+  }
+}
+
+// A debate is fair to each player. `later` is the return at any moment, since its methods and a
+// reload all keep its setup and its debate.
+pub proof fn argues_both_sides(first: Sitting, id: Str, seed: Seed, later: Sitting, color: Color) {
+  require first.returned(id, seed) is some(it)
+    and later.setup == it.setup
+    and later.debate == it.debate
+
+  spec was = first.setup.side_of(color)
+  spec now = later.setup.side_of(color)
+
+  // It's the same player, who has each theory once and starts once.
+  claim later.setup.is_rival(now) == first.setup.is_rival(was)
+    and later.setup.rival == first.setup.rival
+  claim later.game.creature(now) == first.game.creature(was.other())
+  claim later.game.creature(now) != first.game.creature(was) and now != was
+
+  // Their total is their own two scores, and nobody else's.
+  claim later.debate is not none
+  claim if later.debate is some(debate) and debate.first_score(now) returns score {
+    score == first.game.score(was)
+  }
+
+  claim if later.debate is some(debate) and debate.total(later.game, now) returns total {
+    total == first.game.score(was) + later.game.score(now)
   }
 }
 

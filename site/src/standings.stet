@@ -51,6 +51,10 @@ pub fn Standings.count(edit self, id: Str, finish: Finish) -> Bool {
   true
 }
 
+pub proof fn reads_back(standings: Standings) {
+  claim json.try_decode<Standings>(json.encode(standings)) == standings
+}
+
 pub data Tally { won: Int, won_with_help: Int, drawn: Int, lost: Int }
 
 // One player's debates with this opponent. `win` is the outcome that's a win for that player.
