@@ -122,6 +122,21 @@ These hold for every game, in any call that returns. `stet prove --list-claims` 
 - For a dead end, some best match takes the bone for the place that's named, and then has nothing
   beyond it. No best match has a smaller loss. Counting the bones in a loss is only tested.
 
+**Debates**
+
+- A return can be begun exactly when the game is over and isn't itself a return. It has the same
+  opponent, bare hips and the same crate. Each player keeps their color, and has each theory once.
+- A player's total is exactly the sum of their own two scores. A finish is a win for the larger
+  total, and a draw for equal ones.
+- No move, hint or take-back in the return changes the first game.
+- A return's record brings back the same first game, and whether there was help. A saved first game
+  is only accepted if every move is legal and it's played to the end.
+- A hint or a take-back marks the game as helped, its return inherits that, and nothing else changes
+  it. A debate is counted with help exactly when it has that mark or any tab has noted help in it.
+- The standings take a finish exactly when they have none for that debate, and never change one that
+  they have. A return whose ending was taken back offers them no other. They read back from JSON as
+  they were, and each row's numbers count just the finishes with that opponent.
+
 **What the page may do to the game**
 
 - A person's move is accepted exactly when it's legal and it isn't the rival's turn. On the rival's
@@ -136,8 +151,9 @@ These hold for every game, in any call that returns. `stet prove --list-claims` 
   24th, and the one ending that it replaces. A game only marks its own ending to be replaced, when
   that's taken back. Handing that mark to the wall is only tested.
 - The compiler checks that only the sockets' tags and ghosts, and a drop, make a person's move, that
-  only the top bar takes one back, and that only the New game dialog or loading replaces the game.
-  Only the code that saves the game, and the mute button, write to the browser's storage.
+  only the top bar takes one back, and that only the New game dialog, the caption's Play the return
+  or loading replaces the game. Only the code that saves the game and the standings, and the mute
+  button, write to the browser's storage.
 
 ## What's checked as it runs
 
@@ -156,6 +172,13 @@ A failure here would be a bug, and would end that click or move.
   moves, and the scores, tallies, tags, crate and saved game are read back after each.
 - That the page saves after each change, loads what it saved, and puts a finished beast on the wall.
   Three tabs finish, take back and reload one game at random, beside a plain list of beasts.
+- That each press of Play the return gets an id of its own, and that the page hands each finish and
+  each use of help to the standings. Three tabs move, hint, take back and reload in debates at random,
+  beside a plain account, and the totals, the caption and the standings are read back.
+- That each player is drawn in their own color and place, that each row of the standings has the
+  right names, and the words of a debate's result and of New game's warning.
+- That games and walls from before there were debates load, that a return outlives a first game whose
+  text can't be read, and that help doesn't make two beasts of one.
 - That the bone in hand is one that the crate still has, after every event of every page test.
 - That the rival does take its turn, and that the Intern, the Keeper and the Director look one, two
   and three moves ahead.
@@ -164,11 +187,16 @@ A failure here would be a bug, and would end that click or move.
 - That the diagrams differ, so that no skeleton suits two theories.
 - The poses, the walk and the label, and the controls by mouse, touch and keyboard.
 - That tags don't hide each other, dialogs open at their tops, and buttons fit from 320 pixels up.
+- That a card's preview covers no bone, and that the game fits three sizes of phone held sideways.
 
 Scores and the rival's moves are also compared with plain searches, in case a claim is itself wrong.
 
 How the drawings look was only judged by eye, and no test listens to the sound. Bones avoid each
 other where they can, but a crowded skeleton may still overlap itself.
+
+A browser has no lock on its storage, so if two tabs write the standings within a few milliseconds
+of each other, one of those writes may be lost. The standings grow by up to 130 bytes for a debate,
+and have been tried with 20,000. If their text can't be read, they start again.
 
 ## The code
 
@@ -181,11 +209,12 @@ It's all in site/src.
 | rival, foresight, any_socket | The rival, what a best move is, and its proofs |
 | ties, reading, harm, remarks, offers | What's worked out from a game |
 | setup, sitting, record | Who is playing, what each may do, and what's saved |
+| debate, standings | A game with its return, and the debates that have been counted |
 | anatomy, shapes, pose, layout, interpretation, gait, camera, scene, point | Geometry |
 | session, viewing, dragging, sound | The page's state |
 | app, and the rest | The views |
 
-The page uses Stet's look, icons, dialogs, tooltips and list keys. It leaves these parts:
+The page uses Stet's look, icons, dialogs, tooltips, list keys and data table. It leaves these parts:
 
 - extra/undo, because a game is already a list of moves, and taking back has to work after a reload.
 - extra/zoomable, because the camera always fits the whole skeleton.
