@@ -10,7 +10,8 @@ bone for, point at it, or Tab to the hips and use ← and →. The buttons above
 same bones round into the pose that either theory sees in them. **New game** has six creatures, three
 rivals, and a game for two people at one screen. When a game is over, **Play the return** lets each
 player argue the other theory. The browser keeps the game in progress, and under **Escaped** it keeps
-the standings and the last 24 beasts.
+the standings and the last 24 beasts. **Bring it back**, on any beast's poster, puts that game on the
+mount again.
 
 It's written in Stet, and drawn in HTML and SVG. Stet's pages are experimental, and this one has
 only been tried in Chromium.
@@ -40,7 +41,8 @@ The brief left the rest open, so these are the page's own choices.
 - If you take back a finished game and finish it again, the new beast takes the old one's place on
   the wall, however different it is. With a reload in between, both are kept.
 - Each tab plays its own game, and keeps its own beasts on the one wall. There's one saved game, so
-  a reload or a new tab gets the game of whichever tab last moved, took back or began one.
+  a reload or a new tab gets the game of whichever tab last moved, took back, began a game or brought
+  one back.
 - Opening a new crate abandons an unfinished game or debate, which counts for nothing. New game warns
   of that, except for a single game with bare hips. A move in an old tab gives no warning.
 - The Intern looks one move ahead, the Keeper two and the Director three. A hint is a move that the
@@ -85,6 +87,22 @@ A game and its return make a debate, in which each player has each theory once.
 - A reload brings back the return, its totals and whether there was help. If the saved first game is
   damaged or unfinished, the return goes on as a single game, in the same colors.
 - In a new game, blue starts. During or after a return, New game suggests the first game's setup.
+
+### Bringing a beast back
+
+- Every poster has **Bring it back**. That closes the dialog, and puts the finished game on the mount
+  with the very bones, players, scores and winner that it ended with. A return has its first-game
+  scores and totals. The beast walks out from the start, even if it was already on the mount.
+- It adds no poster, removes none, and leaves their order and the standings as they were.
+- It's then this tab's game and the saved game, like any other finished game. So its ending can be
+  taken back and replaced, and a single game offers its return, however many it has had.
+- It asks first whenever New game would warn, and Cancel leaves everything as it was.
+- A poster remembers whether its game had help by the time it ended, and whether its finish wasn't
+  counted, and both come back with it. If the very same beast is finished twice, its one poster has
+  the later finish. A beast that's already on the mount keeps its caption and any help.
+- Posters from before this button remember neither. Unless it's already on the mount, such a game
+  comes back without help. Its finish is said not to be counted if the standings have another outcome
+  for its debate, or the wall has an earlier finish of it.
 
 ## What's proved
 
