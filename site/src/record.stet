@@ -21,7 +21,7 @@ pub data Record {
 
 pub Record is Json
 
-// What the wall keeps, and tells beasts apart by. It leaves out how the game got here.
+// What the wall tells beasts apart by. It leaves out how the game got here.
 pub fn Record.beast(self) -> Record { Record { ..self, is_rerun: false, had_help: false } }
 
 // Its creatures and its players aren't saved, since they follow from the return's.
@@ -89,16 +89,16 @@ pub proof fn reads_back(record: Record) {
 
 pub const shelf_size = 24
 
-// The finished beasts, latest first and once each. `taken_back` is the ending that this one
+// The finished beasts, latest first and once each. `taken_back` is the beast that this one
 // replaces, if any.
 pub fn shelve(edit shelf: List<Record>, record: Record, taken_back: Record?) {
   claim 1 <= shelf.size <= shelf_size and shelf[0] == record
 
   // The other beasts follow in their order, and only those that there's no room for are dropped.
-  spec others = (old shelf).filter(it => it != record and it != taken_back)
+  spec others = (old shelf).filter(it => it.beast() != record.beast() and it.beast() != taken_back)
   claim shelf[1..] == others[..min(others.size, shelf_size - 1)]
 
-  shelf.retain(other => other != record and other != taken_back)
+  shelf.retain(other => other.beast() != record.beast() and other.beast() != taken_back)
   shelf.insert(0, record)
   shelf.truncate(shelf_size)
 }

@@ -12,3 +12,19 @@ test "the shelf keeps the latest 24 games, once each" {
   shelve(edit shelf, Record { seed: 27, moves: [put(:thigh, 0, 0)] }, Record { seed: 27 })
   expect shelf.size == 24 and shelf[..4].map(it => it.seed) == [27, 29, 28, 26]
 }
+
+test "a beast that's finished twice has one poster, with the later finish's help and count" {
+  (plain, marked) = (Record {}, Record { had_help: true, is_rerun: true })
+  var shelf: List<Record> = [plain]
+  shelve(edit shelf, marked, none)
+  expect shelf == [marked]
+  shelve(edit shelf, plain, none)
+  expect shelf == [plain]
+}
+
+test "an ending that had help is replaced like any other" {
+  helped = Record { had_help: true }
+  var shelf: List<Record> = [helped]
+  shelve(edit shelf, Record { seed: 1 }, helped.beast())
+  expect shelf == [Record { seed: 1 }]
+}

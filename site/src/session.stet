@@ -137,7 +137,7 @@ fn save() {
   (now, taken_back) = (@sitting.record(), @sitting.taken_back)
   @saved.set(now)
   if @winner is not none {
-    @shelf.change(it => shelve(edit it, now.beast(), taken_back))
+    @shelf.change(it => shelve(edit it, now, taken_back))
   }
 }
 
