@@ -14,22 +14,30 @@ import ./standings { Standings }
 import ./targets { Targets }
 import ./theory_card { TheoryCard }
 
-// The game is only ever replaced by starting a new one or its return, or by loading the saved one.
+// The game is only ever replaced by starting a new one or its return, by loading the saved one, or
+// by bringing one back from the wall.
 claim never uses Sitting.new except [session.begin, session.restored]
 claim never uses Sitting.returned except [session.begin_return]
-claim never uses Sitting.resumed except [session.restored]
+claim never uses Sitting.resumed except [session.restored, session.bring_back]
 
-// Only their own controls make a person's move, start a new game or a return, or take a move back.
+// Only their own controls make a person's move, start a new game or a return, bring a beast back,
+// or take a move back.
 claim never uses Sitting.attach except [Targets, dragging.drop]
 claim never uses session.begin except [NewGame]
 claim never uses session.begin_return except [Caption]
+claim never uses session.bring_back except [Collection]
 claim never uses Sitting.take_back except [Masthead]
 
 // A debate is only counted as its game is saved.
 claim never uses Standings.count except [session.update_standings]
 
 // Nothing else writes to the saved game, the wall of beasts or the standings.
-claim never uses Storage.set except [session.save, session.update_standings, sound.toggle]
+claim never uses Storage.set except [
+  session.save,
+  session.bring_back,
+  session.update_standings,
+  sound.toggle,
+]
 
 type Popup = new_game | collection | how_to_play
 

@@ -6,8 +6,15 @@ import ./record { Record, shelf_size }
 import ./remarks { debate_verdict }
 import ./session
 import ./standings_table { StandingsTable }
+import ./viewing
 
 pub view Collection(on.close) {
+  fn bring_back(poster: Record) {
+    session.bring_back(poster)
+    viewing.encore()
+    on.close()
+  }
+
   <dialog.Dialog class="wide-dialog" aria-label="Escaped beasts" on.close={on.close()}>
     <h2 tabindex="-1" autofocus>"Last seen leaving the building"</h2>
     <StandingsTable/>
@@ -18,27 +25,38 @@ pub view Collection(on.close) {
       <p>"This browser keeps your latest {shelf_size} beasts."</p>
     }
     <ul>
-      for at, record in session.escaped key at { <Poster record={record}/> }
+      for at, record in session.escaped key at {
+        <Poster record={record} on.bring_back={bring_back(record)}/>
+      }
     </ul>
     <footer><button class="primary" on.click={on.close()}>"Close"</button></footer>
   </dialog.Dialog>
 }
 
-view Poster(record: Record) {
+view Poster(record: Record, on.bring_back) {
   live game = record.game()
 
   side = @game.winner() else return
 
   (high, low) = (@game.score(side), @game.score(side.other()))
   margin = if high == low { "the tie at {high}" } else { "{high} to {low}" }
+  nickname = @game.creature(side).nickname
+  verdict = "{record.setup.name_of(side)} won {margin}"
 
   <li class="poster {record.setup.style_of(side)}">
     <Portrait placed={theory_pose(@game, side).placed()}/>
-    <strong>{@game.creature(side).nickname}</strong>
-    <span>"{record.setup.name_of(side)} won {margin}"</span>
+    <strong>{nickname}</strong>
+    <span>{verdict}</span>
     if record.debate() is some(debate) {
       <p class="debate">{debate_verdict(debate, @game, record.setup)}</p>
     }
     <small>"Not a {@game.creature(side.other()).nickname}"</small>
+    <button
+      class="primary"
+      aria-label="Bring it back: {nickname}, {verdict}"
+      on.click={on.bring_back()}
+    >
+      "Bring it back"
+    </button>
   </li>
 }

@@ -5,18 +5,13 @@ import ./mount { Move }
 import ./record { FirstGame, Record }
 import ./setup { Setup }
 import ./steps {
-  after_the_usual_first_game, bone_count, build_footstool, debate_line, four_hooves, friends,
-  open_saved, pick, place, play_any, prompt, scores, totals, wait_for_rival,
+  after_the_usual_first_game, bone_count, bones_in_crate, build_footstool, debate_line, four_hooves,
+  friends, open_saved, pick, place, play_any, prompt, scores, totals, wait_for_rival,
 }
 
 with test_tabs
 
 const usual_moves = footstool([:hoof, :hoof, :hoof, :hoof])
-
-fn bones_in_crate(tab: BrowserTab) -> Int {
-  tab.texts(css(".compartment .left"))
-    .sum(it => it.replace("×", "").to_int() else panic("it's a count"))
-}
 
 test "the return starts afresh with the creatures exchanged, and a reload keeps it" {
   tab = after_the_usual_first_game()

@@ -127,6 +127,16 @@ pub fn begin_return() {
   save()
 }
 
+// This isn't a new finish, so the wall and the standings don't hear of it.
+pub fn bring_back(poster: Record) {
+  claim never uses shelve
+  claim never uses update_standings
+
+  @sitting = @sitting.brought_back(poster) else return
+  hold(none)
+  @saved.set(@sitting.record())
+}
+
 fn restored() -> Sitting {
   if @saved.found is some(record) and Sitting.resumed(record) is some(resumed) { return resumed }
   Sitting(Setup {}, fresh_seed())
@@ -136,9 +146,7 @@ fn save() {
   update_standings()
   (now, taken_back) = (@sitting.record(), @sitting.taken_back)
   @saved.set(now)
-  if @winner is not none {
-    @shelf.change(it => shelve(edit it, now, taken_back))
-  }
+  if @winner is not none { @shelf.change(it => shelve(edit it, now, taken_back)) }
 }
 
 fn update_standings() {

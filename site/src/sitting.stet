@@ -94,6 +94,17 @@ pub fn Sitting.resumed(record: Record) -> Sitting? {
   }
 }
 
+// The game on this poster, which is to take this one's place.
+pub fn Sitting.brought_back(self, poster: Record) -> Sitting? {
+  // A beast that's already on the mount keeps its caption and its help, whoever hung its poster.
+  if poster.beast() == @record().beast() {
+    had_help = poster.had_help or @had_help
+    return Sitting.resumed(Record { ..poster, is_rerun: @is_rerun, had_help })
+  }
+
+  Sitting.resumed(poster)
+}
+
 pub fn Sitting.offers_return(self) -> Bool { @game.is_over() and @debate is none }
 
 // The return of this game, which begins the debate `id`.

@@ -7,7 +7,8 @@ import ./bones { Bone }
 live muted = storage.slot("muted", false)
 pub live is_on = not @muted.value
 
-// A browser allows sound only after a click or a key press, so this waits for a bone to be picked.
+// A browser allows sound only after a click or a key press, so this waits for a bone to be picked
+// or a beast to be brought back.
 var audio: AudioContext? = none
 
 pub fn allow() {

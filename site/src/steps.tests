@@ -35,6 +35,13 @@ pub fn prompt(tab: BrowserTab) -> Text { tab.texts(css(".prompt")).join("") }
 // The bones on the mount, without the hips.
 pub fn bone_count(tab: BrowserTab) -> Int { tab.count(css(".skeleton [data-bone]")) - 1 }
 
+pub fn bones_in_crate(tab: BrowserTab) -> Int {
+  tab.texts(css(".compartment .left"))
+    .sum(it => it.replace("×", "").to_int() else panic("it's a count"))
+}
+
+pub fn hall_position(tab: BrowserTab) -> Text? { tab.attribute(css(".post"), "transform") }
+
 pub fn pick(tab: BrowserTab, bone: Str) { tab.click(css(".compartment .name", text: bone)) }
 
 // The tag whose label begins "Attach to" and then this.
@@ -95,4 +102,12 @@ pub fn poster_count(tab: BrowserTab) -> Int {
   count = tab.count(css(".poster"))
   tab.click("Close")
   count
+}
+
+// The latest poster is number 1.
+pub fn poster_button(number: Int) -> Text { css(".poster:nth-child({number}) button") }
+
+pub fn bring_back(tab: BrowserTab, number: Int) {
+  tab.click("Escaped")
+  tab.click(poster_button(number))
 }

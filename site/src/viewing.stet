@@ -69,9 +69,18 @@ pub action walk_out() {
   }
 }
 
+var encores = 0
+
+// Plays the finale from its start, even if the game is the one that has just had it.
+pub fn encore() {
+  sound.allow()
+  look_through(none)
+  @encores += 1
+}
+
 // The beast leaves a moment after the last bone. It comes back if that's taken back.
 task finale {
-  restart on session.game
+  restart on session.game, @encores
 
   if @is_walking_out or session.game.mount.moves.is_empty() { look_through(none) }
   if session.winner is none { return }

@@ -5,8 +5,8 @@ import ./helpers { put }
 import ./record { Record }
 import ./setup { Setup }
 import ./steps {
-  bone_count, build_footstool, pick, place, play_to_the_end, prompt, scores, start_with_a_friend,
-  wait_for_rival,
+  bone_count, build_footstool, hall_position, pick, place, play_to_the_end, prompt, scores,
+  start_with_a_friend, wait_for_rival,
 }
 
 with test_tabs
@@ -38,8 +38,6 @@ test "a theory swings the bones round to where it wants them, and the mount gets
   tab.click("As Dread Goose")
   expect tab.count(css(".tag")) == 0 and tab.count(css(".compartment[aria-pressed=true]")) == 0
 }
-
-fn hall_position(tab: BrowserTab) -> Text? { tab.attribute(css(".post"), "transform") }
 
 test "the finished beast walks out with all of its bones, under the winner's label" {
   set_time_limit(2m)

@@ -1,0 +1,186 @@
+// Bringing a beast back from the wall.
+import test_tabs { BrowserTab, css, wait }
+import ./helpers { footstool }
+import ./record { Record }
+import ./setup { Setup }
+import ./steps {
+  after_the_usual_first_game, bone_count, bones_in_crate, bring_back, build_footstool, debate_line,
+  four_hooves, friends, hall_position, open_saved, place, poster_count, prompt, scores,
+  standings_shown, totals,
+}
+
+with test_tabs
+
+const periscope = "Bring it back: Marsh Periscope, Dr. Cobalt won 16 to 12"
+const sailback = "Bring it back: Sunday Sailback, Prof. Rust won 16 to 12"
+
+const two_posters: List<Text> = [
+  "Sunday Sailback, Prof. Rust won 16 to 12",
+  "Marsh Periscope, Dr. Cobalt won 16 to 12",
+]
+
+fn open_a_crate(tab: BrowserTab) {
+  tab.click("New game")
+  tab.click("Open the crate")
+}
+
+fn after_the_two_games() -> BrowserTab {
+  tab = after_the_usual_first_game()
+  open_a_crate(tab)
+  build_footstool(tab, ["Claw", "Claw", "Claw", "Claw"])
+
+  // With fewer frames than this, the walk slows down.
+  tab.set_frame_rate(4)
+  tab
+}
+
+fn posters(tab: BrowserTab) -> List<Text> {
+  tab.click("Escaped")
+  lines = tab.texts(css(".poster :is(strong, span)"))
+  tab.click("Close")
+  lines.chunks(2).map(it => it.join(", "))
+}
+
+fn expect_the_periscope(tab: BrowserTab) {
+  expect tab.count(css("dialog")) == 0 and tab.count(css(".placard")) == 0
+  expect bone_count(tab) == 8 and bones_in_crate(tab) == 16
+  expect tab.count(css(".skeleton [data-bone=thigh]")) == 4 and tab.is_visible("Thigh, 0 left")
+  expect tab.count(css(".skeleton [data-bone=hoof]")) == 4 and tab.is_visible("Hoof, 0 left")
+  expect prompt(tab) == "Nothing else fits. Dr. Cobalt won, 16 to 12."
+  expect scores(tab) == ["16", "12"]
+  wait(5s)
+  expect tab.texts(css(".placard.side-first :is(.nickname, .credit)"))
+    == ["Marsh Periscope", "Identified by Dr. Cobalt"]
+  expect tab.count(css(".picture .side-first .beast [data-bone]")) == 9
+  expect hall_position(tab) != "translate(0 0)" and posters(tab) == two_posters
+}
+
+test "a beast comes back as its game ended, and is saved, and the wall keeps its order" {
+  set_time_limit(2m)
+  tab = after_the_two_games()
+  tab.click("Escaped")
+  expect tab.texts(css(".poster button")) == ["Bring it back", "Bring it back"]
+  tab.click(periscope)
+  expect_the_periscope(tab)
+  tab.reload()
+  expect_the_periscope(tab)
+}
+
+test "its ending can be taken back, and the new one replaces it" {
+  set_time_limit(2m)
+  tab = after_the_two_games()
+  bring_back(tab, 2)
+  tab.click("Take back")
+  place(tab, "Claw", "bone 4,")
+  expect prompt(tab) == "Nothing else fits. Dr. Cobalt won, 16 to 14."
+  expect posters(tab) == ["Marsh Periscope, Dr. Cobalt won 16 to 14", two_posters[0]]
+}
+
+test "it offers its return each time, and each is a debate of its own" {
+  set_time_limit(2m)
+  tab = after_the_two_games()
+  bring_back(tab, 2)
+  tab.click("Play the return")
+  build_footstool(tab, ["Hoof", "Hoof", "Hoof", "Claw"])
+  expect prompt(tab) == "Nothing else fits. Prof. Rust won, 16 to 14."
+  expect debate_line(tab) == "Dr. Cobalt won the debate, 30 to 28."
+  expect standings_shown(tab)[0] == "Dr. Cobalt v. Prof. Rust | 1 | 0 | 0 | 0"
+  expect poster_count(tab) == 3
+
+  bring_back(tab, 3)
+  expect totals(tab) == [] and debate_line(tab) == ""
+  tab.click("Play the return")
+  build_footstool(tab, four_hooves)
+  expect standings_shown(tab)[0] == "Dr. Cobalt v. Prof. Rust | 1 | 1 | 0 | 0"
+}
+
+test "the beast that's already on the mount walks out from the start, however far it had got" {
+  set_time_limit(2m)
+  tab = after_the_two_games()
+  for pause in [20s, 5s, 1s] {
+    wait(pause)
+    tab.click("Escaped")
+    tab.click(sailback)
+    expect hall_position(tab) == "translate(0 0)" and tab.count(css(".placard")) == 0
+  }
+
+  wait(5s)
+  tab.click("Back to the mount")
+  tab.click("As Marsh Periscope")
+  expect tab.count(css(".side-first .imagined")) == 1
+  bring_back(tab, 1)
+  expect tab.texts(css(".lenses [aria-pressed=true]")) == ["As mounted"]
+  wait(20s)
+  expect hall_position(tab) == "translate(-1230 0)"
+  expect tab.texts(css(".placard.side-second .nickname")) == ["Sunday Sailback"]
+  expect posters(tab) == two_posters
+}
+
+test "a game against the Director comes back with its players, and the Director adds nothing" {
+  set_time_limit(2m)
+  setup = Setup { first: :goose, second: :committee, rival: :director, rival_side: :first }
+  tab = open_saved(Record { setup, moves: footstool([:hoof, :hoof, :claw]) })
+  place(tab, "Claw", "bone 4,")
+  ended = (scores(tab), prompt(tab))
+  tab.click("New game")
+  for choice in ["A friend", "Marsh Periscope, moving first", "Sunday Sailback, moving second"] {
+    tab.click(choice)
+  }
+
+  tab.click("Open the crate")
+  build_footstool(tab, four_hooves)
+  bring_back(tab, 2)
+  wait(1m)
+  expect tab.texts(css(".theory.side-first :is(.curator, h2)")) == ["The Director", "Dread Goose"]
+  expect tab.texts(css(".theory.side-second :is(.curator, h2)")) == ["You", "Committee"]
+  expect (scores(tab), prompt(tab)) == ended
+  expect posters(tab)[1] == "Committee, You won 16 to 12" and scores(tab) == ["12", "16"]
+  expect tab.count(css(".picture .beast [data-bone]")) == 9
+  tab.click("Play again")
+  expect tab.is_checked("The Director") and tab.is_checked("Dread Goose, moving first")
+}
+
+test "a return comes back with its totals and its caption, and isn't counted again" {
+  set_time_limit(2m)
+  is_rerun = each(false, true)
+  tab = after_the_usual_first_game()
+  tab.click("Play the return")
+  build_footstool(tab, ["Hoof", "Hoof", "Hoof", "Claw"])
+  if is_rerun {
+    tab.click("Take back")
+    place(tab, "Claw", "bone 4,")
+  }
+
+  open_a_crate(tab)
+  stored = (tab.stored(:local, "escaped"), tab.stored(:local, "standings"))
+  bring_back(tab, 1)
+  for _ in 0..2 {
+    expect tab.texts(css(".theory.side-first :is(.curator, h2)"))
+      == ["Dr. Cobalt", "Sunday Sailback"]
+    expect tab.texts(css(".first-score")) == ["First game 16", "First game 12"]
+    expect totals(tab) == ["Total 30", "Total 28"] and not tab.is_visible("Play the return")
+    expect debate_line(tab)
+      == "Dr. Cobalt won the debate, 30 to 28.{if is_rerun { " This finish isn't counted." } else { "" }}"
+    expect (tab.stored(:local, "escaped"), tab.stored(:local, "standings")) == stored
+    tab.reload()
+  }
+}
+
+test "a game's help comes back with it, and another game's doesn't" {
+  set_time_limit(2m)
+  had_help = each(false, true)
+  tab = open_saved(Record { setup: friends })
+  if had_help {
+    tab.click("Hint")
+    tab.press("escape")
+  }
+
+  build_footstool(tab, four_hooves)
+  open_a_crate(tab)
+  if not had_help { tab.click("Hint") }
+  bring_back(tab, 1)
+  tab.click("Play the return")
+  build_footstool(tab, ["Hoof", "Hoof", "Hoof", "Claw"])
+  expect standings_shown(tab)[0]
+    == "Dr. Cobalt v. Prof. Rust | 1 | 0 | 0 | {if had_help { 1 } else { 0 }}"
+}
