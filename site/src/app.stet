@@ -1,4 +1,5 @@
 import icons { Icon }
+import widgets/dialog
 import widgets/tooltips
 import ./caption { Caption }
 import ./collection { Collection }
@@ -61,6 +62,7 @@ view Page() {
       some(:how_to_play) => <HowToPlay on.close={@popup = none}/>
       none => {}
     }
+    <dialog.ConfirmDialog/>
   </main>
 }
 

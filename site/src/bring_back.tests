@@ -1,11 +1,13 @@
 // Bringing a beast back from the wall.
-import test_tabs { BrowserTab, css, wait }
+import json
+import test_tabs { BrowserTab, css, open_tab, wait }
+import ./bones { Bone }
 import ./helpers { footstool }
 import ./record { Record }
 import ./setup { Setup }
 import ./steps {
   after_the_usual_first_game, bone_count, bones_in_crate, bring_back, build_footstool, debate_line,
-  four_hooves, friends, hall_position, open_saved, place, poster_count, prompt, scores,
+  four_hooves, friends, hall_position, open_saved, pick, place, poster_count, prompt, scores,
   standings_shown, totals,
 }
 
@@ -183,4 +185,94 @@ test "a game's help comes back with it, and another game's doesn't" {
   build_footstool(tab, ["Hoof", "Hoof", "Hoof", "Claw"])
   expect standings_shown(tab)[0]
     == "Dr. Cobalt v. Prof. Rust | 1 | 0 | 0 | {if had_help { 1 } else { 0 }}"
+}
+
+fn is_asking(tab: BrowserTab, loss: Str) -> Bool {
+  tab.is_visible("Bringing a beast back abandons {loss}")
+}
+
+const loses_game = "this game, which then counts for nothing."
+
+test "it asks before it abandons a game, and declining leaves everything as it was" {
+  set_time_limit(2m)
+  tab = after_the_two_games()
+  open_a_crate(tab)
+  place(tab, "Thigh", "the hips, socket 1")
+  for by_key in [false, true] {
+    pick(tab, "Hoof")
+    bring_back(tab, 2)
+    expect is_asking(tab, loses_game)
+    if by_key { tab.press("escape") } else { tab.click("Cancel") }
+    expect not is_asking(tab, loses_game) and tab.is_focused(periscope)
+    tab.click("Close")
+    expect prompt(tab) == "Prof. Rust's move. Choose a socket for the hoof."
+    tab.reload()
+    expect bone_count(tab) == 1 and prompt(tab) == "Prof. Rust's move. Pick a bone from the crate."
+  }
+
+  pick(tab, "Claw")
+  bring_back(tab, 2)
+  tab.click("Bring it back")
+  expect_the_periscope(tab)
+
+  // The claw that was in hand went with the abandoned game.
+  tab.click("Take back")
+  expect prompt(tab) == "Prof. Rust's move. Pick a bone from the crate."
+
+  open_a_crate(tab)
+  bring_back(tab, 2)
+  expect_the_periscope(tab)
+}
+
+test "it asks before it abandons a return, even one with bare hips or one that's been counted" {
+  set_time_limit(2m)
+  tab = after_the_usual_first_game()
+  tab.click("Play the return")
+  bring_back(tab, 1)
+  expect is_asking(tab, "this debate, which then counts for nothing.")
+  tab.click("Bring it back")
+  expect totals(tab) == [] and standings_shown(tab) == []
+
+  tab.click("Play the return")
+  build_footstool(tab, four_hooves)
+  tab.click("Take back")
+  bring_back(tab, 1)
+  expect is_asking(tab, "this game. The debate's first finish still counts.")
+  tab.click("Bring it back")
+  expect debate_line(tab) == "The debate is drawn at 28 each."
+}
+
+// Each has a seed of its own. The oldest is Dr. Cobalt's Periscope, and the rest are Sailbacks.
+fn full_wall() -> Text {
+  json.encode(List.filled_by(24, at => Record {
+    setup: friends,
+    seed: at,
+    moves: footstool(List.filled(4, if at == 23 { Bone.hoof } else { Bone.claw })),
+  }))
+}
+
+test "the beast that was asked for comes back, even if it leaves the wall before the answer" {
+  set_time_limit(2m)
+  tab = open_saved(Record { setup: friends, seed: 99, moves: footstool([:hoof, :hoof, :hoof]) })
+  tab.store(:local, "escaped", full_wall())
+  other = open_tab("/")
+  bring_back(tab, 24)
+  place(other, "Claw", "bone 4,")
+  wall = tab.stored(:local, "escaped")
+  expect tab.texts(css(".poster:last-child strong")) == ["Sunday Sailback"]
+  tab.click("Bring it back")
+  expect scores(tab) == ["16", "12"] and tab.stored(:local, "escaped") == wall
+  expect scores(other) == ["16", "14"]
+}
+
+test "the move that the rival had in mind goes with the abandoned game" {
+  tab = open_saved(Record { setup: Setup {}, moves: footstool([:hoof, :hoof, :claw]) })
+  wall = json.encode([Record { setup: friends, moves: footstool([:hoof, :hoof, :hoof, :hoof]) }])
+  tab.store(:local, "escaped", wall)
+  wait(1s)
+  expect tab.count(css(".tag")) == 1
+  bring_back(tab, 1)
+  tab.click("Bring it back")
+  wait(5s)
+  expect scores(tab) == ["16", "12"] and tab.stored(:local, "escaped") == wall
 }

@@ -9,7 +9,21 @@ import ./standings_table { StandingsTable }
 import ./viewing
 
 pub view Collection(on.close) {
-  fn bring_back(poster: Record) {
+  action bring_back(poster: Record) {
+    skip if running
+
+    if session.abandon_warning("Bringing a beast back") is some(detail) {
+      question = "Leave the game that's on the mount?"
+      if not await dialog.confirm(
+        question,
+        detail: detail,
+        accept: "Bring it back",
+        is_destructive: true,
+      ) {
+        return
+      }
+    }
+
     session.bring_back(poster)
     viewing.encore()
     on.close()

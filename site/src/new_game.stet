@@ -26,7 +26,9 @@ pub view NewGame(on.close) {
       }
     >
       <h2>"A new crate has arrived"</h2>
-      if warning() is some(text) { <p class="alert warning" role="alert">{text}</p> }
+      if session.abandon_warning("Opening a new crate") is some(text) {
+        <p class="alert warning" role="alert">{text}</p>
+      }
       <fieldset class="rivals">
         <legend>"Opponent"</legend>
         for rank in Rank.all key rank.name {
@@ -76,21 +78,6 @@ pub view NewGame(on.close) {
       </footer>
     </form>
   </dialog.Dialog>
-}
-
-// What opening a crate would abandon, if anything.
-fn warning() -> Text? {
-  if session.winner is not none { return none }
-  if session.debate is some(debate) {
-    if session.is_rerun or session.standings.counted.has(debate.id) {
-      return "Opening a new crate abandons this game. The debate's first finish still counts."
-    }
-
-    return "Opening a new crate abandons this debate, which then counts for nothing."
-  }
-
-  if session.game.mount.moves.is_empty() { return none }
-  "Opening a new crate abandons this game, which then counts for nothing."
 }
 
 // A radio button that's drawn as a tile.

@@ -115,6 +115,21 @@ pub fn take_back() {
   save()
 }
 
+// What would be lost if `deed` replaced this game, if anything.
+pub fn abandon_warning(deed: Str) -> Text? {
+  if @winner is not none { return none }
+  if @debate is some(debate) {
+    if @is_rerun or @standings.counted.has(debate.id) {
+      return "{deed} abandons this game. The debate's first finish still counts."
+    }
+
+    return "{deed} abandons this debate, which then counts for nothing."
+  }
+
+  if @game.mount.moves.is_empty() { return none }
+  "{deed} abandons this game, which then counts for nothing."
+}
+
 pub fn begin(chosen: Setup) {
   @sitting = Sitting(chosen, fresh_seed())
   hold(none)
