@@ -3,8 +3,9 @@ import json
 import test_tabs { BrowserTab, css, open_tab, wait }
 import ./bones { Bone }
 import ./helpers { footstool }
-import ./record { Record }
+import ./record { FirstGame, Record }
 import ./setup { Setup }
+import ./standings { Finish, Standings }
 import ./steps {
   after_the_usual_first_game, bone_count, bones_in_crate, bring_back, build_footstool, debate_line,
   four_hooves, friends, hall_position, open_saved, pick, place, poster_count, prompt, scores,
@@ -275,4 +276,47 @@ test "the move that the rival had in mind goes with the abandoned game" {
   tab.click("Bring it back")
   wait(5s)
   expect scores(tab) == ["16", "12"] and tab.stored(:local, "escaped") == wall
+}
+
+// A return as the wall used to keep it, which was without its marks.
+fn older_poster(debate_id: Str, feet: [Bone]) -> Record {
+  first_game = FirstGame { debate_id, moves: footstool([:hoof, :hoof, :hoof, :hoof]) }
+  Record { setup: friends.exchanged(), moves: footstool(feet), first_game }
+}
+
+test "an older poster's finish isn't counted if the standings or the wall show that it wasn't" {
+  set_time_limit(2m)
+  var standings = Standings()
+  for id in ["retaken", "two tabs"] {
+    _ = standings.count(id, Finish { rival: none, outcome: :won, had_help: false })
+  }
+
+  tab = open_saved(Record { setup: friends })
+  tab.store(:local, "standings", json.encode(standings))
+  tab.store(:local, "escaped", json.encode([
+    older_poster("retaken", [:hoof, :hoof, :hoof, :hoof]),
+    older_poster("two tabs", [:hoof, :hoof, :claw, :claw]),
+    older_poster("two tabs", [:hoof, :hoof, :hoof, :claw]),
+    older_poster("lost with the standings", [:hoof, :hoof, :hoof, :hoof]),
+  ]))
+  for at, line in [
+    "The debate is drawn at 28 each. This finish isn't counted.",
+    "Dr. Cobalt won the debate, 32 to 28. This finish isn't counted.",
+    "Dr. Cobalt won the debate, 30 to 28.",
+    "The debate is drawn at 28 each.",
+  ] {
+    bring_back(tab, at + 1)
+    expect debate_line(tab) == line and tab.stored(:local, "standings") == json.encode(standings)
+  }
+}
+
+test "a beast that's already on the mount keeps the marks that its older poster lacks" {
+  poster = older_poster("one", [:hoof, :hoof, :hoof, :hoof])
+  marked = Record { ..poster, is_rerun: true, had_help: true }
+  tab = open_saved(marked)
+  tab.store(:local, "escaped", json.encode([poster]))
+  tab.store(:local, "game", json.encode(Record {}))
+  bring_back(tab, 1)
+  expect debate_line(tab) == "The debate is drawn at 28 each. This finish isn't counted."
+  expect tab.stored(:local, "game") == json.encode(marked)
 }

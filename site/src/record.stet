@@ -102,3 +102,9 @@ pub fn shelve(edit shelf: List<Record>, record: Record, taken_back: Record?) {
   shelf.insert(0, record)
   shelf.truncate(shelf_size)
 }
+
+// Whether the wall, which has the latest first, has an earlier finish of this poster's debate.
+pub fn Record.follows_a_finish(self, wall: [Record]) -> Bool {
+  at = wall.find(self) else return false
+  @first_game is not none and wall[at + 1..].any(it => it.first_game == @first_game)
+}

@@ -147,7 +147,7 @@ pub fn bring_back(poster: Record) {
   claim never uses shelve
   claim never uses update_standings
 
-  @sitting = @sitting.brought_back(poster) else return
+  @sitting = @sitting.brought_back(poster, @escaped, @standings) else return
   hold(none)
   @saved.set(@sitting.record())
 }

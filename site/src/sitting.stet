@@ -7,7 +7,7 @@ import ./mount { Move }
 import ./record { FirstGame, Record, Seed }
 import ./rival { Rank }
 import ./setup { Color, Setup }
-import ./standings { Finish, Outcome }
+import ./standings { Finish, Outcome, Standings }
 
 // The rival's luck is fixed by `seed`, so taking a move back doesn't change its answer. `intended`
 // is the move that the rival is about to make. `taken_back` is the latest ending that was undone in
@@ -95,14 +95,29 @@ pub fn Sitting.resumed(record: Record) -> Sitting? {
 }
 
 // The game on this poster, which is to take this one's place.
-pub fn Sitting.brought_back(self, poster: Record) -> Sitting? {
+pub fn Sitting.brought_back(
+  self,
+  poster: Record,
+  wall: [Record],
+  standings: Standings,
+) -> Sitting? {
   // A beast that's already on the mount keeps its caption and its help, whoever hung its poster.
   if poster.beast() == @record().beast() {
     had_help = poster.had_help or @had_help
     return Sitting.resumed(Record { ..poster, is_rerun: @is_rerun, had_help })
   }
 
-  Sitting.resumed(poster)
+  // Older posters don't say if their finish wasn't counted, but the wall or the standings may.
+  var back = try Sitting.resumed(poster)
+  if poster.follows_a_finish(wall) or back.contradicts(standings) { back.mark_as_rerun() }
+  back
+}
+
+// Whether this debate was counted with another outcome than it has come to here.
+fn Sitting.contradicts(self, standings: Standings) -> Bool {
+  debate = @debate else return false
+  counted = standings.counted.get(debate.id) else return false
+  @finish() is some(finish) and finish.outcome != counted.outcome
 }
 
 pub fn Sitting.offers_return(self) -> Bool { @game.is_over() and @debate is none }
