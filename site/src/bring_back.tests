@@ -1,15 +1,15 @@
 // Bringing a beast back from the wall.
 import json
-import test_tabs { BrowserTab, css, open_tab, wait }
+import test_tabs { BrowserTab, css, open_blank_tab, open_tab, wait }
 import ./bones { Bone }
-import ./helpers { footstool }
+import ./helpers { footstool, wandered }
 import ./record { FirstGame, Record }
 import ./setup { Setup }
 import ./standings { Finish, Standings }
 import ./steps {
   after_the_usual_first_game, bone_count, bones_in_crate, bring_back, build_footstool, debate_line,
-  four_hooves, friends, hall_position, open_saved, pick, place, poster_count, prompt, scores,
-  standings_shown, totals,
+  four_hooves, friends, hall_position, open_saved, pick, place, poster_button, poster_count, prompt,
+  scores, standings_shown, totals,
 }
 
 with test_tabs
@@ -319,4 +319,47 @@ test "a beast that's already on the mount keeps the marks that its older poster 
   bring_back(tab, 1)
   expect debate_line(tab) == "The debate is drawn at 28 each. This finish isn't counted."
   expect tab.stored(:local, "game") == json.encode(marked)
+}
+
+test "on a small phone, the keyboard alone brings back the oldest of 24 beasts" {
+  set_time_limit(2m)
+  tab = open_saved(Record {})
+  tab.resize(320, 568)
+  tab.store(:local, "escaped", full_wall())
+  for _ in 0..3 { tab.press("tab") }
+  expect tab.is_focused("Escaped")
+  tab.press("enter")
+  buttons = tab.bounding_boxes(css(".poster button"))
+  expect buttons.size == 24 and buttons.all(it => 0.0 <= it.x and it.x + it.width <= 320.0)
+  expect not tab.overflows_horizontally(css("dialog, .poster, .poster button"))
+  for _ in 0..24 { tab.press("tab") }
+  box = tab.bounding_box(periscope)
+  expect tab.is_focused(periscope) and 0.0 <= box.y and box.y + box.height <= 568.0
+  tab.press("enter")
+  wait(5s)
+  expect tab.texts(css(".placard.side-first :is(.nickname, .credit)"))
+    == ["Marsh Periscope", "Identified by Dr. Cobalt"]
+  expect tab.is_focused("Escaped") and tab.stored(:local, "escaped") == full_wall()
+}
+
+test "a finger brings back a large beast in place of a small one, and then the other way round" {
+  set_time_limit(2m)
+  moves = wandered(:mudlark, :pincer, List.filled(40, u8(0))).mount.moves
+  large = Record { setup: Setup { first: :mudlark, second: :pincer }, moves }
+  small = Record { setup: friends, moves: footstool([:hoof, :hoof, :hoof, :hoof]) }
+  tab = open_blank_tab()
+  tab.add_touch_screen()
+  tab.resize(320, 568)
+  tab.store(:local, "escaped", json.encode([large, small]))
+  tab.store(:local, "game", json.encode(small))
+  tab.visit("/")
+  tab.set_frame_rate(4)
+  for at, poster in [large, small] {
+    wait(4s)
+    expect tab.count(css(".placard")) == 1
+    tab.tap("Escaped")
+    tab.tap(poster_button(at + 1))
+    expect bone_count(tab) == poster.moves.size
+    expect tab.count(css(".skeleton [data-tip]")) == poster.moves.size + 1
+  }
 }
