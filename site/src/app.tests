@@ -144,6 +144,7 @@ test "the rules open and close" {
   tab.click("Rules")
   expect tab.has_text(css("dialog"), "earns 3, and a stand-in earns 1")
   expect tab.has_text(css("dialog"), "The two games make a debate: the larger total wins it")
+  expect tab.has_text(css("dialog"), "Bring it back puts a poster's game on the mount")
   tab.click("Got it")
   expect tab.count(css("dialog")) == 0
 }

@@ -51,6 +51,11 @@ pub view HowToPlay(on.close) {
         "There's one saved game, from whichever tab was played in last. Opening a new crate "
         "abandons an unfinished game or debate."
       </li>
+      <li>
+        "Under Escaped, Bring it back puts a poster's game on the mount, and its beast walks out "
+        "again. You can then pose it, take back its ending, or play a single game's return. "
+        "It asks first if that would abandon an unfinished game or debate."
+      </li>
       <li>"If you take back an ending and finish again, the new beast replaces the old one."</li>
       <li>"The creatures aren't evenly matched, which a debate makes up for."</li>
       <li>"If several matches are as good, a card shows any one of them."</li>
