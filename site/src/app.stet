@@ -29,6 +29,11 @@ claim never uses session.begin_return except [Caption]
 claim never uses session.bring_back except [Collection]
 claim never uses Sitting.take_back except [Masthead]
 
+// A beast only comes back if nothing would be abandoned, or the player has agreed to that.
+claim before session.bring_back(_) {
+  session.abandon_warning returned none or dialog.confirm returned true
+}
+
 // A debate is only counted as its game is saved.
 claim never uses Standings.count except [session.update_standings]
 

@@ -101,6 +101,17 @@ pub fn Sitting.brought_back(
   wall: [Record],
   standings: Standings,
 ) -> Sitting? {
+  spec is_on_the_mount = poster.beast() == @record().beast()
+  claim (result is none) == (poster.setup.first == poster.setup.second)
+  claim if result is some(it) {
+    it.setup == poster.setup
+      and it.seed == poster.seed
+      and it.game == poster.game()
+      and it.debate == poster.debate()
+      and it.taken_back is none
+      and it.had_help == (poster.had_help or (is_on_the_mount and @had_help))
+  }
+
   // A beast that's already on the mount keeps its caption and its help, whoever hung its poster.
   if poster.beast() == @record().beast() {
     had_help = poster.had_help or @had_help
@@ -111,6 +122,33 @@ pub fn Sitting.brought_back(
   var back = try Sitting.resumed(poster)
   if poster.follows_a_finish(wall) or back.contradicts(standings) { back.mark_as_rerun() }
   back
+}
+
+// A beast comes back as its game ended, whatever is on the mount by then, and whether or not its
+// poster has that game's marks.
+pub proof fn comes_back_as_it_ended(
+  ended: Sitting,
+  poster: Record,
+  now: Sitting,
+  wall: [Record],
+  standings: Standings,
+) {
+  require ended.game.is_over() and poster.beast() == ended.record().beast()
+
+  spec back = now.brought_back(poster, wall, standings)
+  claim if now.brought_back(poster, wall, standings) returns it { it is not none }
+  claim if back is some(it) {
+    it.game == ended.game and it.setup == ended.setup and it.debate == ended.debate
+  }
+
+  claim if back is some(it) {
+    it.game.winner() == ended.game.winner()
+      and every side: Side { it.game.score(side) == ended.game.score(side) }
+  }
+
+  // Nobody can add a bone to it, and taking back its ending marks its own poster to be replaced.
+  claim if back is some(it) { it.game.is_over() and it.intended is none }
+  claim if back is some(it) { it.record().beast() == poster.beast() }
 }
 
 // Whether this debate was counted with another outcome than it has come to here.
