@@ -96,7 +96,8 @@ A game and its return make a debate, in which each player has each theory once.
 - It adds no poster, removes none, and leaves their order and the standings as they were.
 - It's then this tab's game and the saved game, like any other finished game. So its ending can be
   taken back and replaced, and a single game offers its return, however many it has had.
-- It asks first whenever New game would warn, and Cancel leaves everything as it was.
+- It asks first whenever New game would warn, and Cancel leaves everything as it was. A rival goes
+  on with its turn meanwhile, as it does behind any dialog.
 - A poster remembers whether its game had help by the time it ended, and whether its finish wasn't
   counted, and both come back with it. If the very same beast is finished twice, its one poster has
   the later finish. A beast that's already on the mount keeps its caption and any help.
@@ -155,6 +156,16 @@ These hold for every game, in any call that returns. `stet prove --list-claims` 
   they have. A return whose ending was taken back offers them no other. They read back from JSON as
   they were, and each row's numbers count just the finishes with that opponent.
 
+**Bringing a beast back**
+
+- A finished game's poster is never refused, and brings back the same bones, crate, players, scores,
+  winner and first game, whatever is on the mount. That game is over, so no bone can be added.
+- It has help exactly when its poster has, or the same beast is on the mount and has.
+- A beast only comes back if there's no warning to give, or the player has agreed. When there's a
+  warning to give is only tested.
+- The compiler checks that it never runs the code that hangs a poster or updates the standings. That
+  their saved text stays just as it was is only tested.
+
 **What the page may do to the game**
 
 - A person's move is accepted exactly when it's legal and it isn't the rival's turn. On the rival's
@@ -169,9 +180,9 @@ These hold for every game, in any call that returns. `stet prove --list-claims` 
   24th, and the one ending that it replaces. A game only marks its own ending to be replaced, when
   that's taken back. Handing that mark to the wall is only tested.
 - The compiler checks that only the sockets' tags and ghosts, and a drop, make a person's move, that
-  only the top bar takes one back, and that only the New game dialog, the caption's Play the return
-  or loading replaces the game. Only the code that saves the game and the standings, and the mute
-  button, write to the browser's storage.
+  only the top bar takes one back, and that only the New game dialog, the caption's Play the return,
+  the wall or loading replaces the game. Only the code that saves the game and the standings or brings
+  a beast back, and the mute button, write to the browser's storage.
 
 ## What's checked as it runs
 
@@ -193,6 +204,9 @@ A failure here would be a bug, and would end that click or move.
 - That each press of Play the return gets an id of its own, and that the page hands each finish and
   each use of help to the standings. Three tabs move, hint, take back and reload in debates at random,
   beside a plain account, and the totals, the caption and the standings are read back.
+- That a poster's button brings back that poster's game, saves it and starts its walk again, and
+  whether the caption then says that its finish isn't counted. Three tabs finish, take back, reload
+  and bring back games at random, beside a plain list of posters and their help.
 - That each player is drawn in their own color and place, that each row of the standings has the
   right names, and the words of a debate's result and of New game's warning.
 - That games and walls from before there were debates load, that a return outlives a first game whose
