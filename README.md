@@ -107,7 +107,11 @@ A game and its return make a debate, in which each player has each theory once.
 
 ## What's proved
 
-These hold for every game, in any call that returns. `stet prove --list-claims` prints the claims.
+These hold for every game, unless one of the checks in the next section stops a click or a move.
+`stet prove --list-claims` prints the claims.
+
+The proofs are about what the rules work out. That the page shows those answers, and saves each game,
+poster, finish and use of help, is only tested. No proof stops the browser from losing what's saved.
 
 **The mount**
 
@@ -116,13 +120,13 @@ These hold for every game, in any call that returns. `stet prove --list-claims` 
 - Each bone hangs from an earlier one, in a socket that exists and fits it, and no socket holds two.
 - A move is accepted exactly when it's that side's turn, the bone is left, and the socket is free
   and fits. It adds that one bone and passes the turn. A refused move changes nothing.
-- The game is over exactly when there's no such move. It then has a winner, whose score is at least
-  the other's, and the first curator never wins a tie.
+- The game is over exactly when there's no such move. The higher score then wins, and a tie goes to
+  whoever moved second.
 
 **The scores**
 
-- The tree that's scored has just the mount's bones, joined as they are on the mount. A score is the
-  worth of a real match, and no match is worth more.
+- A score is the worth of a real match between the diagram and the bones as they're joined on the
+  mount, and no match is worth more.
 - Two games in which the same bones hang from each other give a creature the same score, whatever
   the order of the moves, the sockets that they used, or the side that the creature is on.
 - The score that's worked out for a theory's card is that same score. Its tally counts each of the
@@ -133,56 +137,63 @@ These hold for every game, in any call that returns. `stet prove --list-claims` 
 
 **The rival, and sabotage**
 
-- It picks a legal move whenever there is one. As far ahead as it looks, no other legal move makes
-  sure of a larger lead against every reply, by the players' own scores for both theories. That
-  includes the moves that its search skips. A hint is such a move, looking three moves ahead.
-- Each warning is chosen exactly when its rule above says, going by every best match. So no match
-  that's worth as much contradicts it, and harm that they all agree on gets its warning.
-- For a dead end, some best match takes the bone for the place that's named, and then has nothing
-  beyond it. No best match has a smaller loss. Counting the bones in a loss is only tested.
+- The rival picks a legal move whenever there is one. As far ahead as it looks, no other move makes
+  sure of a larger lead, by the same scores that the players see. A hint is such a move, looking
+  three moves ahead. How far each rival looks is only tested.
+- A warning of a dead end or of the last bone is chosen exactly when its rule above says, going by
+  every best match.
+- The part that's said to be cut short really is, in some best match, and no best match has a smaller
+  loss. Counting the bones in a loss is only tested.
 
 **Debates**
 
 - A return can be begun exactly when the game is over and isn't itself a return. It has the same
   opponent, bare hips and the same crate. Each player keeps their color, and has each theory once.
-- A player's total is exactly the sum of their own two scores. A finish is a win for the larger
-  total, and a draw for equal ones.
+- A player's total is exactly the sum of their own two scores. The larger total wins the debate, and
+  equal totals draw it.
 - No move, hint or take-back in the return changes the first game.
-- A return's record brings back the same first game, and whether there was help. A saved first game
-  is only accepted if every move is legal and it's played to the end.
-- A hint or a take-back marks the game as helped, its return inherits that, and nothing else changes
-  it. A debate is counted with help exactly when it has that mark or any tab has noted help in it.
-- The standings take a finish exactly when they have none for that debate, and never change one that
-  they have. A return whose ending was taken back offers them no other. They read back from JSON as
-  they were, and each row's numbers count just the finishes with that opponent.
+- A saved return loads with the same first game and the same help. A saved first game is only
+  accepted if every move is legal and it's played to the end.
+- A hint or a take-back marks the game as helped, and nothing else that's done in the game sets or
+  clears that mark. Its return inherits it. A game that's brought back can lose it, as said below.
+- A debate is counted with help exactly when its return has that mark, or the standings have been
+  told of help in it by any tab.
+- The standings count the first finish that they're given for a debate, and never change it. Once a
+  return's ending is taken back, the ending that replaces it isn't counted.
+- Saved standings load as they were. The wins, draws and losses that are worked out for an opponent
+  count just the debates with that opponent.
 
 **Bringing a beast back**
 
-- A finished game's poster is never refused, and brings back the same bones, crate, players, scores,
-  winner and first game, whatever is on the mount. That game is over, so no bone can be added.
-- It has help exactly when its poster has, or the same beast is on the mount and has.
-- A beast only comes back if there's no warning to give, or the player has agreed. When there's a
-  warning to give is only tested.
-- The compiler checks that it never runs the code that hangs a poster or updates the standings. That
-  their saved text stays just as it was is only tested.
+- A finished game's poster can always be brought back, whatever is on the mount. It has the same
+  bones, crate, players, scores, winner and first game as when it ended, and no bone can be added.
+  That a button brings back its own poster is only tested.
+- The game comes back as helped exactly when its poster says so, or that same beast is on the mount
+  and has had help. So a hint or a take-back that came after the poster was hung can be forgotten.
+- If the page has a warning to give, a beast only comes back once the player agrees. That it warns of
+  this tab's unfinished game or debate is only tested, and it never warns of another tab's.
+- Bringing a beast back never runs the code that hangs a poster or updates the standings. That the
+  saved wall and standings stay just as they were is only tested.
 
 **What the page may do to the game**
 
 - A person's move is accepted exactly when it's legal and it isn't the rival's turn. On the rival's
-  turn, the only bone that can be added is a best one for its rank in that very position. It never
-  moves for a person.
+  turn, the only bone that can be added is a best one for its rank in that very position. The rival
+  never moves for a person.
 - Taking back goes to just before a person's latest move, in the same game, with the later bones
   back in the crate.
-- A game's record reads back from JSON as it was, and replays to the same game. Any other record
-  replays up to its first illegal move.
-- The two sides never have the same creature. A record that has one twice is refused.
-- Adding a beast to the wall keeps the others in order, apart from a copy of it, any beyond the
-  24th, and the one ending that it replaces. A game only marks its own ending to be replaced, when
-  that's taken back. Handing that mark to the wall is only tested.
-- The compiler checks that only the sockets' tags and ghosts, and a drop, make a person's move, that
-  only the top bar takes one back, and that only the New game dialog, the caption's Play the return,
-  the wall or loading replaces the game. Only the code that saves the game and the standings or brings
-  a beast back, and the mute button, write to the browser's storage.
+- A saved game loads as the same game. If it has an illegal move, it loads up to that move.
+- The two sides never have the same creature. A saved game that has one twice is refused.
+- A new beast goes first on the wall, and the others keep their order. The only ones to leave are a
+  copy of it, the ending that it replaces, and the oldest if there's no room. That the wall has room
+  for 24, and that two separate games aren't taken for copies, is only tested.
+- A game only asks to replace its own ending, after that's been taken back. That the page passes this
+  on to the wall is only tested.
+- Only a socket's tag, the outline of a bone there, or a dragged bone makes a person's move, and only
+  the top bar takes one back.
+- Only New game, Play the return, Bring it back and loading start a game or load one.
+- The browser's storage is only written by the code that saves the game, the wall and the standings,
+  by Bring it back, and by the mute button.
 
 ## What's checked as it runs
 
@@ -226,9 +237,10 @@ Scores and the rival's moves are also compared with plain searches, in case a cl
 How the drawings look was only judged by eye, and no test listens to the sound. Bones avoid each
 other where they can, but a crowded skeleton may still overlap itself.
 
-A browser has no lock on its storage, so if two tabs write the standings within a few milliseconds
-of each other, one of those writes may be lost. The standings grow by up to 130 bytes for a debate,
-and have been tried with 20,000. If their text can't be read, they start again.
+A browser has no lock on its storage, so if two tabs write the standings or the wall within a few
+milliseconds of each other, one of those writes may be lost. The standings grow by up to 130 bytes
+for a debate, and have been tried with 20,000. If any of their saved text can't be read, they start
+again, and the same goes for the wall.
 
 ## The code
 
