@@ -62,6 +62,15 @@ the card may have the bone in another part than the warning names.
 
 A warning is about the skeleton as it stands, and later bones may change the best match.
 
+### Choosing a socket
+
+- A press on a tag chooses that tag's socket. Otherwise a press on a free socket that fits the bone
+  in hand chooses that socket. Otherwise a press on an outline chooses its socket, and where outlines
+  cross, any of those drawn there.
+- A near miss counts only where none of those is drawn, and never on a joint. On a mounted bone it
+  counts only just beside a socket that fits. If several outlines are near, it may choose any of them.
+- Previews and dropped bones follow the same rule.
+
 ### Debates
 
 A game and its return make a debate, in which each player has each theory once.
@@ -189,8 +198,8 @@ poster, finish and use of help, is only tested. No proof stops the browser from 
   for 24, and that two separate games aren't taken for copies, is only tested.
 - A game only asks to replace its own ending, after that's been taken back. That the page passes this
   on to the wall is only tested.
-- Only a socket's tag, the outline of a bone there, or a dragged bone makes a person's move, and only
-  the top bar takes one back.
+- Only a socket, its tag, the outline of a bone there, or a dragged bone makes a person's move, and
+  only the top bar takes one back. Which socket a press chooses is only tested.
 - Only New game, Play the return, Bring it back and loading start a game or load one.
 - The browser's storage is only written by the code that saves the game, the wall and the standings,
   by Bring it back, and by the mute button.
@@ -229,6 +238,8 @@ A failure here would be a bug, and would end that click or move.
   They're compared with a plain search for the best matches after every move of generated games.
 - That the diagrams differ, so that no skeleton suits two theories.
 - The poses, the walk and the label, and the controls by mouse, touch and keyboard.
+- Which socket a press or a preview chooses. On twelve random mounts, the pointer visits the tags, the
+  free sockets, and spots on the outlines and the mounted bones.
 - That tags don't hide each other, dialogs open at their tops, and buttons fit from 320 pixels up.
 - That a card's preview covers no bone, and that the game fits three sizes of phone held sideways.
 

@@ -42,15 +42,19 @@ pub view Stage() {
       <Placard side={side} hips={@camera.hips} frame={@frame}/>
     }
     <g class={session.setup.style_of(viewing.lens else :first)} transform={@camera.transform()}>
+      <Targets layer={:reach}/>
       if viewing.is_alive {
         <Beast placed={@placed}/>
       } else {
         if viewing.lens is not none { <g class="imagined"><Flesh placed={@placed}/></g> }
         <Skeleton placed={@placed}/>
       }
+      <Targets layer={:rim}/>
       if viewing.lens is none { <Joints placed={@placed}/> }
+      <Targets layer={:outline}/>
+      <Targets layer={:socket}/>
     </g>
-    if viewing.lens is none { <Targets/> }
+    <Targets layer={:tag}/>
   </svg>
   if not viewing.is_walking_out { <Lenses/> }
 }

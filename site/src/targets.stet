@@ -1,32 +1,64 @@
 // The places where the bone in hand could go: a ghost of it at each, and a tag to press.
-import ./drawing { PlacedBone }
+import ./anatomy { seat }
+import ./drawing { JointMark, PlacedBone }
+import ./mount { Move }
 import ./offers { Offer, tag_height, tag_spots, tag_width }
 import ./point { Point }
 import ./session
 import ./shapes { shapes }
 import ./viewing
 
-pub view Targets() {
-  <g transform={viewing.shown.camera.transform()}>
-    for at, offer in session.offers key at { <Ghost offer={offer}/> }
-  </g>
-  for at, spot in tag_spots(session.offers, viewing.goal.camera, viewing.frame) key at {
-    <Tag offer={session.offers[at]} at={spot} id="tag-{at}"/>
+// The parts of an offer, from back to front. A press goes to whatever is in front, so each part is
+// drawn for all of the offers before the next. A reach is the unseen room for a near miss round an
+// outline, and a rim is that round a socket.
+pub type Layer = reach | rim | outline | socket | tag
+
+pub view Targets(layer: Layer) {
+  if viewing.lens is not none { return }
+  if layer == :tag {
+    for at, spot in tag_spots(session.offers, viewing.goal.camera, viewing.frame) key at {
+      <Tag offer={session.offers[at]} at={spot} id="tag-{at}"/>
+    }
+  } else {
+    for offer in session.offers key offer.move { <Part offer={offer} layer={layer}/> }
   }
 }
 
-view Ghost(offer: Offer) {
+view Part(offer: Offer, layer: Layer) {
+  Move { bone, socket } = offer.move
+
   <g
-    class="ghost-bone"
+    class="target"
     role="presentation"
+    class.ghost-bone={layer == :outline}
     class.aimed={session.preview == offer.move}
     on.pointerenter={session.aim(offer.move)}
     on.pointerleave={session.aim(none)}
+    on.pointerdown={if event.button == 0 and not event.touch { @pressed = offer.move }}
+    on.pointerup={if @pressed == offer.move { session.attach(offer.move) }}
     on.click={session.attach(offer.move)}
   >
-    <PlacedBone placed={offer.ghost}/>
-    <path class="reach" transform={offer.ghost.transform()} d={shapes[Int(offer.move.bone)].flesh}/>
+    if layer == :outline {
+      <PlacedBone placed={offer.ghost}/>
+    } else if layer == :reach {
+      <path class="reach" transform={offer.ghost.transform()} d={shapes[Int(bone)].flesh}/>
+    } else if viewing.shown.pose.placed().get(socket.piece) is some(host) {
+      // The socket may still be swinging back from a theory's pose.
+      at = host.locate(seat(host.bone, socket.slot).at)
+      <JointMark class={if layer == :rim { "reach" } else { "cap" }} joint={bone.plug} at={at}/>
+    }
   </g>
+}
+
+// The offer that the button went down on. A browser gives neither part a click if the button comes
+// up on another part of it.
+var pressed: Move? = none
+
+task release {
+  run while @pressed is not none
+
+  await Window.wait_for(["pointerup", "pointercancel"])
+  @pressed = none
 }
 
 // What an offer is worth to each side. This is also the button for the keyboard.
