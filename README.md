@@ -17,7 +17,7 @@ It's written in Stet, and drawn in HTML and SVG. Stet's pages are experimental, 
 only been tried in Chromium.
 
     stet run --watch    # serves it at http://127.0.0.1:8080, with Node 22.15 or later
-    stet test           # the page tests need Chromium
+    stet test --scripts # the page tests and the script need Chromium
     stet prove
     stet release        # writes the site to site/dist
 
@@ -237,6 +237,8 @@ A failure here would be a bug, and would end that click or move.
 - The words of a remark, that it's about the other theory, and how many bones it says were cut off.
   They're compared with a plain search for the best matches after every move of generated games.
 - That the diagrams differ, so that no skeleton suits two theories.
+- That the mounted bones stay solid in every pose, apart from the brief glows of a new bone and a
+  waking beast. A script in site/test asks Chromium.
 - The poses, the walk and the label, and the controls by mouse, touch and keyboard.
 - Which socket a press or a preview chooses. On twelve random mounts, the pointer visits the tags, the
   free sockets, and spots on the outlines and the mounted bones.

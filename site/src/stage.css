@@ -3,6 +3,8 @@
 .post { fill: none; stroke: #0b1211; stroke-width: 7; stroke-linecap: round; stroke-linejoin: round }
 .pin { fill: var(--side); stroke: var(--ivory); stroke-width: 1.5 }
 
+/* Stet's look has this class too, for a placeholder that pulses while something loads. */
+.skeleton { animation: none }
 .latest { animation: arrive 1.2s ease-out }
 .skeleton > :global(g) { outline: none }
 .skeleton > :global(g:focus-visible) { --bone: var(--brass) }
