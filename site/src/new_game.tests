@@ -3,8 +3,8 @@ import ./helpers { footstool }
 import ./record { Record }
 import ./setup { Setup }
 import ./steps {
-  bone_count, build_footstool, friends, open_saved, pick, place, poster_count, prompt, scores,
-  standings_shown, start_with_a_friend, totals,
+  bone_count, build_footstool, debate_line, four_hooves, friends, open_saved, pick, place,
+  poster_count, prompt, scores, standings_shown, start_with_a_friend, totals,
 }
 
 with test_tabs
@@ -182,4 +182,75 @@ test "an abandoned debate counts for nothing, and its first beast stays on the w
   tab.reload()
   expect bone_count(tab) == 0 and totals(tab) == []
   expect standings_shown(tab) == [] and poster_count(tab) == 1
+}
+
+// Each card's player and creature, blue first.
+fn cards(tab: BrowserTab) -> List<Text> {
+  ["side-first", "side-second"].map(
+    color => tab.texts(css(".theory.{color} :is(.curator, h2)")).join(": ")
+  )
+}
+
+const friends_cards: List<Text> = ["Dr. Cobalt: Marsh Periscope", "Prof. Rust: Sunday Sailback"]
+
+fn with_red_starting() -> BrowserTab {
+  tab = open_saved(Record {})
+  tab.click("New game")
+  for choice in ["A friend", "Sunday Sailback, moving second", "Swap who starts"] {
+    tab.click(choice)
+  }
+
+  tab.click("Open the crate")
+  tab
+}
+
+fn expect_red_is_suggested(tab: BrowserTab) {
+  tab.click("New game")
+  expect tab.is_visible("Prof. Rust's theory, which moves first")
+  expect tab.is_checked("Sunday Sailback, moving first")
+  expect tab.is_checked("Marsh Periscope, moving second")
+  tab.click("Cancel")
+}
+
+test "Prof. Rust can open a debate with his own creature, and each result goes to its friend" {
+  set_time_limit(2m)
+  tab = with_red_starting()
+  for _ in 0..2 {
+    expect prompt(tab) == "Prof. Rust's move. Pick a bone from the crate."
+    expect cards(tab) == friends_cards
+    expect_red_is_suggested(tab)
+    tab.reload()
+  }
+
+  build_footstool(tab, four_hooves)
+  expect prompt(tab) == "Nothing else fits. Dr. Cobalt won, 16 to 12."
+  tab.click("Play the return")
+  expect prompt(tab) == "Dr. Cobalt's move. Pick a bone from the crate."
+  expect cards(tab) == ["Dr. Cobalt: Sunday Sailback", "Prof. Rust: Marsh Periscope"]
+  expect_red_is_suggested(tab)
+  build_footstool(tab, ["Hoof", "Hoof", "Hoof", "Claw"])
+  expect prompt(tab) == "Nothing else fits. Prof. Rust won, 16 to 14."
+  expect debate_line(tab) == "Dr. Cobalt won the debate, 30 to 28."
+  expect standings_shown(tab)
+    == ["Dr. Cobalt v. Prof. Rust | 1 | 0 | 0 | 0", "Prof. Rust v. Dr. Cobalt | 0 | 0 | 1 | 0"]
+  expect_red_is_suggested(tab)
+}
+
+test "when Prof. Rust starts, a tie is Dr. Cobalt's, and her poster comes back as hers" {
+  set_time_limit(2m)
+  verdict = "Level at 16 each. Dr. Cobalt won, having moved second."
+  tab = with_red_starting()
+  build_footstool(tab, ["Hoof", "Hoof", "Claw", "Claw"])
+  expect prompt(tab) == verdict
+  tab.click("New game")
+  tab.click("Swap who starts")
+  tab.click("Open the crate")
+  build_footstool(tab, ["Claw", "Claw", "Claw", "Claw"])
+  tab.click("Escaped")
+  tab.click("Bring it back: Marsh Periscope, Dr. Cobalt won the tie at 16")
+  expect prompt(tab) == verdict and cards(tab) == friends_cards
+  wait(8s)
+  expect tab.texts(css(".placard.side-first .nickname")) == ["Marsh Periscope"]
+  tab.click("Play the return")
+  expect prompt(tab) == "Dr. Cobalt's move. Pick a bone from the crate."
 }
