@@ -77,6 +77,13 @@ pub fn Setup.swap_order(edit self) {
       and @is_rival(side) == (old self).is_rival(side.other())
   }
 
+  // Two friends also keep their colors, and so their names. Against a rival, the same color starts.
+  claim @rival == old @rival
+  claim every color: Color {
+    was = (old self).side_of(color)
+    @side_of(color) == if @rival is none { was.other() } else { was }
+  }
+
   (@first, @second) = (@second, @first)
   @rival_side = @rival_side.other()
 }
