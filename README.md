@@ -71,6 +71,16 @@ A warning is about the skeleton as it stands, and later bones may change the bes
   counts only just beside a socket that fits. If several outlines are near, it may choose any of them.
 - Previews and dropped bones follow the same rule.
 
+### New game
+
+- A game has the players, creatures and order that New game showed.
+- **Swap who starts** changes only the order, and each player keeps their creature. Two friends also
+  keep their names, figures, colors and places. Against a rival, whoever starts a new game is blue.
+- When the opponent is changed, you and Dr. Cobalt stand for each other, with the same creature and
+  the same turn.
+- New game suggests this game's setup, order included. During or after a return, it suggests the
+  first game's.
+
 ### Debates
 
 A game and its return make a debate, in which each player has each theory once.
@@ -95,7 +105,6 @@ A game and its return make a debate, in which each player has each theory once.
   so help in a first game goes with the tab that had it, and with what that tab saves.
 - A reload brings back the return, its totals and whether there was help. If the saved first game is
   damaged or unfinished, the return goes on as a single game, in the same colors.
-- In a new game, blue starts. During or after a return, New game suggests the first game's setup.
 
 ### Bringing a beast back
 
@@ -153,6 +162,14 @@ poster, finish and use of help, is only tested. No proof stops the browser from 
   every best match.
 - The part that's said to be cut short really is, in some best match, and no best match has a smaller
   loss. Counting the bones in a loss is only tested.
+
+**New game**
+
+- A swap changes who starts. Each player keeps their creature, and each friend their name and color.
+- Changing the opponent leaves you or Dr. Cobalt the same creature and turn. Against a rival, the
+  setup that's suggested has blue start, and so does one whose opponent is changed or order swapped.
+- What's suggested after a return has the first game's opponent, creatures and order. That the dialog
+  shows these setups, and begins the game that it shows, is only tested.
 
 **Debates**
 
@@ -227,6 +244,8 @@ A failure here would be a bug, and would end that click or move.
 - That a poster's button brings back that poster's game, saves it and starts its walk again, and
   whether the caption then says that its finish isn't counted. Three tabs finish, take back, reload
   and bring back games at random, beside a plain list of posters and their help.
+- That New game shows what was chosen, begins that game, and suggests it again. Random choices are
+  compared with a plain account of who has what and who starts.
 - That each player is drawn in their own color and place, that each row of the standings has the
   right names, and the words of a debate's result and of New game's warning.
 - That games and walls from before there were debates load, that a return outlives a first game whose

@@ -2,14 +2,12 @@
 import widgets/dialog
 import ./bestiary { Creature }
 import ./drawing { Portrait }
-import ./game { Side }
 import ./pose { diagram_pose }
 import ./rival { Rank }
 import ./session
 
 pub view NewGame(on.close) {
-  // Blue starts a new game, so after a return this suggests the first game again.
-  var draft = if session.setup.starter == :blue { session.setup } else { session.setup.exchanged() }
+  var draft = session.setup.suggestion(session.debate is not none)
 
   fn shuffle() {
     count = Creature.all.size
@@ -37,7 +35,7 @@ pub view NewGame(on.close) {
             label="The {rank.title}"
             is_chosen={@draft.rival == rank}
             autofocus={session.setup.rival == rank}
-            on.choose={@draft.rival = rank}
+            on.choose={@draft = @draft.against(rank)}
           >
             <strong>"The {rank.title}"</strong><small>{rank.manner}</small>
           </Choice>
@@ -47,13 +45,13 @@ pub view NewGame(on.close) {
           label="A friend"
           is_chosen={@draft.rival is none}
           autofocus={session.setup.rival is none}
-          on.choose={@draft.rival = none}
+          on.choose={@draft = @draft.against(none)}
         >
           <strong>"A friend"</strong><small>"Takes turns at this screen"</small>
         </Choice>
       </fieldset>
-      for side in Side.all key side.name {
-        <fieldset class="creatures side-{side.name}">
+      for side in @draft.shown_sides() key side.name {
+        <fieldset class="creatures {@draft.style_of(side)}">
           <legend>"{@draft.owner(side)} theory, which moves {side.name}"</legend>
           for creature in Creature.all key creature.name {
             <Choice

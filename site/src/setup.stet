@@ -4,7 +4,7 @@ import ./game { Game, Side, mover }
 import ./rival { Rank }
 
 // A side is a place in the order of moves, and a color is a player, with a figure and a place on
-// the screen. Each has a class in the style sheets, which is named for its side in a new game.
+// the screen. Each has a class in the style sheets, which is named for its side when blue starts.
 pub table Color | curator: Str | style: Literal {
   blue          | "Dr. Cobalt" | "side-first"
   red           | "Prof. Rust" | "side-second"
@@ -86,6 +86,40 @@ pub fn Setup.swap_order(edit self) {
 
   (@first, @second) = (@second, @first)
   @rival_side = @rival_side.other()
+  if @rival is none { @starter = @starter.other() }
+}
+
+// The side of the person who plays the rival, or else of Dr. Cobalt.
+pub fn Setup.home_side(self) -> Side {
+  claim if @rival is none { @color_of(result) == :blue } else { not @is_rival(result) }
+
+  if @rival is none { @side_of(:blue) } else { @rival_side.other() }
+}
+
+// A new game with this opponent. You or Dr. Cobalt keep the same creature and the same turn.
+pub fn Setup.against(self, rival: Rank?) -> Setup {
+  claim result.rival == rival and result.home_side() == @home_side()
+  claim result.first == @first and result.second == @second
+  claim if rival is not none { result.starter == :blue }
+
+  home = @home_side()
+  starter: Color = if rival is none and home == :second { :red } else { :blue }
+  Setup { ..self, rival, rival_side: home.other(), starter }
+}
+
+// What New game suggests, which is the first game's setup if this one is a return's.
+pub fn Setup.suggestion(self, is_return: Bool) -> Setup {
+  claim result.first == @first and result.second == @second and result.rival == @rival
+  claim if is_return { result.home_side() == @home_side().other() }
+  claim if not is_return and (@rival is none or @starter == :blue) {
+    result.home_side() == @home_side()
+  }
+
+  claim if @rival is not none { result.starter == :blue }
+
+  // Against a rival, red starts only in a return, though its first game may have been lost.
+  is_exchanged = is_return or (@rival is not none and @starter == :red)
+  (if is_exchanged { @exchanged() } else { self }).against(@rival)
 }
 
 // The setup of this game's return, and so also of the game that this one is the return of.

@@ -43,10 +43,20 @@ test "when red starts and wins, the beast, its label and its poster are red" wit
   expect tab.texts(css(".poster.side-second span")) == ["Prof. Rust won 16 to 12"]
 }
 
-test "a new game begins with blue, whoever began this one" with test_tabs {
-  tab = open_saved(Record { setup: red_starts })
+test "against a rival, a new game begins with blue, whoever began this one" with test_tabs {
+  tab = open_saved(Record { setup: Setup {}.exchanged() })
   tab.click("New game")
-  expect tab.is_visible("Dr. Cobalt's theory, which moves first")
+  expect tab.is_visible("Your theory, which moves first")
   tab.click("Open the crate")
+  expect tab.texts(css(".theory.side-first.to-move .curator")) == ["You"]
+}
+
+test "a friends' game from when a swap only traded creatures is still Dr. Cobalt's to start"
+    with test_tabs {
+  tab = open_saved(Record { setup: Setup { rival: none, rival_side: :first } })
   expect prompt(tab) == "Dr. Cobalt's move. Pick a bone from the crate."
+  tab.click("New game")
+  tab.click("The Intern")
+  tab.click("A friend")
+  expect tab.is_visible("Dr. Cobalt's theory, which moves first")
 }

@@ -256,9 +256,8 @@ pub fn Sitting.finish(self) -> Finish? {
 
   debate = try @debate
   if @is_rerun or not @game.is_over() { return none }
-  home = if @setup.rival is none { @setup.side_of(:blue) } else { @setup.rival_side.other() }
   outcome: Outcome = match debate.leader(@game) {
-    some(side) => if side == home { :won } else { :lost }
+    some(side) => if side == @setup.home_side() { :won } else { :lost }
     none => :drawn
   }
 
