@@ -254,3 +254,18 @@ test "when Prof. Rust starts, a tie is Dr. Cobalt's, and her poster comes back a
   tab.click("Play the return")
   expect prompt(tab) == "Dr. Cobalt's move. Pick a bone from the crate."
 }
+
+test "passing over the other player's creature leaves it theirs, and stopping on it trades" {
+  (presses, own, keepers) =
+    each((3, "Reluctant Mudlark", "Committee"), (2, "Dread Goose", "Reluctant Mudlark"))
+  tab = open_saved(Record {})
+  tab.press_in("New game", "enter")
+  tab.press("tab")
+  for _ in 0..3 { tab.press("right") }
+  expect tab.is_checked("Reluctant Mudlark, moving first")
+  expect tab.is_checked("Dread Goose, moving second")
+  tab.press("tab")
+  for _ in 0..presses { tab.press("right") }
+  tab.press("enter")
+  expect cards(tab) == ["You: {own}", "The Keeper: {keepers}"]
+}
