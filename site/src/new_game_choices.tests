@@ -95,3 +95,49 @@ test "whatever is chosen, the dialog shows it, the game has it, and it's suggest
     expect_dialog(tab, account)
   }
 }
+
+// Presses some arrow keys in the row that has the focus, each of which should leave the theories
+// as one click on that creature would have.
+fn arrow_about(tab: BrowserTab, edit account: Account, player: Int, edit dice: random.Rng) {
+  before = account
+  for _ in 0..=dice.below(5) {
+    (key, step) = [("right", 1), ("down", 1), ("right", 1), ("left", 5), ("up", 5)][dice.below(5)]
+    stop = Creature.all[(Int(account.creatures[player]) + step) % 6]
+    tab.press(key)
+    account = before
+    account.choose(player, stop)
+    expect_dialog(tab, account)
+  }
+}
+
+test "arrowing along a row is one click on the creature where it stops, whatever came before" {
+  set_time_limit(2m)
+  var dice = random.new(each(0..4))
+  tab = open_saved(Record {})
+  var account = Account {}
+  tab.click("New game")
+  tab.click("A friend")
+  account.rival = none
+  for _ in 0..12 {
+    (player, creature) = (dice.below(2), Creature.all[dice.below(6)])
+    roll = dice.below(4)
+    if roll == 0 {
+      account.starter = 1 - account.starter
+      tab.click("Swap who starts")
+    }
+
+    // The row is come to by a click on another creature, or else from outside it.
+    if roll == 1 and creature != account.creatures[player] {
+      account.choose(player, creature)
+      tab.click(account.radio(player, creature))
+    } else {
+      tab.focus("A friend")
+      for _ in 0..=player { tab.press("tab") }
+    }
+
+    arrow_about(tab, edit account, player, edit dice)
+  }
+
+  tab.press("enter")
+  expect_game(tab, account)
+}
