@@ -76,6 +76,8 @@ A warning is about the skeleton as it stands, and later bones may change the bes
 - A game has the players, creatures and order that New game showed.
 - **Swap who starts** changes only the order, and each player keeps their creature. Two friends also
   keep their names, figures, colors and places. Against a rival, whoever starts a new game is blue.
+- Choosing the other player's creature trades the two. Arrowing along a row gives the same two
+  theories as one click on the creature where the arrows stop.
 - When the opponent is changed, you and Dr. Cobalt stand for each other, with the same creature and
   the same turn.
 - New game suggests this game's setup, order included. During or after a return, it suggests the
@@ -244,8 +246,8 @@ A failure here would be a bug, and would end that click or move.
 - That a poster's button brings back that poster's game, saves it and starts its walk again, and
   whether the caption then says that its finish isn't counted. Three tabs finish, take back, reload
   and bring back games at random, beside a plain list of posters and their help.
-- That New game shows what was chosen, begins that game, and suggests it again. Random choices are
-  compared with a plain account of who has what and who starts.
+- That New game shows what was chosen, begins that game, and suggests it again. Random clicks and
+  arrow keys are compared with a plain account of who has what and who starts.
 - That each player is drawn in their own color and place, that each row of the standings has the
   right names, and the words of a debate's result and of New game's warning.
 - That games and walls from before there were debates load, that a return outlives a first game whose

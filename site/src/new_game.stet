@@ -2,9 +2,11 @@
 import widgets/dialog
 import ./bestiary { Creature }
 import ./drawing { Portrait }
+import ./game { Side }
 import ./pose { diagram_pose }
 import ./rival { Rank }
 import ./session
+import ./setup { Setup }
 
 pub view NewGame(on.close) {
   var draft = session.setup.suggestion(session.debate is not none)
@@ -50,22 +52,7 @@ pub view NewGame(on.close) {
           <strong>"A friend"</strong><small>"Takes turns at this screen"</small>
         </Choice>
       </fieldset>
-      for side in @draft.shown_sides() key side.name {
-        <fieldset class="creatures {@draft.style_of(side)}">
-          <legend>"{@draft.owner(side)} theory, which moves {side.name}"</legend>
-          for creature in Creature.all key creature.name {
-            <Choice
-              group="theory-{side.name}"
-              label="{creature.nickname}, moving {side.name}"
-              is_chosen={@draft.creature(side) == creature}
-              on.choose={@draft.choose(side, creature)}
-            >
-              <Portrait placed={diagram_pose(creature).placed()}/>
-              <span>{creature.nickname}</span>
-            </Choice>
-          }
-        </fieldset>
-      }
+      for side in @draft.shown_sides() key side.name { <Theories draft={edit @draft} side={side}/> }
       <footer>
         <button type="button" class="ghost" on.click={shuffle()}>"Surprise me"</button>
         <button type="button" class="ghost" on.click={@draft.swap_order()}>
@@ -76,6 +63,41 @@ pub view NewGame(on.close) {
       </footer>
     </form>
   </dialog.Dialog>
+}
+
+// The row of creatures for one side. An arrow key chooses each one that it passes, so those choices
+// all start from the setup that the arrows set off from, until the focus moves in some other way.
+view Theories(edit draft: Setup, side: Side) {
+  var before_arrows: Setup? = none
+  var is_arrow_down = false
+
+  fn choose(creature: Creature) {
+    if @before_arrows is some(setup) { @draft = setup }
+    @draft.choose(side, creature)
+  }
+
+  <fieldset
+    class="creatures {@draft.style_of(side)}"
+    on.keydown={
+      @is_arrow_down = event.key.starts_with("Arrow")
+      if @is_arrow_down and @before_arrows is none { @before_arrows = @draft }
+    }
+    on.keyup={@is_arrow_down = false}
+    on.focusout={if not @is_arrow_down { @before_arrows = none }}
+  >
+    <legend>"{@draft.owner(side)} theory, which moves {side.name}"</legend>
+    for creature in Creature.all key creature.name {
+      <Choice
+        group="theory-{side.name}"
+        label="{creature.nickname}, moving {side.name}"
+        is_chosen={@draft.creature(side) == creature}
+        on.choose={choose(creature)}
+      >
+        <Portrait placed={diagram_pose(creature).placed()}/>
+        <span>{creature.nickname}</span>
+      </Choice>
+    }
+  </fieldset>
 }
 
 // A radio button that's drawn as a tile.
