@@ -1,11 +1,13 @@
 // Escaped stays in step while games finish behind it, in this tab or another.
 import json
+import random
 import test_tabs { BrowserTab, css, open_tab, wait }
 import ./helpers { footstool }
 import ./record { Record }
 import ./setup { Setup }
 import ./steps {
-  after_the_usual_first_game, build_footstool, friends, open_saved, place, poster_count, prompt,
+  after_the_usual_first_game, build_footstool, friends, open_saved, place, poster_button,
+  poster_count, prompt,
 }
 
 with test_tabs
@@ -58,5 +60,71 @@ test "once the game has finished, the question still waits, and no longer warns"
   } else {
     tab.click("Cancel")
     expect question(tab) == [] and tab.is_focused(periscope)
+  }
+}
+
+test "the question follows what another tab makes of this debate" {
+  set_time_limit(2m)
+  tab = after_the_usual_first_game()
+  tab.click("Play the return")
+  build_footstool(tab, ["Hoof", "Hoof", "Hoof"])
+  tab.click("Escaped")
+  tab.click(periscope)
+  expect question(tab)
+    == ["Bringing a beast back abandons this debate, which then counts for nothing."]
+  place(open_tab("/"), "Claw", "bone 4,")
+  expect question(tab)
+    == ["Bringing a beast back abandons this game. The debate's first finish still counts."]
+}
+
+// These look alike, and differ only in their seeds.
+fn lookalike(seed: Int, had_help: Bool) -> Record {
+  Record { setup: friends, seed, moves: footstool([:hoof, :hoof, :hoof, :hoof]), had_help }
+}
+
+type Focus = heading | close | beast(seed: Int)
+
+fn Focus.target(self, wall: [Int]) -> Text {
+  match self {
+    :heading => css("h2", text: "Last seen leaving the building")
+    :close => "Close"
+    :beast(seed) => poster_button((wall.find(seed) else panic("it's on the wall")) + 1)
+  }
+}
+
+test "however the wall changes, the focus keeps to its beast or goes to the heading" {
+  set_time_limit(2m)
+  var dice = random.new(each(0..6))
+  tab = open_saved(Record { setup: friends, moves: footstool([]) })
+  var wall: List<Int> = [0, 1, 2], focus = Focus.heading, is_asking = false
+  tab.store(:local, "escaped", json.encode(wall.map(seed => lookalike(seed, false))))
+  tab.click("Escaped")
+  for _ in 0..30 {
+    roll = dice.below(8)
+    if roll < 4 {
+      // Beasts come, go and change places, and one that's finished again may have had help.
+      wall = [0, 1, 2, 3]
+      dice.shuffle(edit wall)
+      wall.truncate(2 + dice.below(3))
+      tab.store(:local, "escaped", json.encode(wall.map(seed => lookalike(seed, roll == 0))))
+    } else if is_asking {
+      if roll < 6 { tab.click("Cancel") } else { tab.press("escape") }
+      is_asking = false
+    } else {
+      focus = if roll == 4 { :close } else { :beast(wall[dice.below(wall.size)]) }
+      tab.focus(focus.target(wall))
+      is_asking = roll == 7
+      if is_asking { tab.press("enter") }
+    }
+
+    if not is_asking and focus is :beast(seed) and not wall.has(seed) { focus = :heading }
+    expect question(tab).size == if is_asking { 1 } else { 0 }
+    expect tab.is_focused(if is_asking { "Cancel" } else { focus.target(wall) })
+  }
+
+  if focus is :beast(seed) {
+    if not is_asking { tab.press("enter") }
+    tab.click("Bring it back")
+    expect json.try_decode<Record>(tab.stored(:local, "game") else "")?.seed == seed
   }
 }
