@@ -117,7 +117,11 @@ A game and its return make a debate, in which each player has each theory once.
 - It's then this tab's game and the saved game, like any other finished game. So its ending can be
   taken back and replaced, and a single game offers its return, however many it has had.
 - It asks first whenever New game would warn, and Cancel leaves everything as it was. A rival goes
-  on with its turn meanwhile, as it does behind any dialog.
+  on with its turn meanwhile, as it does behind any dialog. If the game finishes, the question stops
+  warning and still waits for its answer.
+- The focus stays with its beast, whichever tab changes the wall, and returns there after Cancel. If
+  that poster has left the wall, the focus goes to the dialog's heading, though agreeing to a question
+  that's already open still brings back its beast.
 - A poster remembers whether its game had help by the time it ended, and whether its finish wasn't
   counted, and both come back with it. If the very same beast is finished twice, its one poster has
   the later finish. A beast that's already on the mount keeps its caption and any help.
@@ -198,8 +202,9 @@ poster, finish and use of help, is only tested. No proof stops the browser from 
   That a button brings back its own poster is only tested.
 - The game comes back as helped exactly when its poster says so, or that same beast is on the mount
   and has had help. So a hint or a take-back that came after the poster was hung can be forgotten.
-- If the page has a warning to give, a beast only comes back once the player agrees. That it warns of
-  this tab's unfinished game or debate is only tested, and it never warns of another tab's.
+- If the page has a warning to give, a beast only comes back once the question is agreed to. That
+  only its button agrees, and that it warns of this tab's unfinished game or debate, is only tested.
+  It never warns of another tab's.
 - Bringing a beast back never runs the code that hangs a poster or updates the standings. That the
   saved wall and standings stay just as they were is only tested.
 
@@ -246,6 +251,8 @@ A failure here would be a bug, and would end that click or move.
 - That a poster's button brings back that poster's game, saves it and starts its walk again, and
   whether the caption then says that its finish isn't counted. Three tabs finish, take back, reload
   and bring back games at random, beside a plain list of posters and their help.
+- That the focus keeps to its beast while the wall changes at random, and that the question follows
+  the game behind it.
 - That New game shows what was chosen, begins that game, and suggests it again. Random clicks and
   arrow keys are compared with a plain account of who has what and who starts.
 - That each player is drawn in their own color and place, that each row of the standings has the
@@ -294,6 +301,7 @@ It's all in site/src.
 
 The page uses Stet's look, icons, dialogs, tooltips, list keys and data table. It leaves these parts:
 
+- The dialogs' ready-made question, because its words can't change while it's open.
 - extra/undo, because a game is already a list of moves, and taking back has to work after a reload.
 - extra/zoomable, because the camera always fits the whole skeleton.
 - widgets/tabs, because the three poses are one picture, and not three panels.

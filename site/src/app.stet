@@ -1,5 +1,4 @@
 import icons { Icon }
-import widgets/dialog
 import widgets/tooltips
 import ./caption { Caption }
 import ./collection { Collection }
@@ -31,7 +30,7 @@ claim never uses Sitting.take_back except [Masthead]
 
 // A beast only comes back if nothing would be abandoned, or the player has agreed to that.
 claim before session.bring_back(_) {
-  session.abandon_warning returned none or dialog.confirm returned true
+  session.abandon_warning returned none or collection.agrees_to_leave returned true
 }
 
 // A debate is only counted as its game is saved.
@@ -67,7 +66,7 @@ view Page() {
       some(:how_to_play) => <HowToPlay on.close={@popup = none}/>
       none => {}
     }
-    <dialog.ConfirmDialog/>
+    <collection.Question/>
   </main>
 }
 

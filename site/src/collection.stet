@@ -8,29 +8,38 @@ import ./session
 import ./standings_table { StandingsTable }
 import ./viewing
 
+const deed = "Bringing a beast back"
+
 pub view Collection(on.close) {
+  // The beast whose button has the focus, or had it before the question did.
+  var chosen: Record? = none
+
+  // A game may finish at any time, in this tab or another, and so change the wall.
+  task keep_focus {
+    run while not bring_back.running
+    restart on session.escaped
+
+    beast = @chosen else return
+    at = session.escaped.find_where(it => it.beast() == beast)
+    Window.focus(if at is some(it) { "poster-{it}" } else { "escaped-heading" })
+  }
+
   action bring_back(poster: Record) {
     skip if running
 
-    if session.abandon_warning("Bringing a beast back") is some(detail) {
-      question = "Leave the game that's on the mount?"
-      if not await dialog.confirm(
-        question,
-        detail: detail,
-        accept: "Bring it back",
-        is_destructive: true,
-      ) {
-        return
-      }
-    }
-
+    if session.abandon_warning(deed) is not none and not await agrees_to_leave() { return }
     session.bring_back(poster)
     viewing.encore()
     on.close()
   }
 
-  <dialog.Dialog class="wide-dialog" aria-label="Escaped beasts" on.close={on.close()}>
-    <h2 tabindex="-1" autofocus>"Last seen leaving the building"</h2>
+  <dialog.Dialog
+    class="wide-dialog"
+    aria-label="Escaped beasts"
+    on.close={on.close()}
+    on.focusin={@chosen = none}
+  >
+    <h2 id="escaped-heading" tabindex="-1" autofocus>"Last seen leaving the building"</h2>
     <StandingsTable/>
     <h3>"The wall"</h3>
     if session.escaped.is_empty() {
@@ -39,15 +48,57 @@ pub view Collection(on.close) {
       <p>"This browser keeps your latest {shelf_size} beasts."</p>
     }
     <ul>
-      for at, record in session.escaped key at {
-        <Poster record={record} on.bring_back={bring_back(record)}/>
+      for at, record in session.escaped key record.beast() {
+        <Poster
+          record={record}
+          id="poster-{at}"
+          on.click={bring_back(record)}
+          on.focusin={
+            @chosen = record.beast()
+            event.stop_propagation()
+          }
+        />
       }
     </ul>
     <footer><button class="primary" on.click={on.close()}>"Close"</button></footer>
   </dialog.Dialog>
 }
 
-view Poster(record: Record, on.bring_back) {
+type Answer = awaited | agreed | declined
+var answer = Answer.declined
+
+pub fn agrees_to_leave() -> Bool {
+  @answer = :awaited
+  await until @answer != :awaited
+  @answer == :agreed
+}
+
+// dialog.confirm's words are fixed, and these have to follow a game that goes on behind them.
+pub view Question() {
+  live warning = session.abandon_warning(deed)
+
+  if @answer != :awaited { return }
+  <dialog.AlertDialog
+    class="confirm"
+    aria-labelledby="question"
+    aria-describedby="warning"
+    on.close={@answer = :declined}
+  >
+    <h2 id="question">"Leave the game that's on the mount?"</h2>
+    <p id="warning" aria-live="polite">{@warning else "This game has now finished."}</p>
+    <div class="confirm-buttons">
+      <button autofocus on.click={@answer = :declined}>"Cancel"</button>
+      <button
+        class={if @warning is none { "primary" } else { "danger" }}
+        on.click={@answer = :agreed}
+      >
+        "Bring it back"
+      </button>
+    </div>
+  </dialog.AlertDialog>
+}
+
+view Poster(record: Record, ...button) {
   live game = record.game()
 
   side = @game.winner() else return
@@ -65,11 +116,7 @@ view Poster(record: Record, on.bring_back) {
       <p class="debate">{debate_verdict(debate, @game, record.setup)}</p>
     }
     <small>"Not a {@game.creature(side.other()).nickname}"</small>
-    <button
-      class="primary"
-      aria-label="Bring it back: {nickname}, {verdict}"
-      on.click={on.bring_back()}
-    >
+    <button class="primary" aria-label="Bring it back: {nickname}, {verdict}" ...>
       "Bring it back"
     </button>
   </li>
