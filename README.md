@@ -278,14 +278,36 @@ Scores and the rival's moves are also compared with plain searches, in case a cl
 How the drawings look was only judged by eye, and no test listens to the sound. Bones avoid each
 other where they can, but a crowded skeleton may still overlap itself.
 
-A browser has no lock on its storage, so if two tabs write the standings or the wall within a few
-milliseconds of each other, one of those writes may be lost. The standings grow by up to 130 bytes
-for a debate, and have been tried with 20,000. If any of their saved text can't be read, they start
-again, and the same goes for the wall.
+The standings grow by up to 130 bytes for a debate, and have been tried with 20,000.
+
+## Limits
+
+The owner has settled these as they stand.
+
+- A tab only warns of its own game. A move in an old tab, or bringing a beast back there, replaces a
+  newer saved game without asking, even an unfinished debate.
+- A second tab can serve as a take-back. Trying a move in one tab and finishing differently in
+  another isn't marked as help.
+- Bringing a game back can clear help that came after its poster was hung. A poster from before that
+  button loses its help, even if the standings have an earlier debate from that game as helped.
+- Retaking a return's ending replaces the poster of the finish that counted. The new poster gives its
+  own result, which may differ from the standings, and doesn't say that it wasn't counted.
+- A browser has no lock on its storage, so if two tabs write the standings or the wall within a few
+  milliseconds of each other, one of those writes may be lost.
+- If one poster can't be read, the whole wall starts again with no message, and so do standings that
+  can't be read. The old text is kept under "escaped.unread" or "standings.unread" in the browser's
+  storage, and the page never offers it.
+- On a small phone held sideways, such as 568 by 320, the cards fill the screen, and the walk is out
+  of sight until the player scrolls. The whole game fits at 640 by 360.
+- The walk can be silent with the sound on: after reloading a finished game, or on a page that was
+  opened muted and unmuted after the last bone.
+- In forced colors (high contrast), New game doesn't show which opponent is chosen.
+- Pressing Back to the mount leaves nothing focused, and so does resting on Let it walk as the walk
+  begins. One Tab gets back to the button.
 
 ## The code
 
-It's all in site/src.
+It's all in site/src, apart from one test script in site/test.
 
 | Files | What they have |
 |-|-|
