@@ -141,3 +141,17 @@ test "a full wall opens at its latest beast" {
   tab.click("Escaped")
   expect tab.bounding_box(css(".poster:first-child")).y >= 0.0
 }
+
+test "a wall that can't be read starts again, and its text is kept" {
+  tab = open_blank_tab()
+  tab.store(:local, "escaped", "[7]")
+  tab.visit("/")
+  tab.click("Escaped")
+  expect tab.has_text(css("dialog"), "Nothing has escaped yet.")
+  tab.click("Close")
+  start_with_a_friend(tab, "Sunday Sailback")
+  build_footstool(tab, ["Hoof", "Hoof", "Hoof", "Hoof"])
+  tab.click("Escaped")
+  expect tab.texts(css(".poster span")) == ["Dr. Cobalt won 16 to 12"]
+  expect tab.stored(:local, "escaped.unread") == "[7]"
+}

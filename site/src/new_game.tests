@@ -269,3 +269,19 @@ test "passing over the other player's creature leaves it theirs, and stopping on
   tab.press("enter")
   expect cards(tab) == ["You: {own}", "The Keeper: {keepers}"]
 }
+
+test "an opponent who starts is red as a friend and blue as a rival, with the same creature" {
+  tab = open_tab("/")
+  tab.click("New game")
+  for choice in ["The Keeper", "Marsh Periscope, moving first", "Dread Goose, moving second"] {
+    expect tab.is_checked(choice)
+  }
+
+  expect tab.is_visible("Your theory, which moves first")
+  for choice in ["Swap who starts", "A friend", "Open the crate"] { tab.click(choice) }
+  expect prompt(tab) == "Prof. Rust's move. Pick a bone from the crate."
+  expect cards(tab) == ["Dr. Cobalt: Marsh Periscope", "Prof. Rust: Dread Goose"]
+  for choice in ["New game", "The Intern", "Open the crate"] { tab.click(choice) }
+  expect prompt(tab) == "The Intern is rummaging in the crate…"
+  expect cards(tab) == ["The Intern: Dread Goose", "You: Marsh Periscope"]
+}
