@@ -241,7 +241,7 @@ A failure here would be a bug, and would end that click or move.
 ## What's only tested
 
 - That the views draw the numbers that were proved, on the right side. Some games are worked out by
-  hand. In eight more, random moves, waits, take-backs and reloads are compared with a plain list of
+  hand. In ten more, random moves, waits, take-backs and reloads are compared with a plain list of
   moves, and the scores, tallies, tags, crate and saved game are read back after each.
 - That the page saves after each change, loads what it saved, and puts a finished beast on the wall.
   Three tabs finish, take back and reload one game at random, beside a plain list of beasts.

@@ -17,8 +17,9 @@
 
 :root, body { background: var(--night); color: var(--ivory) }
 
-.side-first { --side: #22649b; --side-pale: #a5c8e4; --side-bright: #6db6f0 }
-.side-second { --side: #b2451e; --side-pale: #f0b596; --side-bright: #f58f60 }
+/* Either player may move first, so these never say whose turn comes when. */
+.player-blue { --player: #22649b; --player-pale: #a5c8e4; --player-bright: #6db6f0 }
+.player-red { --player: #b2451e; --player-pale: #f0b596; --player-bright: #f58f60 }
 
 /* Bones */
 
@@ -28,7 +29,7 @@
 .rod-edge { stroke: var(--edge); stroke-width: 7 }
 .hole { fill: var(--edge) }
 .body, .rod, .rod-edge, .hole { transition: fill 0.3s, stroke 0.3s }
-.flesh { fill: var(--side) }
+.flesh { fill: var(--player) }
 .eye { fill: white; stroke: var(--edge); stroke-width: 1.6 }
 .pupil { fill: #14100a; stroke: none }
 
@@ -43,8 +44,8 @@
   display: grid;
   grid-template:
     "masthead masthead" auto
-    "stage first" minmax(0, 1fr)
-    "stage second" minmax(0, 1fr)
+    "stage blue" minmax(0, 1fr)
+    "stage red" minmax(0, 1fr)
     "crate crate" auto / minmax(0, 1fr) clamp(280px, 29vw, 480px);
   gap: 10px;
   height: 100dvh;
@@ -88,7 +89,7 @@ dialog footer { display: flex; justify-content: end }
   .museum {
     grid-template:
       "masthead masthead" auto
-      "first second" auto
+      "blue red" auto
       "stage stage" auto
       "crate crate" auto / minmax(0, 1fr) minmax(0, 1fr);
     align-content: start;
@@ -106,8 +107,8 @@ dialog footer { display: flex; justify-content: end }
   .museum {
     grid-template:
       "masthead masthead masthead" auto
-      "first stage crate" minmax(0, 1fr)
-      "second stage crate" minmax(0, 1fr) / clamp(160px, 23vw, 280px) minmax(0, 1fr) auto;
+      "blue stage crate" minmax(0, 1fr)
+      "red stage crate" minmax(0, 1fr) / clamp(160px, 23vw, 280px) minmax(0, 1fr) auto;
     gap: 6px;
     height: 100dvh;
     min-height: 300px;

@@ -23,12 +23,12 @@ test "a bone from the crate goes on the mount, and both theories score it" {
 test "aiming at a socket shows the move on both diagrams, without making it" {
   tab = open_tab("/")
   pick(tab, "Spine")
-  expect tab.count(css(".side-first .sought")) == 3 and tab.count(css(".side-second .sought")) == 0
+  expect tab.count(css(".player-blue .sought")) == 3 and tab.count(css(".player-red .sought")) == 0
   expect tab.texts(css("#tag-0 text")) == ["+3", "+1"]
   tab.hover(tag("the hips, socket 1"))
   expect tab.texts(css(".gain")) == ["+3", "+1"] and scores(tab) == ["0", "0"]
-  expect tab.count(css(".side-first .changing.fit-exact[data-bone=spine]")) == 1
-  expect tab.count(css(".side-second .changing.fit-stand_in")) == 1
+  expect tab.count(css(".player-blue .changing.fit-exact[data-bone=spine]")) == 1
+  expect tab.count(css(".player-red .changing.fit-stand_in")) == 1
   tab.hover(css("h1"))
   expect tab.count(css(".gain")) == 0 and tab.count(css(".changing")) == 0
 }
@@ -57,7 +57,7 @@ test "the rival answers once, and its move can't be made for it" {
   expect bone_count(tab) == 1
   wait(10s)
   expect bone_count(tab) == 2 and prompt(tab) == "Your move. Choose a socket for the thigh."
-  expect tab.count(css(".pin.side-first")) == 1 and tab.count(css(".pin.side-second")) == 1
+  expect tab.count(css(".pin.player-blue")) == 1 and tab.count(css(".pin.player-red")) == 1
 }
 
 test "taking back undoes the rival's answer too, or stops it if it hasn't come" {
@@ -220,8 +220,8 @@ fn expect_all_in_sight(tab: BrowserTab, width: Int, height: Int) {
   }
 
   for (outer, inner) in [
-    (".theory.side-first", ":is(.score, .running, svg)"),
-    (".theory.side-second", ":is(.score, .running, svg)"),
+    (".theory.player-blue", ":is(.score, .running, svg)"),
+    (".theory.player-red", ":is(.score, .running, svg)"),
     (".stage", ":is(button, p, .skeleton, .tag)"),
     (".crate", ".ticket"),
   ] {

@@ -52,9 +52,9 @@ fn expect_the_periscope(tab: BrowserTab) {
   expect prompt(tab) == "Nothing else fits. Dr. Cobalt won, 16 to 12."
   expect scores(tab) == ["16", "12"]
   wait(5s)
-  expect tab.texts(css(".placard.side-first :is(.nickname, .credit)"))
+  expect tab.texts(css(".placard.player-blue :is(.nickname, .credit)"))
     == ["Marsh Periscope", "Identified by Dr. Cobalt"]
-  expect tab.count(css(".picture .side-first .beast [data-bone]")) == 9
+  expect tab.count(css(".picture .player-blue .beast [data-bone]")) == 9
   expect hall_position(tab) != "translate(0 0)" and posters(tab) == two_posters
 }
 
@@ -110,12 +110,12 @@ test "the beast that's already on the mount walks out from the start, however fa
   wait(5s)
   tab.click("Back to the mount")
   tab.click("As Marsh Periscope")
-  expect tab.count(css(".side-first .imagined")) == 1
+  expect tab.count(css(".player-blue .imagined")) == 1
   bring_back(tab, 1)
   expect tab.texts(css(".lenses [aria-pressed=true]")) == ["As mounted"]
   wait(20s)
   expect hall_position(tab) == "translate(-1230 0)"
-  expect tab.texts(css(".placard.side-second .nickname")) == ["Sunday Sailback"]
+  expect tab.texts(css(".placard.player-red .nickname")) == ["Sunday Sailback"]
   expect posters(tab) == two_posters
 }
 
@@ -134,8 +134,8 @@ test "a game against the Director comes back with its players, and the Director 
   build_footstool(tab, four_hooves)
   bring_back(tab, 2)
   wait(1m)
-  expect tab.texts(css(".theory.side-first :is(.curator, h2)")) == ["The Director", "Dread Goose"]
-  expect tab.texts(css(".theory.side-second :is(.curator, h2)")) == ["You", "Committee"]
+  expect tab.texts(css(".theory.player-blue :is(.curator, h2)")) == ["The Director", "Dread Goose"]
+  expect tab.texts(css(".theory.player-red :is(.curator, h2)")) == ["You", "Committee"]
   expect (scores(tab), prompt(tab)) == ended
   expect posters(tab)[1] == "Committee, You won 16 to 12" and scores(tab) == ["12", "16"]
   expect tab.count(css(".picture .beast [data-bone]")) == 9
@@ -158,7 +158,7 @@ test "a return comes back with its totals and its caption, and isn't counted aga
   stored = (tab.stored(:local, "escaped"), tab.stored(:local, "standings"))
   bring_back(tab, 1)
   for _ in 0..2 {
-    expect tab.texts(css(".theory.side-first :is(.curator, h2)"))
+    expect tab.texts(css(".theory.player-blue :is(.curator, h2)"))
       == ["Dr. Cobalt", "Sunday Sailback"]
     expect tab.texts(css(".first-score")) == ["First game 16", "First game 12"]
     expect totals(tab) == ["Total 30", "Total 28"] and not tab.is_visible("Play the return")
@@ -337,7 +337,7 @@ test "on a small phone, the keyboard alone brings back the oldest of 24 beasts" 
   expect tab.is_focused(periscope) and 0.0 <= box.y and box.y + box.height <= 568.0
   tab.press("enter")
   wait(5s)
-  expect tab.texts(css(".placard.side-first :is(.nickname, .credit)"))
+  expect tab.texts(css(".placard.player-blue :is(.nickname, .credit)"))
     == ["Marsh Periscope", "Identified by Dr. Cobalt"]
   expect tab.is_focused("Escaped") and tab.stored(:local, "escaped") == full_wall()
 }

@@ -7,7 +7,7 @@
   gap: 6px 12px;
   min-height: 62px;
   padding: 8px 16px;
-  border-left: 6px solid var(--side-bright);
+  border-left: 6px solid var(--player-bright);
   background: #17110a;
 }
 
@@ -15,7 +15,7 @@
 .afterward { display: flex; flex-wrap: wrap; gap: 6px }
 
 p { margin: 0 }
-.prompt { color: var(--side-bright); font: 700 1.2rem/1.3 var(--font-heading) }
+.prompt { color: var(--player-bright); font: 700 1.2rem/1.3 var(--font-heading) }
 .debate { color: var(--brass); font: 700 1.2rem/1.3 var(--font-heading) }
 .remark { color: #dccfb2; font-size: 0.92rem; line-height: 1.3 }
 

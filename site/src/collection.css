@@ -12,7 +12,7 @@ ul { display: grid; grid-template-columns: repeat(auto-fill, minmax(min(240px, 1
 }
 
 .poster :global(.portrait) { width: 100%; height: 160px }
-.poster strong { color: var(--side); font: 700 1.2rem var(--font-heading) }
+.poster strong { color: var(--player); font: 700 1.2rem var(--font-heading) }
 .poster .debate { margin: 0; font-weight: 600 }
 .poster small { margin-bottom: 8px; color: #6b5b40; font-style: italic }
 .poster button { margin-top: auto; outline-color: var(--ink) }

@@ -1,17 +1,17 @@
 .shadow { fill: #0005 }
 .trousers { fill: none; stroke: #16130f; stroke-width: 9; stroke-linecap: round; stroke-linejoin: round }
-.coat { fill: var(--side) }
+.coat { fill: var(--player) }
 .collar { fill: var(--ivory) }
-.arm { stroke: color-mix(in srgb, var(--side) 75%, black); stroke-width: 9; stroke-linecap: round; transform-origin: 0 -94px }
+.arm { stroke: color-mix(in srgb, var(--player) 75%, black); stroke-width: 9; stroke-linecap: round; transform-origin: 0 -94px }
 .head { transform-origin: 0 -104px }
 .torso { transform-origin: 0 -42px }
 .arm, .head, .torso { transition: rotate 0.5s }
 .spectacles { fill: #fff6; stroke: #1b140c; stroke-width: 1.8 }
 
-.side-first .face { fill: #a9744f }
-.side-first .hair { fill: #1b140c }
-.side-second .face { fill: #ecc39c }
-.side-second .hair { fill: #e4e0d6 }
+.player-blue .face { fill: #a9744f }
+.player-blue .hair { fill: #1b140c }
+.player-red .face { fill: #ecc39c }
+.player-red .hair { fill: #e4e0d6 }
 
 .pointing .near { rotate: -118deg }
 .pointing .head { rotate: -12deg }
@@ -23,8 +23,8 @@
 .crushed .arm { rotate: -16deg }
 
 /* The two take turns to come into view. */
-.daydream { --bone: var(--side-bright); --edge: var(--side); opacity: 0.25; pointer-events: none; animation: haunt 3s ease-in-out infinite alternate }
-.daydream.side-second { animation-delay: -3s }
+.daydream { --bone: var(--player-bright); --edge: var(--player); opacity: 0.25; pointer-events: none; animation: haunt 3s ease-in-out infinite alternate }
+.daydream.player-red { animation-delay: -3s }
 @keyframes haunt { from { opacity: 0.5 } to { opacity: 0.1 } }
 
 @media (prefers-reduced-motion: reduce) {

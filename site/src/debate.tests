@@ -24,9 +24,9 @@ test "the return starts afresh with the creatures exchanged, and a reload keeps 
   expect totals(tab) == ["Total 16", "Total 12"]
   build_footstool(tab, [])
   for _ in 0..2 {
-    expect tab.texts(css(".theory.side-first :is(.curator, h2)"))
+    expect tab.texts(css(".theory.player-blue :is(.curator, h2)"))
       == ["Dr. Cobalt", "Sunday Sailback"]
-    expect tab.texts(css(".theory.side-second :is(.curator, h2)"))
+    expect tab.texts(css(".theory.player-red :is(.curator, h2)"))
       == ["Prof. Rust", "Marsh Periscope"]
     expect bone_count(tab) == 4 and scores(tab) == ["8", "8"]
     expect tab.texts(css(".first-score")) == ["First game 16", "First game 12"]
@@ -57,11 +57,11 @@ test "the return has its own winner and beast, and the larger total wins the deb
   expect prompt(tab) == "Nothing else fits. Prof. Rust won, 16 to 14."
   expect debate_line(tab) == "Dr. Cobalt won the debate, 30 to 28."
   wait(5s)
-  expect tab.texts(css(".placard.side-second text"))
+  expect tab.texts(css(".placard.player-red text"))
     == ["Marsh Periscope", "Periscopus placidus", "Identified by Prof. Rust"]
   tab.click("Escaped")
   expect tab.texts(css(".poster span")) == ["Prof. Rust won 16 to 14", "Dr. Cobalt won 16 to 12"]
-  expect tab.texts(css(".poster.side-second .debate")) == ["Dr. Cobalt won the debate, 30 to 28."]
+  expect tab.texts(css(".poster.player-red .debate")) == ["Dr. Cobalt won the debate, 30 to 28."]
   expect tab.count(css(".poster .debate")) == 1
 }
 
@@ -72,8 +72,8 @@ test "equal totals draw the debate, and the same skeleton hangs once in each col
   expect prompt(tab) == "Nothing else fits. Prof. Rust won, 16 to 12."
   expect debate_line(tab) == "The debate is drawn at 28 each."
   tab.click("Escaped")
-  expect tab.texts(css(".poster.side-first strong")) == ["Marsh Periscope"]
-  expect tab.texts(css(".poster.side-second strong")) == ["Marsh Periscope"]
+  expect tab.texts(css(".poster.player-blue strong")) == ["Marsh Periscope"]
+  expect tab.texts(css(".poster.player-red strong")) == ["Marsh Periscope"]
   expect tab.texts(css(".poster .debate")) == ["The debate is drawn at 28 each."]
 }
 
@@ -84,19 +84,19 @@ test "a level return goes to whoever moved second in it" {
   expect prompt(tab) == "Level at 16 each. Dr. Cobalt won, having moved second."
   expect debate_line(tab) == "Dr. Cobalt won the debate, 32 to 28."
   wait(5s)
-  expect tab.texts(css(".placard.side-first .nickname")) == ["Sunday Sailback"]
+  expect tab.texts(css(".placard.player-blue .nickname")) == ["Sunday Sailback"]
 }
 
 test "the rival keeps its color and starts the return, and taking back stops at its first bone" {
   tab = open_saved(Record { setup: Setup {}, moves: usual_moves })
   tab.click("Play the return")
-  expect tab.texts(css(".theory.side-second :is(.curator, h2)"))
+  expect tab.texts(css(".theory.player-red :is(.curator, h2)"))
     == ["The Keeper", "Marsh Periscope"]
-  expect tab.texts(css(".theory.side-first :is(.curator, h2)")) == ["You", "Dread Goose"]
+  expect tab.texts(css(".theory.player-blue :is(.curator, h2)")) == ["You", "Dread Goose"]
   expect tab.is_disabled("Take back")
   wait(10s)
   expect bone_count(tab) == 1
-    and tab.count(css(".pin.side-second")) == 1
+    and tab.count(css(".pin.player-red")) == 1
     and tab.is_disabled("Take back")
   before = totals(tab)
   play_any(tab, 0)
@@ -111,7 +111,7 @@ test "a rival that started the first game is still blue, and moves second in the
   tab = open_saved(Record { setup: Setup { rival_side: :first }, moves: usual_moves })
   tab.click("Play the return")
   wait(10s)
-  expect tab.texts(css(".theory.side-first :is(.curator, h2)")) == ["The Keeper", "Dread Goose"]
+  expect tab.texts(css(".theory.player-blue :is(.curator, h2)")) == ["The Keeper", "Dread Goose"]
   expect bone_count(tab) == 0 and prompt(tab) == "Your move. Pick a bone from the crate."
 }
 
@@ -172,5 +172,5 @@ test "a game and a wall that were saved before there were debates load, and the 
   tab.click("Play the return")
   expect totals(tab) == ["Total 16", "Total 12"]
   tab.click("Escaped")
-  expect tab.texts(css(".poster.side-first span")) == ["Dr. Cobalt won 16 to 12"]
+  expect tab.texts(css(".poster.player-blue span")) == ["Dr. Cobalt won 16 to 12"]
 }

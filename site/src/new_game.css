@@ -3,7 +3,7 @@ h2 { margin: 0; font: 700 1.5rem var(--font-heading) }
 .alert { margin: 0 }
 
 fieldset { display: grid; gap: 6px; margin: 0; padding: 0; border: 0 }
-legend { margin-bottom: 6px; padding: 0; color: var(--side-bright, var(--brass)); font-weight: 700 }
+legend { margin-bottom: 6px; padding: 0; color: var(--player-bright, var(--brass)); font-weight: 700 }
 .rivals { grid-template-columns: repeat(4, minmax(0, 1fr)) }
 .creatures { grid-template-columns: repeat(6, minmax(0, 1fr)) }
 
@@ -22,7 +22,7 @@ legend { margin-bottom: 6px; padding: 0; color: var(--side-bright, var(--brass))
 }
 
 .choice:hover { background: #ffffff1a }
-.choice:has(:checked) { background: #ffffff1f; box-shadow: inset 0 0 0 2px var(--side-bright, var(--brass)) }
+.choice:has(:checked) { background: #ffffff1f; box-shadow: inset 0 0 0 2px var(--player-bright, var(--brass)) }
 .choice:has(:focus-visible) { outline: 2px solid var(--ivory); outline-offset: 1px }
 .choice:not(:has(:checked)) :global(.flesh) { fill: #4b4a44 }
 .choice :global(.portrait) { width: 100%; height: 84px }

@@ -56,16 +56,16 @@ test "a whole game's scores, tallies, diagrams and label are the ones worked out
   // branches are worth 2 each.
   expect scores(tab) == ["14", "16"]
     and prompt(tab) == "Nothing else fits. Prof. Rust won, 16 to 14."
-  expect tab.texts(css(".side-first .tally li")) == ["3 exact × 3", "5 stand-ins × 1", "8 missing"]
-  expect tab.texts(css(".side-second .tally li")) == ["4 exact × 3", "4 stand-ins × 1", "8 missing"]
-  expect tab.count(css(".side-first .fit-exact[data-bone=hoof]")) == 1
-  expect tab.count(css(".side-second .fit-exact[data-bone=claw]")) == 2
+  expect tab.texts(css(".player-blue .tally li")) == ["3 exact × 3", "5 stand-ins × 1", "8 missing"]
+  expect tab.texts(css(".player-red .tally li")) == ["4 exact × 3", "4 stand-ins × 1", "8 missing"]
+  expect tab.count(css(".player-blue .fit-exact[data-bone=hoof]")) == 1
+  expect tab.count(css(".player-red .fit-exact[data-bone=claw]")) == 2
   expect tab.count(css(".theory .fit-stand_in[data-bone=ribcage]")) == 2
   expect tab.count(css(".compartment:enabled")) == 0 and tab.count(css(".picture .socket")) == 0
   wait(5s)
-  expect tab.texts(css(".placard.side-second text"))
+  expect tab.texts(css(".placard.player-red text"))
     == ["Sunday Sailback", "Velifer dominicus", "Identified by Prof. Rust"]
-  expect tab.count(css(".picture .side-second .beast [data-bone]")) == 9
+  expect tab.count(css(".picture .player-red .beast [data-bone]")) == 9
 }
 
 test "a tie says who gets the label, and playing again clears the hall" {
@@ -186,7 +186,7 @@ test "an abandoned debate counts for nothing, and its first beast stays on the w
 
 // Each card's player and creature, blue first.
 fn cards(tab: BrowserTab) -> List<Text> {
-  ["side-first", "side-second"].map(
+  ["player-blue", "player-red"].map(
     color => tab.texts(css(".theory.{color} :is(.curator, h2)")).join(": ")
   )
 }
@@ -250,7 +250,7 @@ test "when Prof. Rust starts, a tie is Dr. Cobalt's, and her poster comes back a
   tab.click("Bring it back: Marsh Periscope, Dr. Cobalt won the tie at 16")
   expect prompt(tab) == verdict and cards(tab) == friends_cards
   wait(8s)
-  expect tab.texts(css(".placard.side-first .nickname")) == ["Marsh Periscope"]
+  expect tab.texts(css(".placard.player-blue .nickname")) == ["Marsh Periscope"]
   tab.click("Play the return")
   expect prompt(tab) == "Dr. Cobalt's move. Pick a bone from the crate."
 }

@@ -27,7 +27,7 @@ fn Account.turn(self, player: Int) -> Text {
 // The class of this player's color. Against a rival, whoever starts is blue.
 fn Account.color(self, player: Int) -> Text {
   blue = if @rival is none { 0 } else { @starter }
-  if player == blue { "side-first" } else { "side-second" }
+  if player == blue { "player-blue" } else { "player-red" }
 }
 
 fn Account.radio(self, player: Int, creature: Creature) -> Text {
@@ -44,7 +44,7 @@ fn Account.choose(edit self, player: Int, creature: Creature) {
 
 fn expect_dialog(tab: BrowserTab, account: Account) {
   expect tab.is_checked(if account.rival is none { "A friend" } else { account.name(1) })
-  expect tab.count(css(".rivals + .creatures.side-first")) == 1
+  expect tab.count(css(".rivals + .creatures.player-blue")) == 1
   for player, creature in account.creatures {
     owner = if account.name(player) == "You" { "Your" } else { "{account.name(player)}'s" }
     expect tab.texts(css(".creatures.{account.color(player)} legend"))

@@ -9,7 +9,7 @@ import ./helpers { played, wandered }
 import ./reading { reading_of }
 import ./record { Record }
 import ./rival { Rank }
-import ./setup { Setup }
+import ./setup { Color, Setup }
 import ./steps { bone_count, pick, scores }
 
 with test_tabs
@@ -25,6 +25,11 @@ fn Model.game(self) -> Game {
 
 fn Model.is_rivals_turn(self) -> Bool {
   @record.setup.rival is not none and @record.moves.size % 2 == Int(@record.setup.rival_side)
+}
+
+// The blue player's side and then the red one's, which is the order that the page shows them in.
+fn Model.shown_sides(self) -> List<Side> {
+  if @record.setup.starter == :blue { [:first, :second] } else { [:second, :first] }
 }
 
 // Tries to make a move, whoever's turn it is.
@@ -43,7 +48,7 @@ fn Model.grab(edit self, tab: BrowserTab, bone_pick: Size, socket_pick: Size) {
 
   moves = options.filter(move => move.bone == bone)
   expect tab.texts(css(".tag text")) == moves.flat_map(
-    move => Side.all.map(side => "+{game.after(move).score(side) - game.score(side)}")
+    move => @shown_sides().map(side => "+{game.after(move).score(side) - game.score(side)}")
   )
   at = socket_pick % moves.size
   tab.fire_event(css("#tag-{at}"), "click")
@@ -76,24 +81,30 @@ fn Model.read_back(self, tab: BrowserTab) {
   game = @game()
   expect json.try_decode<Record>(tab.stored(:local, "game") else "") == @record
   expect bone_count(tab) == @record.moves.size
-  expect scores(tab) == Side.all.map(side => "{game.score(side)}")
+  expect scores(tab) == @shown_sides().map(side => "{game.score(side)}")
   expect tab.texts(css(".compartment .left"))
     == Bone.all.filter(bone => game.mount.packed.has(bone)).map(bone => "×{game.mount.left(bone)}")
-  for side in Side.all {
-    reading = reading_of(game, side)
-    expect tab.texts(css(".side-{side.name} .tally li")).map(it => it.cut(' ').0.to_int())
+  for at, color in ["blue", "red"] {
+    reading = reading_of(game, @shown_sides()[at])
+    expect tab.texts(css(".player-{color} .tally li")).map(it => it.cut(' ').0.to_int())
       == [reading.count(:exact), reading.count(:stand_in), reading.count(:missing)]
   }
 }
 
 test "whatever a person does while the rival thinks, the page shows and saves the game so far" {
   set_time_limit(2m)
-  rank = each(none, some(Rank.intern), some(Rank.keeper), some(Rank.director))
+  (rank, starter) = each<(Rank?, Color)>(
+    (none, :blue),
+    (:intern, :blue),
+    (:keeper, :blue),
+    (:director, :blue),
+    (:intern, :red),
+  )
   rival_side = each(Side.first, Side.second)
   seed = (rank?.replies else 3) * 2 + Int(rival_side)
   var dice = random.new(seed)
   [first, second] = dice.sample(Creature.all, 2) else panic("there are enough creatures")
-  setup = Setup { first, second, rival: rank, rival_side }
+  setup = Setup { first, second, rival: rank, rival_side, starter }
   moves = wandered(first, second, dice.bytes(dice.below(8))).mount.moves
   var model = Model { record: Record { setup, seed, moves } }
 

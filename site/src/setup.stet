@@ -4,10 +4,10 @@ import ./game { Game, Side, mover }
 import ./rival { Rank }
 
 // A side is a place in the order of moves, and a color is a player, with a figure and a place on
-// the screen. Each has a class in the style sheets, which is named for its side when blue starts.
+// the screen. Either color may have either side. `style` is its class in the style sheets.
 pub table Color | curator: Str | style: Literal {
-  blue          | "Dr. Cobalt" | "side-first"
-  red           | "Prof. Rust" | "side-second"
+  blue          | "Dr. Cobalt" | "player-blue"
+  red           | "Prof. Rust" | "player-red"
 }
 
 pub fn Color.other(self) -> Color {

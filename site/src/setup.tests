@@ -9,14 +9,14 @@ test "when red starts, blue still has the first card, pose button, figure and da
   tab = open_saved(Record { setup: red_starts })
   expect prompt(tab) == "Prof. Rust's move. Pick a bone from the crate."
   expect tab.texts(css(".curator")) == ["Dr. Cobalt", "Prof. Rust"]
-  expect tab.texts(css(".theory.side-first h2")) == ["Sunday Sailback"]
-  expect tab.texts(css(".theory.side-second.to-move h2")) == ["Marsh Periscope"]
+  expect tab.texts(css(".theory.player-blue h2")) == ["Sunday Sailback"]
+  expect tab.texts(css(".theory.player-red.to-move h2")) == ["Marsh Periscope"]
   expect tab.texts(css(".lenses button"))
     == ["As mounted", "As Sunday Sailback", "As Marsh Periscope"]
-  expect tab.texts(css(".lenses .side-first")) == ["As Sunday Sailback"]
-  expect tab.attribute(css(".figure.side-first.waiting"), "transform") == "translate(-400 22)"
-  expect tab.count(css(".figure.side-second.pointing, .caption.side-second")) == 2
-  expect tab.count(css(".daydream.side-first [data-bone=sail]")) == 3
+  expect tab.texts(css(".lenses .player-blue")) == ["As Sunday Sailback"]
+  expect tab.attribute(css(".figure.player-blue.waiting"), "transform") == "translate(-400 22)"
+  expect tab.count(css(".figure.player-red.pointing, .caption.player-red")) == 2
+  expect tab.count(css(".daydream.player-blue [data-bone=sail]")) == 3
 }
 
 test "when red starts, tags and tooltips put blue first, and a joint has its player's color"
@@ -26,7 +26,7 @@ test "when red starts, tags and tooltips put blue first, and a joint has its pla
   expect tab.texts(css("#tag-0 text")) == ["+1", "+3"]
   tab.click("Attach to the hips, socket 2: Sunday Sailback +1, Marsh Periscope +3")
   expect scores(tab) == ["1", "3"]
-  expect tab.count(css(".pin.side-second")) == 1 and tab.count(css(".pin.side-first")) == 0
+  expect tab.count(css(".pin.player-red")) == 1 and tab.count(css(".pin.player-blue")) == 0
   expect tab.is_visible("Prof. Rust added a spine to the Marsh Periscope's tail.")
   expect tab.attribute(css(".skeleton [data-bone=spine]"), "data-tip")
     == "Spine. Sunday Sailback: body, +1. Marsh Periscope: tail, +3."
@@ -36,11 +36,11 @@ test "when red starts and wins, the beast, its label and its poster are red" wit
   tab = open_saved(Record { setup: red_starts })
   build_footstool(tab, ["Hoof", "Hoof", "Hoof", "Hoof"])
   wait(5s)
-  expect tab.texts(css(".placard.side-second .credit")) == ["Identified by Prof. Rust"]
-  expect tab.count(css(".picture .side-second .beast")) == 1
-  expect tab.count(css(".cheering.side-second, .crushed.side-first")) == 2
+  expect tab.texts(css(".placard.player-red .credit")) == ["Identified by Prof. Rust"]
+  expect tab.count(css(".picture .player-red .beast")) == 1
+  expect tab.count(css(".cheering.player-red, .crushed.player-blue")) == 2
   tab.click("Escaped")
-  expect tab.texts(css(".poster.side-second span")) == ["Prof. Rust won 16 to 12"]
+  expect tab.texts(css(".poster.player-red span")) == ["Prof. Rust won 16 to 12"]
 }
 
 test "against a rival, a new game begins with blue, whoever began this one" with test_tabs {
@@ -48,7 +48,7 @@ test "against a rival, a new game begins with blue, whoever began this one" with
   tab.click("New game")
   expect tab.is_visible("Your theory, which moves first")
   tab.click("Open the crate")
-  expect tab.texts(css(".theory.side-first.to-move .curator")) == ["You"]
+  expect tab.texts(css(".theory.player-blue.to-move .curator")) == ["You"]
 }
 
 test "a friends' game from when a swap only traded creatures is still Dr. Cobalt's to start"

@@ -1,7 +1,7 @@
 .picture { flex: 1; width: 100%; height: auto; min-height: 0; overflow: visible; user-select: none }
 
 .post { fill: none; stroke: #0b1211; stroke-width: 7; stroke-linecap: round; stroke-linejoin: round }
-.pin { fill: var(--side); stroke: var(--ivory); stroke-width: 1.5 }
+.pin { fill: var(--player); stroke: var(--ivory); stroke-width: 1.5 }
 
 /* Stet's look has this class too, for a placeholder that pulses while something loads. */
 .skeleton { animation: none }
@@ -28,8 +28,8 @@
   background: #0c1615cc;
 }
 
-.lenses button { padding: 4px 12px; border-radius: 2em; color: var(--side-bright, var(--ivory)); font-size: 0.85rem; white-space: nowrap }
-.lenses button[aria-pressed="true"] { background: var(--side, #46605b); color: white }
+.lenses button { padding: 4px 12px; border-radius: 2em; color: var(--player-bright, var(--ivory)); font-size: 0.85rem; white-space: nowrap }
+.lenses button[aria-pressed="true"] { background: var(--player, #46605b); color: white }
 
 @media (max-width: 620px) {
   .lenses { top: 4px; left: 4px; max-width: calc(100% - 8px) }

@@ -5,7 +5,7 @@
 .cap { fill: transparent; stroke: transparent; stroke-width: 3 }
 
 .tag { outline: none; cursor: pointer }
-.tag path { fill: var(--side) }
+.tag path { fill: var(--player) }
 .tag rect { fill: none; stroke: var(--ivory); stroke-width: 1.5 }
 .tag.aimed rect, .tag:focus-visible rect { stroke: var(--brass); stroke-width: 5 }
 .tag text { fill: white; font-size: 16px; font-weight: 700; text-anchor: middle }

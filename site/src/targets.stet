@@ -88,11 +88,11 @@ view Tag(offer: Offer, at: Point, id: HtmlName) {
     on.keydown.escape={Window.focus("crate")}
   >
     <path
-      class="side-first"
+      class="player-blue"
       d="M0 {-radius}H{radius - half}a{radius} {radius} 0 0 0 0 {tag_height}H0Z"
     />
     <path
-      class="side-second"
+      class="player-red"
       d="M0 {-radius}H{half - radius}a{radius} {radius} 0 0 1 0 {tag_height}H0Z"
     />
     <rect x={-half} y={-radius} width={tag_width} height={tag_height} rx={radius}/>

@@ -28,7 +28,7 @@ test "a theory swings the bones round to where it wants them, and the mount gets
   wait(400ms)
   expect -43.0 < ahead_of_hips(tab, "ribcage") < 43.0
   wait(1s)
-  expect ahead_of_hips(tab, "ribcage") == 43.0 and tab.count(css(".side-first .imagined")) == 1
+  expect ahead_of_hips(tab, "ribcage") == 43.0 and tab.count(css(".player-blue .imagined")) == 1
   expect scores(tab) == before
 
   // Picking up a bone is enough to bring the mount back.
@@ -69,9 +69,9 @@ test "the finished beast walks out with all of its bones, under the winner's lab
 
 test "the curators daydream until the first bone, and point when it's their turn" {
   tab = open_tab("/")
-  expect tab.count(css(".daydream")) == 2 and tab.count(css(".pointing.side-first")) == 1
+  expect tab.count(css(".daydream")) == 2 and tab.count(css(".pointing.player-blue")) == 1
   place(tab, "Spine", "the hips, socket 1")
-  expect tab.count(css(".daydream")) == 0 and tab.count(css(".pointing.side-second")) == 1
+  expect tab.count(css(".daydream")) == 0 and tab.count(css(".pointing.player-red")) == 1
 }
 
 test "someone who asks for less motion finds the beast already outside" {
@@ -82,7 +82,7 @@ test "someone who asks for less motion finds the beast already outside" {
   wait(1600ms)
   expect hall_position(tab) == "translate(-1230 0)"
   expect tab.texts(css(".placard .nickname")) == ["Marsh Periscope"]
-  expect tab.count(css(".cheering.side-first")) == 1 and tab.count(css(".crushed.side-second")) == 1
+  expect tab.count(css(".cheering.player-blue")) == 1 and tab.count(css(".crushed.player-red")) == 1
 }
 
 // A game between friends whose last bone has just been attached.

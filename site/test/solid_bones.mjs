@@ -56,7 +56,7 @@ await withPage(async ({ open, run }) => {
   for (const count of [0, 1, 7]) {
     await open(footstool(count))
     await expectSolid(count, `with ${count} on the mount`)
-    for (const [name, color] of [["Periscope", "side-first"], ["Sailback", "side-second"]]) {
+    for (const [name, color] of [["Periscope", "player-blue"], ["Sailback", "player-red"]]) {
       await run(arrival, `.${color} .imagined`, name)
       await expectSolid(count, `in the ${name}'s pose, with ${count}`)
     }
