@@ -22,7 +22,7 @@ test "a bone from the crate goes on the mount, and both theories score it" {
 
 test "aiming at a socket shows the move on both diagrams, without making it" {
   tab = open_tab("/")
-  pick(tab, "Spine")
+  pick(tab, :spine)
   expect tab.count(css(".player-blue .sought")) == 3 and tab.count(css(".player-red .sought")) == 0
   expect tab.texts(css("#tag-0 text")) == ["+3", "+1"]
   tab.hover(tag("the hips, socket 1"))
@@ -35,21 +35,21 @@ test "aiming at a socket shows the move on both diagrams, without making it" {
 
 test "a bone that fits nowhere says why, and can be put back" {
   tab = open_tab("/")
-  pick(tab, "Skull")
+  pick(tab, :skull)
   expect prompt(tab) == "The skull needs a ◆ peg socket, and none is free."
-  pick(tab, "Skull")
+  pick(tab, :skull)
   expect prompt(tab) == "Your move. Pick a bone from the crate."
-  pick(tab, "Thigh")
+  pick(tab, :thigh)
   tab.press("escape")
   expect tab.count(css(".tag")) == 0
 }
 
 test "the rival answers once, and its move can't be made for it" {
   tab = open_tab("/")
-  place(tab, "Ribcage", "the hips, socket 1")
+  place(tab, :ribcage, "the hips, socket 1")
   expect prompt(tab) == "The Keeper is rummaging in the crate…" and tab.is_disabled("Hint")
   expect tab.is_disabled("Ribcage, 0 left")
-  pick(tab, "Thigh")
+  pick(tab, :thigh)
   expect tab.count(css(".tag")) == 0
   wait(1s)
   expect tab.count(css(".tag")) == 1
@@ -63,7 +63,7 @@ test "the rival answers once, and its move can't be made for it" {
 test "taking back undoes the rival's answer too, or stops it if it hasn't come" {
   tab = open_tab("/")
   expect tab.is_disabled("Take back")
-  place(tab, "Spine", "the hips, socket 1")
+  place(tab, :spine, "the hips, socket 1")
   wait_for_rival()
   after_two = scores(tab)
   play_any(tab, 0)
@@ -114,10 +114,10 @@ test "a key that's held down on any control does nothing more as it repeats" {
   set_time_limit(2m)
   key = each("enter", "space")
   tab = open_tab("/")
-  place(tab, "Thigh", "the hips, socket 1")
+  place(tab, :thigh, "the hips, socket 1")
   wait_for_rival()
   saved = tab.stored(:local, "game")
-  pick(tab, "Taper")
+  pick(tab, :taper)
   var controls = List<Text>()
   for _ in 0..tab.count(css("button:enabled, [role=button]")) + 1 {
     tab.press("tab")
@@ -129,7 +129,7 @@ test "a key that's held down on any control does nothing more as it repeats" {
     tab.store(:local, "game", saved)
     tab.store(:local, "muted", none)
     tab.reload()
-    pick(tab, "Taper")
+    pick(tab, :taper)
     tab.focus(control)
     tab.key_down(key)
     after_one_press = tab.screen()
@@ -172,16 +172,16 @@ test "every dialog opens at its heading with the focus in sight, however short t
 
 test "a bone on the mount says what each theory takes it for" {
   tab = open_tab("/")
-  place(tab, "Spine", "the hips, socket 1")
+  place(tab, :spine, "the hips, socket 1")
   expect tab.attribute(css(".skeleton [data-bone=spine]"), "data-tip")
     == "Spine. Marsh Periscope: tail, +3. Dread Goose: body, +1."
-  pick(tab, "Thigh")
+  pick(tab, :thigh)
   expect tab.count(css(".skeleton [data-tip]")) == 0
 }
 
 test "the keyboard can ask what each theory takes a bone for" {
   tab = open_tab("/")
-  place(tab, "Spine", "the hips, socket 1")
+  place(tab, :spine, "the hips, socket 1")
   tab.press_in("Mute", "tab")
   tab.press("right")
   wait(400ms)

@@ -2,14 +2,14 @@
 import json
 import test_tabs { BrowserTab, css, open_blank_tab, open_tab, wait }
 import ./bones { Bone }
-import ./helpers { footstool, wandered }
+import ./helpers { footstool, four_hooves, wandered }
 import ./record { FirstGame, Record }
 import ./setup { Setup }
 import ./standings { Finish, Standings }
 import ./steps {
   after_the_usual_first_game, bone_count, bones_in_crate, bring_back, build_footstool, debate_line,
-  four_hooves, friends, hall_position, open_saved, pick, place, poster_button, poster_count, prompt,
-  scores, standings_shown, totals,
+  friends, hall_position, open_saved, pick, place, poster_button, poster_count, prompt, scores,
+  standings_shown, totals,
 }
 
 with test_tabs
@@ -30,7 +30,7 @@ fn open_a_crate(tab: BrowserTab) {
 fn after_the_two_games() -> BrowserTab {
   tab = after_the_usual_first_game()
   open_a_crate(tab)
-  build_footstool(tab, ["Claw", "Claw", "Claw", "Claw"])
+  build_footstool(tab, [:claw, :claw, :claw, :claw])
 
   // With fewer frames than this, the walk slows down.
   tab.set_frame_rate(4)
@@ -74,7 +74,7 @@ test "its ending can be taken back, and the new one replaces it" {
   tab = after_the_two_games()
   bring_back(tab, 2)
   tab.click("Take back")
-  place(tab, "Claw", "bone 4,")
+  place(tab, :claw, "bone 4,")
   expect prompt(tab) == "Nothing else fits. Dr. Cobalt won, 16 to 14."
   expect posters(tab) == ["Marsh Periscope, Dr. Cobalt won 16 to 14", two_posters[0]]
 }
@@ -84,7 +84,7 @@ test "it offers its return each time, and each is a debate of its own" {
   tab = after_the_two_games()
   bring_back(tab, 2)
   tab.click("Play the return")
-  build_footstool(tab, ["Hoof", "Hoof", "Hoof", "Claw"])
+  build_footstool(tab, [:hoof, :hoof, :hoof, :claw])
   expect prompt(tab) == "Nothing else fits. Prof. Rust won, 16 to 14."
   expect debate_line(tab) == "Dr. Cobalt won the debate, 30 to 28."
   expect standings_shown(tab)[0] == "Dr. Cobalt v. Prof. Rust | 1 | 0 | 0 | 0"
@@ -123,7 +123,7 @@ test "a game against the Director comes back with its players, and the Director 
   set_time_limit(2m)
   setup = Setup { first: :goose, second: :committee, rival: :director, rival_side: :first }
   tab = open_saved(Record { setup, moves: footstool([:hoof, :hoof, :claw]) })
-  place(tab, "Claw", "bone 4,")
+  place(tab, :claw, "bone 4,")
   ended = (scores(tab), prompt(tab))
   tab.click("New game")
   for choice in ["A friend", "Marsh Periscope, moving first", "Sunday Sailback, moving second"] {
@@ -148,10 +148,10 @@ test "a return comes back with its totals and its caption, and isn't counted aga
   is_rerun = each(false, true)
   tab = after_the_usual_first_game()
   tab.click("Play the return")
-  build_footstool(tab, ["Hoof", "Hoof", "Hoof", "Claw"])
+  build_footstool(tab, [:hoof, :hoof, :hoof, :claw])
   if is_rerun {
     tab.click("Take back")
-    place(tab, "Claw", "bone 4,")
+    place(tab, :claw, "bone 4,")
   }
 
   open_a_crate(tab)
@@ -183,7 +183,7 @@ test "a game's help comes back with it, and another game's doesn't" {
   if not had_help { tab.click("Hint") }
   bring_back(tab, 1)
   tab.click("Play the return")
-  build_footstool(tab, ["Hoof", "Hoof", "Hoof", "Claw"])
+  build_footstool(tab, [:hoof, :hoof, :hoof, :claw])
   expect standings_shown(tab)[0]
     == "Dr. Cobalt v. Prof. Rust | 1 | 0 | 0 | {if had_help { 1 } else { 0 }}"
 }
@@ -198,9 +198,9 @@ test "it asks before it abandons a game, and declining leaves everything as it w
   set_time_limit(2m)
   tab = after_the_two_games()
   open_a_crate(tab)
-  place(tab, "Thigh", "the hips, socket 1")
+  place(tab, :thigh, "the hips, socket 1")
   for by_key in [false, true] {
-    pick(tab, "Hoof")
+    pick(tab, :hoof)
     bring_back(tab, 2)
     expect is_asking(tab, loses_game)
     if by_key { tab.press("escape") } else { tab.click("Cancel") }
@@ -211,7 +211,7 @@ test "it asks before it abandons a game, and declining leaves everything as it w
     expect bone_count(tab) == 1 and prompt(tab) == "Prof. Rust's move. Pick a bone from the crate."
   }
 
-  pick(tab, "Claw")
+  pick(tab, :claw)
   bring_back(tab, 2)
   tab.click("Bring it back")
   expect_the_periscope(tab)
@@ -258,7 +258,7 @@ test "the beast that was asked for comes back, even if it leaves the wall before
   tab.store(:local, "escaped", full_wall())
   other = open_tab("/")
   bring_back(tab, 24)
-  place(other, "Claw", "bone 4,")
+  place(other, :claw, "bone 4,")
   wall = tab.stored(:local, "escaped")
   expect tab.texts(css(".poster:last-child strong")) == ["Sunday Sailback"]
   tab.click("Bring it back")
@@ -268,7 +268,7 @@ test "the beast that was asked for comes back, even if it leaves the wall before
 
 test "the move that the rival had in mind goes with the abandoned game" {
   tab = open_saved(Record { setup: Setup {}, moves: footstool([:hoof, :hoof, :claw]) })
-  wall = json.encode([Record { setup: friends, moves: footstool([:hoof, :hoof, :hoof, :hoof]) }])
+  wall = json.encode([Record { setup: friends, moves: footstool(four_hooves) }])
   tab.store(:local, "escaped", wall)
   wait(1s)
   expect tab.count(css(".tag")) == 1
@@ -280,7 +280,7 @@ test "the move that the rival had in mind goes with the abandoned game" {
 
 // A return as the wall used to keep it, which was without its marks.
 fn older_poster(debate_id: Str, feet: [Bone]) -> Record {
-  first_game = FirstGame { debate_id, moves: footstool([:hoof, :hoof, :hoof, :hoof]) }
+  first_game = FirstGame { debate_id, moves: footstool(four_hooves) }
   Record { setup: friends.exchanged(), moves: footstool(feet), first_game }
 }
 
@@ -294,10 +294,10 @@ test "an older poster's finish isn't counted if the standings or the wall show t
   tab = open_saved(Record { setup: friends })
   tab.store(:local, "standings", json.encode(standings))
   tab.store(:local, "escaped", json.encode([
-    older_poster("retaken", [:hoof, :hoof, :hoof, :hoof]),
+    older_poster("retaken", four_hooves),
     older_poster("two tabs", [:hoof, :hoof, :claw, :claw]),
     older_poster("two tabs", [:hoof, :hoof, :hoof, :claw]),
-    older_poster("lost with the standings", [:hoof, :hoof, :hoof, :hoof]),
+    older_poster("lost with the standings", four_hooves),
   ]))
   for at, line in [
     "The debate is drawn at 28 each. This finish isn't counted.",
@@ -311,7 +311,7 @@ test "an older poster's finish isn't counted if the standings or the wall show t
 }
 
 test "a beast that's already on the mount keeps the marks that its older poster lacks" {
-  poster = older_poster("one", [:hoof, :hoof, :hoof, :hoof])
+  poster = older_poster("one", four_hooves)
   marked = Record { ..poster, is_rerun: true, had_help: true }
   tab = open_saved(marked)
   tab.store(:local, "escaped", json.encode([poster]))
@@ -346,7 +346,7 @@ test "a finger brings back a large beast in place of a small one, and then the o
   set_time_limit(2m)
   moves = wandered(:mudlark, :pincer, List.filled(40, u8(0))).mount.moves
   large = Record { setup: Setup { first: :mudlark, second: :pincer }, moves }
-  small = Record { setup: friends, moves: footstool([:hoof, :hoof, :hoof, :hoof]) }
+  small = Record { setup: friends, moves: footstool(four_hooves) }
   tab = open_blank_tab()
   tab.add_touch_screen()
   tab.resize(320, 568)

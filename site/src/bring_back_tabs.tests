@@ -47,7 +47,7 @@ test "whatever three tabs do, a beast comes back as it ended, and only a finish 
       (it.now, it.taken_back) = (saved, it.now.foot)
     } else {
       foot = feet[dice.below(feet.size)]
-      place(it.tab, foot.label, "bone 4,")
+      place(it.tab, foot, "bone 4,")
       it.now.foot = foot
       saved = it.now
       wall = [saved] + wall.filter(other => other.foot != foot and other.foot != it.taken_back)

@@ -1,6 +1,7 @@
 // The lines under the mount.
 import test_tabs { BrowserTab, css, open_tab, wait }
-import ./steps { build_footstool, four_hooves, pick, start_with_a_friend, tag }
+import ./helpers { four_hooves }
+import ./steps { build_footstool, pick, start_with_a_friend, tag }
 
 with test_tabs
 
@@ -13,12 +14,12 @@ test "the caption explains the tags for each player's first bone, and no later" 
   expect second_line(tab)
     == "One crate of bones, and two theories. Make the fossil look more like yours."
   for socket in 1..=2 {
-    pick(tab, "Thigh")
+    pick(tab, :thigh)
     expect second_line(tab) == explanation
     tab.click(tag("the hips, socket {socket}"))
   }
 
-  pick(tab, "Thigh")
+  pick(tab, :thigh)
   expect second_line(tab) == "Prof. Rust added a thigh to the Sunday Sailback's leg."
 }
 
@@ -26,7 +27,7 @@ test "the caption says when no ball socket is free, and then which bone a hint h
   tab = open_tab("/")
   start_with_a_friend(tab, "Sunday Sailback")
   build_footstool(tab, [])
-  pick(tab, "Spine")
+  pick(tab, :spine)
   expect tab.count(css(".tag")) == 0
   expect steps.prompt(tab) == "The spine needs a ● ball socket, and none is free."
   tab.click("Hint")

@@ -2,7 +2,7 @@ import json
 import random
 import test_tabs { BrowserTab, css, open_blank_tab, open_tab, wait }
 import ./bones { Bone }
-import ./helpers { put, wandered }
+import ./helpers { footstool, four_hooves, put, wandered }
 import ./setup { Setup }
 import ./steps { bone_count, build_footstool, place, scores, start_with_a_friend }
 
@@ -10,7 +10,7 @@ with test_tabs
 
 test "a reload brings back the game, and the rival goes on with its turn" {
   tab = open_tab("/")
-  place(tab, "Spine", "the hips, socket 1")
+  place(tab, :spine, "the hips, socket 1")
   tab.reload()
   expect bone_count(tab) == 1 and scores(tab) == ["3", "1"] and tab.is_visible("Spine, 2 left")
   wait(5s)
@@ -25,7 +25,7 @@ test "saved text that makes no sense gives a new game" {
   tab.store(:local, "game", "[1, 2")
   tab.store(:local, "escaped", "7")
   tab.reload()
-  place(tab, "Spine", "the hips, socket 1")
+  place(tab, :spine, "the hips, socket 1")
   expect scores(tab) == ["3", "1"]
 }
 
@@ -55,9 +55,9 @@ test "a finished beast is listed once, with its latest ending" {
   expect tab.has_text(css("dialog"), "Nothing has escaped yet.")
   tab.click("Close")
   start_with_a_friend(tab, "Sunday Sailback")
-  build_footstool(tab, ["Hoof", "Claw", "Claw", "Club"])
+  build_footstool(tab, [:hoof, :claw, :claw, :club])
   tab.click("Take back")
-  place(tab, "Hoof", "bone 4,")
+  place(tab, :hoof, "bone 4,")
   tab.reload()
   tab.click("Escaped")
   expect tab.texts(css(".poster span")) == ["Prof. Rust won the tie at 16"]
@@ -72,10 +72,10 @@ test "two tabs play their own games, and both beasts are kept" {
   other = open_tab("/")
   start_with_a_friend(one, "Sunday Sailback")
   start_with_a_friend(other, "Dread Goose")
-  build_footstool(one, ["Hoof", "Hoof", "Claw"])
-  build_footstool(other, ["Hoof", "Hoof", "Hoof", "Hoof"])
+  build_footstool(one, [:hoof, :hoof, :claw])
+  build_footstool(other, four_hooves)
   expect bone_count(one) == 7
-  place(one, "Club", "bone 4,")
+  place(one, :club, "bone 4,")
   other.click("Escaped")
   expect other.texts(css(".poster span")) == ["Dr. Cobalt won 16 to 14", "Dr. Cobalt won 16 to 12"]
   expect other.texts(css(".poster small")) == ["Not a Sunday Sailback", "Not a Dread Goose"]
@@ -86,8 +86,8 @@ test "a second tab that opens on the same game doesn't erase the first tab's bea
   one = open_tab("/")
   start_with_a_friend(one, "Sunday Sailback")
   other = open_tab("/")
-  build_footstool(one, ["Hoof", "Hoof", "Claw", "Club"])
-  build_footstool(other, ["Claw", "Claw", "Claw", "Claw"])
+  build_footstool(one, [:hoof, :hoof, :claw, :club])
+  build_footstool(other, [:claw, :claw, :claw, :claw])
   other.click("Escaped")
   expect other.texts(css(".poster span")) == ["Prof. Rust won 16 to 12", "Dr. Cobalt won 16 to 14"]
 }
@@ -106,8 +106,7 @@ test "whatever three tabs do with one game, a beast only gives way to the tab th
   set_time_limit(2m)
   var dice = random.new(each(0..4))
   feet: List<Bone> = [:skull, :beak, :claw, :hoof, :wing]
-  moves =
-    List.filled_by(4, at => put(:thigh, 0, at)) + List.filled_by(3, at => put(:hoof, at + 1, 0))
+  moves = footstool([:hoof, :hoof, :hoof])
 
   // With no sound, the simulated browser will do.
   first = open_blank_tab()
@@ -126,7 +125,7 @@ test "whatever three tabs do with one game, a beast only gives way to the tab th
       (it.ending, it.taken_back, saved) = (none, it.ending, none)
     } else {
       foot = feet[dice.below(feet.size)]
-      place(it.tab, foot.label, "bone 4,")
+      place(it.tab, foot, "bone 4,")
       (it.ending, saved) = (foot, foot)
       wall = [foot] + wall.filter(other => other != foot and other != it.taken_back)
     }
@@ -150,7 +149,7 @@ test "a wall that can't be read starts again, and its text is kept" {
   expect tab.has_text(css("dialog"), "Nothing has escaped yet.")
   tab.click("Close")
   start_with_a_friend(tab, "Sunday Sailback")
-  build_footstool(tab, ["Hoof", "Hoof", "Hoof", "Hoof"])
+  build_footstool(tab, four_hooves)
   tab.click("Escaped")
   expect tab.texts(css(".poster span")) == ["Dr. Cobalt won 16 to 12"]
   expect tab.stored(:local, "escaped.unread") == "[7]"

@@ -1,17 +1,15 @@
 import json
 import test_tabs { BrowserTab, css, open_tab, wait }
-import ./helpers { footstool, put }
+import ./helpers { footstool, four_hooves, put }
 import ./mount { Move }
 import ./record { FirstGame, Record }
 import ./setup { Setup }
 import ./steps {
-  after_the_usual_first_game, bone_count, bones_in_crate, build_footstool, debate_line, four_hooves,
-  friends, open_saved, pick, place, play_any, prompt, scores, totals, wait_for_rival,
+  after_the_usual_first_game, bone_count, bones_in_crate, build_footstool, debate_line, friends,
+  open_saved, pick, place, play_any, prompt, scores, totals, wait_for_rival,
 }
 
 with test_tabs
-
-const usual_moves = footstool([:hoof, :hoof, :hoof, :hoof])
 
 test "the return starts afresh with the creatures exchanged, and a reload keeps it" {
   tab = after_the_usual_first_game()
@@ -31,7 +29,7 @@ test "the return starts afresh with the creatures exchanged, and a reload keeps 
     expect bone_count(tab) == 4 and scores(tab) == ["8", "8"]
     expect tab.texts(css(".first-score")) == ["First game 16", "First game 12"]
     expect totals(tab) == ["Total 24", "Total 20"]
-    pick(tab, "Hoof")
+    pick(tab, :hoof)
     expect tab.texts(css(".tag text")) == ["+1", "+3", "+1", "+3", "+1", "+3", "+1", "+3"]
     tab.reload()
   }
@@ -41,7 +39,7 @@ test "only a finished game that isn't a return offers one" {
   tab = after_the_usual_first_game()
   tab.click("Take back")
   expect not tab.is_visible("Play the return")
-  place(tab, "Hoof", "bone 4,")
+  place(tab, :hoof, "bone 4,")
   tab.click("Play the return")
   build_footstool(tab, four_hooves)
   expect tab.is_visible("Play again") and not tab.is_visible("Play the return")
@@ -51,9 +49,9 @@ test "the return has its own winner and beast, and the larger total wins the deb
   tab = after_the_usual_first_game()
   expect debate_line(tab) == ""
   tab.click("Play the return")
-  build_footstool(tab, ["Hoof", "Hoof", "Hoof"])
+  build_footstool(tab, [:hoof, :hoof, :hoof])
   expect debate_line(tab) == ""
-  place(tab, "Claw", "bone 4,")
+  place(tab, :claw, "bone 4,")
   expect prompt(tab) == "Nothing else fits. Prof. Rust won, 16 to 14."
   expect debate_line(tab) == "Dr. Cobalt won the debate, 30 to 28."
   wait(5s)
@@ -80,7 +78,7 @@ test "equal totals draw the debate, and the same skeleton hangs once in each col
 test "a level return goes to whoever moved second in it" {
   tab = after_the_usual_first_game()
   tab.click("Play the return")
-  build_footstool(tab, ["Hoof", "Hoof", "Claw", "Claw"])
+  build_footstool(tab, [:hoof, :hoof, :claw, :claw])
   expect prompt(tab) == "Level at 16 each. Dr. Cobalt won, having moved second."
   expect debate_line(tab) == "Dr. Cobalt won the debate, 32 to 28."
   wait(5s)
@@ -88,10 +86,9 @@ test "a level return goes to whoever moved second in it" {
 }
 
 test "the rival keeps its color and starts the return, and taking back stops at its first bone" {
-  tab = open_saved(Record { setup: Setup {}, moves: usual_moves })
+  tab = open_saved(Record { setup: Setup {}, moves: footstool(four_hooves) })
   tab.click("Play the return")
-  expect tab.texts(css(".theory.player-red :is(.curator, h2)"))
-    == ["The Keeper", "Marsh Periscope"]
+  expect tab.texts(css(".theory.player-red :is(.curator, h2)")) == ["The Keeper", "Marsh Periscope"]
   expect tab.texts(css(".theory.player-blue :is(.curator, h2)")) == ["You", "Dread Goose"]
   expect tab.is_disabled("Take back")
   wait(10s)
@@ -108,7 +105,7 @@ test "the rival keeps its color and starts the return, and taking back stops at 
 }
 
 test "a rival that started the first game is still blue, and moves second in the return" {
-  tab = open_saved(Record { setup: Setup { rival_side: :first }, moves: usual_moves })
+  tab = open_saved(Record { setup: Setup { rival_side: :first }, moves: footstool(four_hooves) })
   tab.click("Play the return")
   wait(10s)
   expect tab.texts(css(".theory.player-blue :is(.curator, h2)")) == ["The Keeper", "Dread Goose"]
@@ -132,17 +129,18 @@ fn first_game_text(moves: [Move]) -> Text {
 }
 
 test "a return whose saved first game is damaged or unfinished goes on as a single game" {
-  whole = first_game_text(usual_moves)
+  moves = footstool(four_hooves)
+  whole = first_game_text(moves)
   damaged = each(
-    first_game_text(usual_moves[..7]),
-    first_game_text(usual_moves.reversed()),
-    first_game_text(usual_moves + [put(:club, 8, 0)]),
+    first_game_text(moves[..7]),
+    first_game_text(moves.reversed()),
+    first_game_text(moves + [put(:club, 8, 0)]),
     whole.replace("hoof", "horn"),
     "\{}",
     "7",
   )
 
-  first_game = FirstGame { debate_id: "one", moves: usual_moves }
+  first_game = FirstGame { debate_id: "one", moves }
   record = Record {
     setup: friends.exchanged(),
     moves: footstool([:hoof, :hoof, :hoof]),
@@ -154,7 +152,7 @@ test "a return whose saved first game is damaged or unfinished goes on as a sing
   tab.store(:local, "game", json.encode(record).replace(whole, damaged))
   tab.reload()
   expect bone_count(tab) == 7 and scores(tab) == ["11", "15"] and totals(tab) == []
-  place(tab, "Hoof", "bone 4,")
+  place(tab, :hoof, "bone 4,")
   expect prompt(tab) == "Nothing else fits. Prof. Rust won, 16 to 12."
   tab.click("Play the return")
   expect prompt(tab) == "Dr. Cobalt's move. Pick a bone from the crate."
@@ -163,7 +161,7 @@ test "a return whose saved first game is damaged or unfinished goes on as a sing
 
 test "a game and a wall that were saved before there were debates load, and the game has a return" {
   setup = `{"first":"periscope","second":"sailback","rival":null,"rival_side":"second"}`
-  older = `{"setup":` + setup + `,"seed":5,"moves":` + moves_text(usual_moves) + "}"
+  older = `{"setup":` + setup + `,"seed":5,"moves":` + moves_text(footstool(four_hooves)) + "}"
   tab = open_saved(Record {})
   tab.store(:local, "game", older)
   tab.store(:local, "escaped", "[{older}]")

@@ -2,7 +2,7 @@
 import random
 import test_tabs { BrowserTab, css, open_tab, wait }
 import ./bones { Bone }
-import ./helpers { footstool, played }
+import ./helpers { footstool, four_hooves, played }
 import ./record { FirstGame, Record }
 import ./setup { Setup }
 import ./steps {
@@ -17,14 +17,12 @@ fn scores_with(feet: [Bone]) -> (Int, Int) {
   (game.score(:first), game.score(:second))
 }
 
-const first_feet: List<Bone> = [:hoof, :hoof, :hoof, :hoof]
-
 // A tab's return, which has its four thighs and these feet. Debates are numbered as they begin.
 data Position { debate: Size, feet: List<Bone>, is_counted: Bool = false }
 
 // Dr. Cobalt's total and Prof. Rust's.
 fn Position.totals(self) -> (Int, Int) {
-  (first, second) = (scores_with(first_feet), scores_with(@feet))
+  (first, second) = (scores_with(four_hooves), scores_with(@feet))
   (first.0 + second.1, first.1 + second.0)
 }
 
@@ -60,13 +58,13 @@ fn read_back(tab: BrowserTab, position: Position, accounts: [Account]) {
 test "whatever three tabs do, each debate is counted once, as it first finished" {
   set_time_limit(2m)
   var dice = random.new(each(0..4))
-  first = open_saved(Record { setup: friends, moves: footstool(first_feet) })
+  first = open_saved(Record { setup: friends, moves: footstool(four_hooves) })
   tabs = [first, open_tab("/"), open_tab("/")]
   var positions = List<Position>(), accounts = List<Account>()
   for debate, tab in tabs {
     tab.set_frame_rate(2)
     tab.click("Play the return")
-    build_footstool(tab, ["Hoof", "Hoof"])
+    build_footstool(tab, [:hoof, :hoof])
     positions.push(Position { debate, feet: [:hoof, :hoof] })
     accounts.push(Account {})
   }
@@ -93,7 +91,7 @@ test "whatever three tabs do, each debate is counted once, as it first finished"
     } else {
       foot: Bone = if dice.below(3) == 0 { :claw } else { :hoof }
       it.feet.push(foot)
-      place(tab, foot.label, "bone {it.feet.size},")
+      place(tab, foot, "bone {it.feet.size},")
       it.is_counted = it.feet.size == 4 and account.lead is none
       if it.is_counted { account.lead = it.totals().0 - it.totals().1 }
       saved = it
@@ -120,22 +118,22 @@ test "when the rival finishes one return in three tabs at once, it's counted onc
 }
 
 test "if storage was full at the first finish, a later one doesn't take its place" {
-  tab = open_saved(Record { setup: friends, moves: footstool(first_feet) })
+  tab = open_saved(Record { setup: friends, moves: footstool(four_hooves) })
   tab.click("Play the return")
-  build_footstool(tab, ["Hoof", "Hoof", "Hoof"])
+  build_footstool(tab, [:hoof, :hoof, :hoof])
   tab.set_storage_full(true)
-  place(tab, "Claw", "bone 4,")
+  place(tab, :claw, "bone 4,")
   tab.set_storage_full(false)
   tab.click("Take back")
-  place(tab, "Hoof", "bone 4,")
+  place(tab, :hoof, "bone 4,")
   expect debate_line(tab) == "The debate is drawn at 28 each. This finish isn't counted."
   expect standings_shown(tab)[0] == "Dr. Cobalt v. Prof. Rust | 1 | 0 | 0 | 0"
 }
 
 test "standings that can't be read start again, and the debate goes on" {
-  tab = open_saved(Record { setup: friends, moves: footstool(first_feet) })
+  tab = open_saved(Record { setup: friends, moves: footstool(four_hooves) })
   tab.store(:local, "standings", "[1, 2")
   tab.click("Play the return")
-  build_footstool(tab, ["Hoof", "Hoof", "Hoof", "Claw"])
+  build_footstool(tab, [:hoof, :hoof, :hoof, :claw])
   expect standings_shown(tab)[0] == "Dr. Cobalt v. Prof. Rust | 1 | 0 | 0 | 0"
 }

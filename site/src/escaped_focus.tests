@@ -2,7 +2,8 @@
 import json
 import random
 import test_tabs { BrowserTab, css, open_tab, wait }
-import ./helpers { footstool }
+import ./bones { Bone }
+import ./helpers { footstool, four_hooves }
 import ./record { Record }
 import ./setup { Setup }
 import ./steps {
@@ -15,7 +16,7 @@ with test_tabs
 const periscope = "Bring it back: Marsh Periscope, Dr. Cobalt won 16 to 12"
 const sailback = "Bring it back: Sunday Sailback, Prof. Rust won 16 to 12"
 
-fn play_a_new_game(tab: BrowserTab, feet: [Text]) {
+fn play_a_new_game(tab: BrowserTab, feet: [Bone]) {
   tab.click("New game")
   tab.click("Open the crate")
   build_footstool(tab, feet)
@@ -24,11 +25,11 @@ fn play_a_new_game(tab: BrowserTab, feet: [Text]) {
 test "the focus stays with its beast when another tab hangs a poster" {
   set_time_limit(2m)
   tab = after_the_usual_first_game()
-  play_a_new_game(tab, ["Claw", "Claw", "Claw", "Claw"])
+  play_a_new_game(tab, [:claw, :claw, :claw, :claw])
   tab.click("Escaped")
   tab.press("tab")
   expect tab.is_focused(sailback)
-  play_a_new_game(open_tab("/"), ["Hoof", "Hoof", "Hoof", "Claw"])
+  play_a_new_game(open_tab("/"), [:hoof, :hoof, :hoof, :claw])
   expect tab.count(css(".poster")) == 3 and tab.is_focused(sailback)
   tab.press("enter")
   expect prompt(tab) == "Nothing else fits. Prof. Rust won, 16 to 12."
@@ -44,9 +45,9 @@ test "once the game has finished, the question still waits, and no longer warns"
   agrees = each(false, true)
   setup = Setup { second: :sailback, rival: :intern }
   tab = open_saved(Record { setup, moves: footstool([:hoof, :hoof]) })
-  poster = Record { setup: friends, moves: footstool([:hoof, :hoof, :hoof, :hoof]) }
+  poster = Record { setup: friends, moves: footstool(four_hooves) }
   tab.store(:local, "escaped", json.encode([poster]))
-  place(tab, "Hoof", "bone 3,")
+  place(tab, :hoof, "bone 3,")
   tab.click("Escaped")
   tab.click(periscope)
   expect question(tab) == [loses_game]
@@ -67,19 +68,19 @@ test "the question follows what another tab makes of this debate" {
   set_time_limit(2m)
   tab = after_the_usual_first_game()
   tab.click("Play the return")
-  build_footstool(tab, ["Hoof", "Hoof", "Hoof"])
+  build_footstool(tab, [:hoof, :hoof, :hoof])
   tab.click("Escaped")
   tab.click(periscope)
   expect question(tab)
     == ["Bringing a beast back abandons this debate, which then counts for nothing."]
-  place(open_tab("/"), "Claw", "bone 4,")
+  place(open_tab("/"), :claw, "bone 4,")
   expect question(tab)
     == ["Bringing a beast back abandons this game. The debate's first finish still counts."]
 }
 
 // These look alike, and differ only in their seeds.
 fn lookalike(seed: Int, had_help: Bool) -> Record {
-  Record { setup: friends, seed, moves: footstool([:hoof, :hoof, :hoof, :hoof]), had_help }
+  Record { setup: friends, seed, moves: footstool(four_hooves), had_help }
 }
 
 type Focus = heading | close | beast(seed: Int)

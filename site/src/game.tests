@@ -1,4 +1,4 @@
-import ./helpers { played, put, wandered }
+import ./helpers { footstool, played, put, wandered }
 
 test "the crate has as many of each bone as the creature that needs more" {
   crate = Game(:periscope, :goose).mount
@@ -18,22 +18,16 @@ test "the curators take turns" {
   expect game.rewound(1).mount.moves == [put(:spine, 0, 0)]
 }
 
-// Four thighs in the hips, with these four bones on their ends.
-fn footstool(feet: [Bone]) -> Game {
-  var game = Game(:periscope, :sailback)
-  for slot in 0..4 { game = game.after(put(:thigh, 0, slot)) }
-  for at, foot in feet { game = game.after(put(foot, at + 1, 0)) }
-  game
-}
+fn standing_on(feet: [Bone]) -> Game { played(:periscope, :sailback, footstool(feet)) }
 
 test "the game ends when nothing fits, and the better likeness wins" {
-  expect footstool([:hoof, :hoof, :hoof]).winner() is none
-  expect footstool([:hoof, :hoof, :hoof, :claw]).winner() == :first
-  expect footstool([:hoof, :claw, :claw, :claw]).winner() == :second
+  expect standing_on([:hoof, :hoof, :hoof]).winner() is none
+  expect standing_on([:hoof, :hoof, :hoof, :claw]).winner() == :first
+  expect standing_on([:hoof, :claw, :claw, :claw]).winner() == :second
 }
 
 test "a tie goes to the curator who moved second" {
-  game = footstool([:hoof, :hoof, :claw, :claw])
+  game = standing_on([:hoof, :hoof, :claw, :claw])
   expect game.score(:first) == 16 and game.score(:second) == 16 and game.winner() == :second
 }
 

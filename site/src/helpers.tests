@@ -57,3 +57,6 @@ pub fn footstool(feet: [Bone]) -> List<Move> {
   List.filled_by(4, at => put(:thigh, 0, at))
     + List.filled_by(feet.size, at => put(feet[at], at + 1, 0))
 }
+
+// The feet of the usual game, in which the Periscope beats the Sailback 16 to 12.
+pub const four_hooves: List<Bone> = [:hoof, :hoof, :hoof, :hoof]

@@ -1,10 +1,10 @@
 import test_tabs { BrowserTab, css, open_tab, wait }
-import ./helpers { footstool }
+import ./helpers { footstool, four_hooves }
 import ./record { Record }
 import ./setup { Setup }
 import ./steps {
-  bone_count, build_footstool, debate_line, four_hooves, friends, open_saved, pick, place,
-  poster_count, prompt, scores, standings_shown, start_with_a_friend, totals,
+  bone_count, build_footstool, debate_line, friends, open_saved, pick, place, poster_count, prompt,
+  scores, standings_shown, start_with_a_friend, totals,
 }
 
 with test_tabs
@@ -17,11 +17,11 @@ test "two friends take turns, and the page never moves for them" {
     == ["Ribcage", "Spine", "Sail", "Thigh", "Taper", "Shin", "Skull", "Claw", "Hoof", "Club"]
   expect tab.texts(css(".compartment .left"))
     == ["×1", "×3", "×3", "×4", "×2", "×1", "×1", "×4", "×4", "×1"]
-  place(tab, "Sail", "the hips, socket 1")
+  place(tab, :sail, "the hips, socket 1")
   wait(10s)
   expect bone_count(tab) == 1 and prompt(tab) == "Prof. Rust's move. Pick a bone from the crate."
   expect tab.texts(css(".to-move h2")) == ["Sunday Sailback"]
-  place(tab, "Spine", "bone 1,")
+  place(tab, :spine, "bone 1,")
   tab.click("Take back")
   expect bone_count(tab) == 1 and scores(tab) == ["1", "3"]
 }
@@ -30,14 +30,14 @@ test "the caption tells two friends the least that a dead end costs" {
   tab = open_tab("/")
   tab.set_frame_rate(5)
   start_with_a_friend(tab, "Committee")
-  place(tab, "Spine", "the hips, socket 1")
-  place(tab, "Taper", "the hips, socket 2")
-  place(tab, "Hoof", "bone 2,")
-  place(tab, "Taper", "the hips, socket 3")
-  place(tab, "Hoof", "bone 4,")
-  place(tab, "Taper", "the hips, socket 4")
-  place(tab, "Ribcage", "bone 1,")
-  place(tab, "Club", "bone 6,")
+  place(tab, :spine, "the hips, socket 1")
+  place(tab, :taper, "the hips, socket 2")
+  place(tab, :hoof, "bone 2,")
+  place(tab, :taper, "the hips, socket 3")
+  place(tab, :hoof, "bone 4,")
+  place(tab, :taper, "the hips, socket 4")
+  place(tab, :ribcage, "bone 1,")
+  place(tab, :club, "bone 6,")
   expect scores(tab) == ["14", "16"]
   expect tab.texts(css(".remark")) == [
     "Prof. Rust added a club to the Committee's tail. "
@@ -50,7 +50,7 @@ test "a whole game's scores, tallies, diagrams and label are the ones worked out
   tab = open_tab("/")
   tab.set_frame_rate(5)
   start_with_a_friend(tab, "Sunday Sailback")
-  build_footstool(tab, ["Hoof", "Claw", "Claw", "Club"])
+  build_footstool(tab, [:hoof, :claw, :claw, :club])
 
   // Each theory has two hind legs, worth 6 with the right foot and 4 without. The other two
   // branches are worth 2 each.
@@ -73,7 +73,7 @@ test "a tie says who gets the label, and playing again clears the hall" {
   tab = open_tab("/")
   tab.set_frame_rate(5)
   start_with_a_friend(tab, "Sunday Sailback")
-  build_footstool(tab, ["Hoof", "Hoof", "Claw", "Claw"])
+  build_footstool(tab, [:hoof, :hoof, :claw, :claw])
   expect prompt(tab) == "Level at 16 each. Prof. Rust won, having moved second."
   wait(5s)
   tab.click("Play again")
@@ -109,7 +109,7 @@ test "the two sides can't have the same creature" {
 
 test "canceling keeps the game, and forgets the choices" {
   tab = open_tab("/")
-  place(tab, "Spine", "the hips, socket 1")
+  place(tab, :spine, "the hips, socket 1")
   tab.click("New game")
   tab.click("Committee, moving first")
   tab.click("Cancel")
@@ -120,8 +120,8 @@ test "canceling keeps the game, and forgets the choices" {
 
 test "a new game drops the rival's unfinished move and the bone in hand" {
   tab = open_tab("/")
-  place(tab, "Spine", "the hips, socket 1")
-  pick(tab, "Thigh")
+  place(tab, :spine, "the hips, socket 1")
+  pick(tab, :thigh)
   wait(1s)
   tab.click("New game")
   tab.click("Open the crate")
@@ -131,7 +131,7 @@ test "a new game drops the rival's unfinished move and the bone in hand" {
 
 test "the dialog begins at the present opponent, where Enter opens the crate" {
   tab = open_tab("/")
-  place(tab, "Spine", "the hips, socket 1")
+  place(tab, :spine, "the hips, socket 1")
   tab.press_in("New game", "enter")
   expect tab.is_focused("The Keeper")
   tab.press("enter")
@@ -152,15 +152,15 @@ test "the dialog warns of an unfinished game or debate, but not of a single game
   set_time_limit(2m)
   tab = open_saved(Record { setup: friends })
   expect warnings(tab) == []
-  build_footstool(tab, ["Hoof", "Hoof", "Hoof"])
+  build_footstool(tab, [:hoof, :hoof, :hoof])
   expect warnings(tab) == [loses_game]
-  place(tab, "Hoof", "bone 4,")
+  place(tab, :hoof, "bone 4,")
   expect warnings(tab) == []
   tab.click("Play the return")
   expect warnings(tab) == [loses_debate]
-  build_footstool(tab, ["Hoof", "Hoof", "Hoof"])
+  build_footstool(tab, [:hoof, :hoof, :hoof])
   other = open_tab("/")
-  place(tab, "Hoof", "bone 4,")
+  place(tab, :hoof, "bone 4,")
   expect warnings(tab) == []
   tab.click("Take back")
   for it in [tab, other] {
@@ -171,7 +171,7 @@ test "the dialog warns of an unfinished game or debate, but not of a single game
 
 test "an abandoned debate counts for nothing, and its first beast stays on the wall" {
   tab = open_saved(Record { setup: Setup {}, moves: footstool([:hoof, :hoof]) })
-  place(tab, "Hoof", "bone 3,")
+  place(tab, :hoof, "bone 3,")
   wait(2s)
   tab.click("Play the return")
   wait(2s)
@@ -228,7 +228,7 @@ test "Prof. Rust can open a debate with his own creature, and each result goes t
   expect prompt(tab) == "Dr. Cobalt's move. Pick a bone from the crate."
   expect cards(tab) == ["Dr. Cobalt: Sunday Sailback", "Prof. Rust: Marsh Periscope"]
   expect_red_is_suggested(tab)
-  build_footstool(tab, ["Hoof", "Hoof", "Hoof", "Claw"])
+  build_footstool(tab, [:hoof, :hoof, :hoof, :claw])
   expect prompt(tab) == "Nothing else fits. Prof. Rust won, 16 to 14."
   expect debate_line(tab) == "Dr. Cobalt won the debate, 30 to 28."
   expect standings_shown(tab)
@@ -240,12 +240,12 @@ test "when Prof. Rust starts, a tie is Dr. Cobalt's, and her poster comes back a
   set_time_limit(2m)
   verdict = "Level at 16 each. Dr. Cobalt won, having moved second."
   tab = with_red_starting()
-  build_footstool(tab, ["Hoof", "Hoof", "Claw", "Claw"])
+  build_footstool(tab, [:hoof, :hoof, :claw, :claw])
   expect prompt(tab) == verdict
   tab.click("New game")
   tab.click("Swap who starts")
   tab.click("Open the crate")
-  build_footstool(tab, ["Claw", "Claw", "Claw", "Claw"])
+  build_footstool(tab, [:claw, :claw, :claw, :claw])
   tab.click("Escaped")
   tab.click("Bring it back: Marsh Periscope, Dr. Cobalt won the tie at 16")
   expect prompt(tab) == verdict and cards(tab) == friends_cards

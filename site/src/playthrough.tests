@@ -38,11 +38,11 @@ fn Model.grab(edit self, tab: BrowserTab, bone_pick: Size, socket_pick: Size) {
   options = game.mount.options()
   if options.is_empty() { return }
   bone = options[bone_pick % options.size].bone
-  pick(tab, bone.label)
+  pick(tab, bone)
   if @is_rivals_turn() {
     expect tab.count(css(".tag")) == min(@pauses, 1)
     if @pauses > 0 { tab.fire_event(css(".tag"), "click") }
-    pick(tab, bone.label)
+    pick(tab, bone)
     return
   }
 

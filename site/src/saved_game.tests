@@ -32,7 +32,7 @@ test "a game, its poster and the standings are read and written in just this for
   tab.store(:local, "muted", "true")
   tab.store(:local, "game", return_text(seven_moves, is_counted))
   tab.visit("/")
-  place(tab, "Hoof", "bone 4,")
+  place(tab, :hoof, "bone 4,")
   expect debate_line(tab).ends_with("This finish isn't counted.") == not is_counted
   expect tab.stored(:local, "game") == return_text(eight_moves, is_counted)
   expect tab.stored(:local, "escaped") == "[{return_text(eight_moves, is_counted)}]"

@@ -46,7 +46,7 @@ test "the bone in hand goes if the rival uses the last of them" {
   record = Record { moves: [put(:spine, 0, 0)] }
   expect rival.choose(record.game(), 1, 1)?.bone == :ribcage
   tab = resume(record)
-  pick(tab, "Ribcage")
+  pick(tab, :ribcage)
   wait_for_rival()
   expect prompt(tab) == "Your move. Pick a bone from the crate."
   tab.click("Take back")

@@ -1,6 +1,7 @@
 import test_tabs { css, wait }
+import ./helpers { four_hooves }
 import ./record { Record }
-import ./steps { build_footstool, open_saved, pick, place, prompt, scores }
+import ./steps { build_footstool, open_saved, pick, prompt, scores }
 
 const red_starts = Setup { second: :sailback, rival: none, starter: :red }
 
@@ -22,7 +23,7 @@ test "when red starts, blue still has the first card, pose button, figure and da
 test "when red starts, tags and tooltips put blue first, and a joint has its player's color"
     with test_tabs {
   tab = open_saved(Record { setup: red_starts })
-  pick(tab, "Spine")
+  pick(tab, :spine)
   expect tab.texts(css("#tag-0 text")) == ["+1", "+3"]
   tab.click("Attach to the hips, socket 2: Sunday Sailback +1, Marsh Periscope +3")
   expect scores(tab) == ["1", "3"]
@@ -34,7 +35,7 @@ test "when red starts, tags and tooltips put blue first, and a joint has its pla
 
 test "when red starts and wins, the beast, its label and its poster are red" with test_tabs {
   tab = open_saved(Record { setup: red_starts })
-  build_footstool(tab, ["Hoof", "Hoof", "Hoof", "Hoof"])
+  build_footstool(tab, four_hooves)
   wait(5s)
   expect tab.texts(css(".placard.player-red .credit")) == ["Identified by Prof. Rust"]
   expect tab.count(css(".picture .player-red .beast")) == 1

@@ -8,7 +8,7 @@ test "the arrow keys wrap round the mounted bones, and leave Alt with an arrow t
   hips = "Hips. Every match starts here."
   tab = open_tab("/")
   start_with_a_friend(tab, "Sunday Sailback")
-  build_footstool(tab, ["Hoof"])
+  build_footstool(tab, [:hoof])
   expect tab.name_of(css(".picture")) == "The mount, with 5 bones on the hips"
   tab.press_in("Mute", "tab")
   expect tab.name_of(css(":focus")) == hips

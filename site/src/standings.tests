@@ -1,12 +1,13 @@
 import json
 import test_tabs { BrowserTab, css, open_tab, wait }
+import ./bones { Bone }
 import ./game { Side }
-import ./helpers { footstool }
+import ./helpers { footstool, four_hooves }
 import ./record { FirstGame, Record }
 import ./setup { Setup }
 import ./steps {
-  after_the_usual_first_game, bone_count, build_footstool, debate_line, four_hooves, friends,
-  open_saved, place, poster_count, standings_shown,
+  after_the_usual_first_game, bone_count, build_footstool, debate_line, friends, open_saved, place,
+  poster_count, standings_shown,
 }
 
 with test_tabs
@@ -20,14 +21,14 @@ const cobalt_won: List<Text> = [
 fn one_foot_from_the_end() -> BrowserTab {
   tab = after_the_usual_first_game()
   tab.click("Play the return")
-  build_footstool(tab, ["Hoof", "Hoof", "Hoof"])
+  build_footstool(tab, [:hoof, :hoof, :hoof])
   tab
 }
 
 test "a debate counts when it's finished, and a single game doesn't" {
   tab = one_foot_from_the_end()
   expect standings_shown(tab) == []
-  place(tab, "Claw", "bone 4,")
+  place(tab, :claw, "bone 4,")
   tab.reload()
   expect debate_line(tab) == "Dr. Cobalt won the debate, 30 to 28."
   expect standings_shown(tab) == cobalt_won and poster_count(tab) == 2
@@ -36,7 +37,7 @@ test "a debate counts when it's finished, and a single game doesn't" {
 test "the same drawn debate counts again if it's played again from New game" {
   set_time_limit(2m)
   tab = one_foot_from_the_end()
-  place(tab, "Hoof", "bone 4,")
+  place(tab, :hoof, "bone 4,")
   expect standings_shown(tab)
     == ["Dr. Cobalt v. Prof. Rust | 0 | 1 | 0 | 0", "Prof. Rust v. Dr. Cobalt | 0 | 1 | 0 | 0"]
   tab.click("New game")
@@ -50,11 +51,11 @@ test "the same drawn debate counts again if it's played again from New game" {
 
 test "a finish after a take-back replaces its beast, but isn't counted" {
   (foot, verdict) = each(
-    ("Hoof", "The debate is drawn at 28 each."),
-    ("Claw", "Dr. Cobalt won the debate, 30 to 28."),
+    (Bone.hoof, "The debate is drawn at 28 each."),
+    (Bone.claw, "Dr. Cobalt won the debate, 30 to 28."),
   )
   tab = one_foot_from_the_end()
-  place(tab, "Claw", "bone 4,")
+  place(tab, :claw, "bone 4,")
   tab.click("Take back")
   place(tab, foot, "bone 4,")
   for _ in 0..2 {
@@ -69,8 +70,8 @@ test "a finish after a take-back replaces its beast, but isn't counted" {
 test "a finish in a second tab hangs on the wall, but isn't counted" {
   one = one_foot_from_the_end()
   other = open_tab("/")
-  place(one, "Claw", "bone 4,")
-  place(other, "Hoof", "bone 4,")
+  place(one, :claw, "bone 4,")
+  place(other, :hoof, "bone 4,")
   expect debate_line(one) == "Dr. Cobalt won the debate, 30 to 28."
   for _ in 0..2 {
     expect debate_line(other) == "The debate is drawn at 28 each. This finish isn't counted."
@@ -84,7 +85,7 @@ test "each press of Play the return begins a debate of its own" {
   one = after_the_usual_first_game()
   other = open_tab("/")
   for tab in [one, other] { tab.click("Play the return") }
-  build_footstool(one, ["Hoof", "Hoof", "Hoof", "Claw"])
+  build_footstool(one, [:hoof, :hoof, :hoof, :claw])
   build_footstool(other, four_hooves)
   expect standings_shown(one)
     == ["Dr. Cobalt v. Prof. Rust | 1 | 1 | 0 | 0", "Prof. Rust v. Dr. Cobalt | 0 | 1 | 1 | 0"]
@@ -98,7 +99,7 @@ test "a debate with a rival goes in that rival's row, whichever of the two made 
   first_game = FirstGame { debate_id: "one", moves: footstool([:claw, :claw, :claw, :claw]) }
   setup = Setup { second: :sailback, rival: rank, rival_side, starter: :red }
   tab = open_saved(Record { setup, moves: footstool([:hoof, :hoof, :hoof]), first_game })
-  if rival_side == :first { place(tab, "Claw", "bone 4,") } else { wait(2s) }
+  if rival_side == :first { place(tab, :claw, "bone 4,") } else { wait(2s) }
   (winner, cells) = if rival_side == :first {
     ("The {rank.title}", "0 | 0 | 1 | 0")
   } else {
@@ -118,7 +119,7 @@ test "a hint in the first game makes a win one with help, even after a reload" {
   tab = open_saved(Record { setup: friends })
   tab.click("Hint")
   tab.reload()
-  build_footstool(tab, ["Claw", "Claw", "Claw", "Claw"])
+  build_footstool(tab, [:claw, :claw, :claw, :claw])
   tab.click("Play the return")
   build_footstool(tab, four_hooves)
   expect debate_line(tab) == "Prof. Rust won the debate, 32 to 24."
@@ -130,15 +131,15 @@ test "taking back the first game's ending is help, and a new game starts without
   set_time_limit(2m)
   tab = after_the_usual_first_game()
   tab.click("Take back")
-  place(tab, "Hoof", "bone 4,")
+  place(tab, :hoof, "bone 4,")
   tab.click("Play the return")
-  build_footstool(tab, ["Hoof", "Hoof", "Hoof", "Claw"])
+  build_footstool(tab, [:hoof, :hoof, :hoof, :claw])
   expect standings_shown(tab) == cobalt_won_with_help
   tab.click("New game")
   tab.click("Open the crate")
   build_footstool(tab, four_hooves)
   tab.click("Play the return")
-  build_footstool(tab, ["Hoof", "Hoof", "Hoof", "Claw"])
+  build_footstool(tab, [:hoof, :hoof, :hoof, :claw])
   expect standings_shown(tab)[0] == "Dr. Cobalt v. Prof. Rust | 2 | 0 | 0 | 1"
 }
 
@@ -149,10 +150,10 @@ test "help in a return counts after a reload, and in another tab that has that r
   one.click(help)
   if not is_elsewhere {
     other.reload()
-    if help == "Take back" { place(other, "Hoof", "bone 3,") }
+    if help == "Take back" { place(other, :hoof, "bone 3,") }
   }
 
-  place(other, "Claw", "bone 4,")
+  place(other, :claw, "bone 4,")
   expect standings_shown(other) == cobalt_won_with_help
 }
 
@@ -164,7 +165,7 @@ test "a hint in an old tab is help, but doesn't replace the saved game" {
   one.click("Hint")
   newer.reload()
   expect bone_count(newer) == 0
-  place(other, "Claw", "bone 4,")
+  place(other, :claw, "bone 4,")
   expect standings_shown(other) == cobalt_won_with_help
 }
 
@@ -177,7 +178,7 @@ test "a hint before anything has been saved is remembered" {
 test "a debate stays in the standings after 24 single games have pushed its beasts off the wall" {
   set_time_limit(2m)
   tab = one_foot_from_the_end()
-  place(tab, "Claw", "bone 4,")
+  place(tab, :claw, "bone 4,")
   for seed in 0..24 {
     tab.store(:local, "game", json.encode(Record {
       setup: friends,
@@ -186,7 +187,7 @@ test "a debate stays in the standings after 24 single games have pushed its beas
     }))
 
     tab.reload()
-    place(tab, "Claw", "bone 4,")
+    place(tab, :claw, "bone 4,")
   }
 
   expect standings_shown(tab) == cobalt_won
@@ -196,7 +197,7 @@ test "a debate stays in the standings after 24 single games have pushed its beas
 
 test "every column of the standings shows on a small phone" {
   tab = one_foot_from_the_end()
-  place(tab, "Claw", "bone 4,")
+  place(tab, :claw, "bone 4,")
   tab.resize(320, 568)
   tab.click("Escaped")
   expect tab.texts(css(".standings th")) == ["Debates", "Won", "Drawn", "Lost", "Wins with help"]

@@ -1,6 +1,8 @@
 // What the page tests do again and again.
 import json
 import test_tabs { BrowserTab, css, open_blank_tab, wait }
+import ./bones { Bone }
+import ./helpers { four_hooves }
 import ./record { Record }
 import ./setup { Setup }
 
@@ -15,7 +17,6 @@ pub fn open_saved(record: Record) -> BrowserTab {
 }
 
 pub const friends = Setup { second: :sailback, rival: none }
-pub const four_hooves: List<Text> = ["Hoof", "Hoof", "Hoof", "Hoof"]
 
 // Dr. Cobalt's Periscope has just beaten Prof. Rust's Sailback, 16 to 12.
 pub fn after_the_usual_first_game() -> BrowserTab {
@@ -42,12 +43,12 @@ pub fn bones_in_crate(tab: BrowserTab) -> Int {
 
 pub fn hall_position(tab: BrowserTab) -> Text? { tab.attribute(css(".post"), "transform") }
 
-pub fn pick(tab: BrowserTab, bone: Str) { tab.click(css(".compartment .name", text: bone)) }
+pub fn pick(tab: BrowserTab, bone: Bone) { tab.click(css(".compartment .name", text: bone.label)) }
 
 // The tag whose label begins "Attach to" and then this.
 pub fn tag(place: Str) -> Text { css(".tag[aria-label^='Attach to {place}']") }
 
-pub fn place(tab: BrowserTab, bone: Str, where_to: Str) {
+pub fn place(tab: BrowserTab, bone: Bone, where_to: Str) {
   pick(tab, bone)
   tab.click(tag(where_to))
 }
@@ -55,7 +56,7 @@ pub fn place(tab: BrowserTab, bone: Str, where_to: Str) {
 // Attaches the nth bone that fits, counting round, to the first socket that takes it.
 pub fn play_any(tab: BrowserTab, n: Int) {
   names = tab.texts(css(".compartment:not(.no-fit) .name"))
-  pick(tab, names[n % names.size])
+  tab.click(css(".compartment .name", text: names[n % names.size]))
   tab.click(css("#tag-0"))
 }
 
@@ -81,9 +82,9 @@ pub fn start_with_a_friend(tab: BrowserTab, second: Str) {
   tab.click("Open the crate")
 }
 
-// Four thighs in the hips, with these bones on their ends. It's the shortest kind of game.
-pub fn build_footstool(tab: BrowserTab, feet: [Text]) {
-  for socket in 1..=4 { place(tab, "Thigh", "the hips, socket {socket}") }
+// Makes the moves of `footstool(feet)` on the page. It's the shortest kind of game.
+pub fn build_footstool(tab: BrowserTab, feet: [Bone]) {
+  for socket in 1..=4 { place(tab, :thigh, "the hips, socket {socket}") }
   for at, foot in feet { place(tab, foot, "bone {at + 1},") }
 }
 

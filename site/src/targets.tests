@@ -30,10 +30,10 @@ test "a tap on an outline chooses its socket, though another outline is near" {
   tab.resize(390, 844)
   tab.store(:local, "game", json.encode(Record { setup: friends }))
   tab.visit("/")
-  place(tab, "Sail", "the hips, socket 4")
-  place(tab, "Thigh", "the hips, socket 2")
-  place(tab, "Ribcage", "the hips, socket 1")
-  pick(tab, "Sail")
+  place(tab, :sail, "the hips, socket 4")
+  place(tab, :thigh, "the hips, socket 2")
+  place(tab, :ribcage, "the hips, socket 1")
+  pick(tab, :sail)
   wait(1s)
   tab.finger_down(css("html"), 211.0, 392.0)
   tab.finger_up()
@@ -49,7 +49,7 @@ test "a bone that's clicked or dragged onto a socket goes there, though another 
     tab.pointer_down()
     tab.hover(css(".prompt"))
   } else {
-    pick(tab, "Ribcage")
+    pick(tab, :ribcage)
   }
 
   tab.point_at(css("html"), 470.0, 389.0)
@@ -107,7 +107,7 @@ test "on any mount, a tag comes first, then a socket, then an outline, and only 
   (frame, width) = if seed % 2 == 0 { (narrow_frame, 390) } else { (wide_frame, 1280) }
   tab = open_saved(Record { setup: Setup { first, second, rival: none }, moves: game.mount.moves })
   tab.resize(width, 844)
-  pick(tab, bone.label)
+  pick(tab, bone)
   wait(2s)
 
   pose = mounted_pose(game.mount)
@@ -164,7 +164,7 @@ const beside_the_socket = point(481.0, 355.0)
 fn holding_a_thigh() -> BrowserTab {
   tab = open_saved(Record { setup: Setup { rival: none } })
   tab.resize(1280, 800)
-  pick(tab, "Thigh")
+  pick(tab, :thigh)
   tab
 }
 

@@ -12,7 +12,7 @@ test "a card's preview covers no bone and no words, and moves nothing" with test
     (Creature.committee, Creature.pincer),
   )
   tab = open_saved(Record { setup: Setup { first, second } })
-  pick(tab, "Thigh")
+  pick(tab, :thigh)
   for (width, height) in [(320, 568), (390, 800), (800, 380), (700, 900), (861, 620), (1280, 800)] {
     tab.resize(width, height)
     tab.focus(css("#crate"))

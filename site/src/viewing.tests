@@ -1,7 +1,7 @@
 import json
 import test_tabs { BrowserTab, css, open_blank_tab, open_tab, wait }
 import ./bestiary { Creature }
-import ./helpers { put }
+import ./helpers { footstool, four_hooves }
 import ./record { Record }
 import ./setup { Setup }
 import ./steps {
@@ -20,7 +20,7 @@ fn ahead_of_hips(tab: BrowserTab, bone: Str) -> F64 {
 
 test "a theory swings the bones round to where it wants them, and the mount gets them back" {
   tab = open_tab("/")
-  place(tab, "Ribcage", "the hips, socket 2")
+  place(tab, :ribcage, "the hips, socket 2")
   wait_for_rival()
   before = scores(tab)
   expect ahead_of_hips(tab, "ribcage") == -43.0 and tab.count(css(".imagined")) == 0
@@ -32,7 +32,7 @@ test "a theory swings the bones round to where it wants them, and the mount gets
   expect scores(tab) == before
 
   // Picking up a bone is enough to bring the mount back.
-  pick(tab, "Thigh")
+  pick(tab, :thigh)
   wait(1s)
   expect ahead_of_hips(tab, "ribcage") == -43.0 and tab.count(css(".tag")) > 0
   tab.click("As Dread Goose")
@@ -70,7 +70,7 @@ test "the finished beast walks out with all of its bones, under the winner's lab
 test "the curators daydream until the first bone, and point when it's their turn" {
   tab = open_tab("/")
   expect tab.count(css(".daydream")) == 2 and tab.count(css(".pointing.player-blue")) == 1
-  place(tab, "Spine", "the hips, socket 1")
+  place(tab, :spine, "the hips, socket 1")
   expect tab.count(css(".daydream")) == 0 and tab.count(css(".pointing.player-red")) == 1
 }
 
@@ -78,7 +78,7 @@ test "someone who asks for less motion finds the beast already outside" {
   tab = open_tab("/")
   tab.set_reduced_motion(true)
   start_with_a_friend(tab, "Dread Goose")
-  build_footstool(tab, ["Hoof", "Hoof", "Hoof", "Hoof"])
+  build_footstool(tab, four_hooves)
   wait(1600ms)
   expect hall_position(tab) == "translate(-1230 0)"
   expect tab.texts(css(".placard .nickname")) == ["Marsh Periscope"]
@@ -87,8 +87,7 @@ test "someone who asks for less motion finds the beast already outside" {
 
 // A game between friends whose last bone has just been attached.
 fn just_finished() -> BrowserTab {
-  moves =
-    List.filled_by(4, at => put(:thigh, 0, at)) + List.filled_by(3, at => put(:hoof, at + 1, 0))
+  moves = footstool([:hoof, :hoof, :hoof])
 
   // With no sound, the simulated browser will do.
   tab = open_blank_tab()
@@ -96,7 +95,7 @@ fn just_finished() -> BrowserTab {
   tab.store(:local, "game", json.encode(Record { setup: Setup { rival: none }, moves }))
   tab.visit("/")
   tab.set_frame_rate(10)
-  place(tab, "Hoof", "bone 4,")
+  place(tab, :hoof, "bone 4,")
   tab
 }
 
