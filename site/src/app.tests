@@ -1,10 +1,11 @@
-import json
-import test_tabs { BoundingBox, BrowserTab, css, open_blank_tab, open_tab, wait }
-import ./bestiary { Creature }
-import ./helpers { wandered }
+import test_tabs { BoundingBox, BrowserTab, css, open_tab, wait }
+import ./helpers { finished }
 import ./record { FirstGame, Record }
 import ./setup { Setup }
-import ./steps { bone_count, pick, place, play_any, prompt, scores, tag, wait_for_rival }
+import ./steps {
+  bone_count, open_on_a_phone, pick, place, play_any, prompt, reload_with, scores, tag,
+  wait_for_rival,
+}
 
 with test_tabs
 
@@ -237,17 +238,8 @@ test "on a phone held sideways, the scores, the mount, the caption and the crate
   (width, height) = each((800, 380), (667, 375), (932, 430))
 
   // These two have long names, and the most kinds of bone between them.
-  (first, second) = (Creature.mudlark, Creature.pincer)
-  moves = wandered(first, second, List.filled(40, u8(0))).mount.moves
-  tab = open_blank_tab()
-  tab.add_touch_screen()
-  tab.resize(width, height)
-  tab.store(:local, "game", json.encode(Record {
-    setup: Setup { first, second, rival: none },
-    moves,
-  }))
-
-  tab.visit("/")
+  game = finished(Setup { first: :mudlark, second: :pincer, rival: none })
+  tab = open_on_a_phone(game, width, height)
   expect_all_in_sight(tab, width, height)
   tab.tap("Play the return")
   wait(1s)
@@ -257,9 +249,8 @@ test "on a phone held sideways, the scores, the mount, the caption and the crate
   expect_all_in_sight(tab, width, height)
 
   // The longest caption is that of a finish which isn't counted.
-  first_game = FirstGame { debate_id: "one", moves }
-  setup = Setup { first, second, rival: none, starter: :red }
-  tab.store(:local, "game", json.encode(Record { setup, moves, first_game, is_rerun: true }))
-  tab.reload()
+  first_game = FirstGame { debate_id: "one", moves: game.moves }
+  setup = Setup { ..game.setup, starter: :red }
+  reload_with(tab, Record { ..game, setup, first_game, is_rerun: true })
   expect_all_in_sight(tab, width, height)
 }

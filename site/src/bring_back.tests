@@ -1,31 +1,24 @@
 // Bringing a beast back from the wall.
 import json
-import test_tabs { BrowserTab, css, open_blank_tab, open_tab, wait }
+import test_tabs { BrowserTab, css, open_tab, wait }
 import ./bones { Bone }
-import ./helpers { footstool, four_hooves, wandered }
+import ./helpers { finished, footstool, four_hooves }
 import ./record { FirstGame, Record }
 import ./setup { Setup }
 import ./standings { Finish, Standings }
 import ./steps {
   after_the_usual_first_game, bone_count, bones_in_crate, bring_back, build_footstool, debate_line,
-  friends, hall_position, open_saved, pick, place, poster_button, poster_count, prompt, scores,
-  standings_shown, totals,
+  friends, full_wall, hall_position, open_a_crate, open_on_a_phone, open_saved, periscope_button,
+  pick, place, poster_button, poster_count, prompt, sailback_button, scores, standings_shown,
+  store_game, store_wall, totals,
 }
 
 with test_tabs
-
-const periscope = "Bring it back: Marsh Periscope, Dr. Cobalt won 16 to 12"
-const sailback = "Bring it back: Sunday Sailback, Prof. Rust won 16 to 12"
 
 const two_posters: List<Text> = [
   "Sunday Sailback, Prof. Rust won 16 to 12",
   "Marsh Periscope, Dr. Cobalt won 16 to 12",
 ]
-
-fn open_a_crate(tab: BrowserTab) {
-  tab.click("New game")
-  tab.click("Open the crate")
-}
 
 fn after_the_two_games() -> BrowserTab {
   tab = after_the_usual_first_game()
@@ -63,7 +56,7 @@ test "a beast comes back as its game ended, and is saved, and the wall keeps its
   tab = after_the_two_games()
   tab.click("Escaped")
   expect tab.texts(css(".poster button")) == ["Bring it back", "Bring it back"]
-  tab.click(periscope)
+  tab.click(periscope_button)
   expect_the_periscope(tab)
   tab.reload()
   expect_the_periscope(tab)
@@ -103,7 +96,7 @@ test "the beast that's already on the mount walks out from the start, however fa
   for pause in [20s, 5s, 1s] {
     wait(pause)
     tab.click("Escaped")
-    tab.click(sailback)
+    tab.click(sailback_button)
     expect hall_position(tab) == "translate(0 0)" and tab.count(css(".placard")) == 0
   }
 
@@ -204,7 +197,7 @@ test "it asks before it abandons a game, and declining leaves everything as it w
     bring_back(tab, 2)
     expect is_asking(tab, loses_game)
     if by_key { tab.press("escape") } else { tab.click("Cancel") }
-    expect not is_asking(tab, loses_game) and tab.is_focused(periscope)
+    expect not is_asking(tab, loses_game) and tab.is_focused(periscope_button)
     tab.click("Close")
     expect prompt(tab) == "Prof. Rust's move. Choose a socket for the hoof."
     tab.reload()
@@ -243,19 +236,10 @@ test "it asks before it abandons a return, even one with bare hips or one that's
   expect debate_line(tab) == "The debate is drawn at 28 each."
 }
 
-// Each has a seed of its own. The oldest is Dr. Cobalt's Periscope, and the rest are Sailbacks.
-fn full_wall() -> Text {
-  json.encode(List.filled_by(24, at => Record {
-    setup: friends,
-    seed: at,
-    moves: footstool(List.filled(4, if at == 23 { Bone.hoof } else { Bone.claw })),
-  }))
-}
-
 test "the beast that was asked for comes back, even if it leaves the wall before the answer" {
   set_time_limit(2m)
   tab = open_saved(Record { setup: friends, seed: 99, moves: footstool([:hoof, :hoof, :hoof]) })
-  tab.store(:local, "escaped", full_wall())
+  store_wall(tab, full_wall())
   other = open_tab("/")
   bring_back(tab, 24)
   place(other, :claw, "bone 4,")
@@ -293,12 +277,12 @@ test "an older poster's finish isn't counted if the standings or the wall show t
 
   tab = open_saved(Record { setup: friends })
   tab.store(:local, "standings", json.encode(standings))
-  tab.store(:local, "escaped", json.encode([
+  store_wall(tab, [
     older_poster("retaken", four_hooves),
     older_poster("two tabs", [:hoof, :hoof, :claw, :claw]),
     older_poster("two tabs", [:hoof, :hoof, :hoof, :claw]),
     older_poster("lost with the standings", four_hooves),
-  ]))
+  ])
   for at, line in [
     "The debate is drawn at 28 each. This finish isn't counted.",
     "Dr. Cobalt won the debate, 32 to 28. This finish isn't counted.",
@@ -314,8 +298,8 @@ test "a beast that's already on the mount keeps the marks that its older poster 
   poster = older_poster("one", four_hooves)
   marked = Record { ..poster, is_rerun: true, had_help: true }
   tab = open_saved(marked)
-  tab.store(:local, "escaped", json.encode([poster]))
-  tab.store(:local, "game", json.encode(Record {}))
+  store_wall(tab, [poster])
+  store_game(tab, Record {})
   bring_back(tab, 1)
   expect debate_line(tab) == "The debate is drawn at 28 each. This finish isn't counted."
   expect tab.stored(:local, "game") == json.encode(marked)
@@ -325,7 +309,7 @@ test "on a small phone, the keyboard alone brings back the oldest of 24 beasts" 
   set_time_limit(2m)
   tab = open_saved(Record {})
   tab.resize(320, 568)
-  tab.store(:local, "escaped", full_wall())
+  store_wall(tab, full_wall())
   for _ in 0..3 { tab.press("tab") }
   expect tab.is_focused("Escaped")
   tab.press("enter")
@@ -333,26 +317,21 @@ test "on a small phone, the keyboard alone brings back the oldest of 24 beasts" 
   expect buttons.size == 24 and buttons.all(it => 0.0 <= it.x and it.x + it.width <= 320.0)
   expect not tab.overflows_horizontally(css("dialog, .poster, .poster button"))
   for _ in 0..24 { tab.press("tab") }
-  box = tab.bounding_box(periscope)
-  expect tab.is_focused(periscope) and 0.0 <= box.y and box.y + box.height <= 568.0
+  box = tab.bounding_box(periscope_button)
+  expect tab.is_focused(periscope_button) and 0.0 <= box.y and box.y + box.height <= 568.0
   tab.press("enter")
   wait(5s)
   expect tab.texts(css(".placard.player-blue :is(.nickname, .credit)"))
     == ["Marsh Periscope", "Identified by Dr. Cobalt"]
-  expect tab.is_focused("Escaped") and tab.stored(:local, "escaped") == full_wall()
+  expect tab.is_focused("Escaped") and tab.stored(:local, "escaped") == json.encode(full_wall())
 }
 
 test "a finger brings back a large beast in place of a small one, and then the other way round" {
   set_time_limit(2m)
-  moves = wandered(:mudlark, :pincer, List.filled(40, u8(0))).mount.moves
-  large = Record { setup: Setup { first: :mudlark, second: :pincer }, moves }
+  large = finished(Setup { first: :mudlark, second: :pincer })
   small = Record { setup: friends, moves: footstool(four_hooves) }
-  tab = open_blank_tab()
-  tab.add_touch_screen()
-  tab.resize(320, 568)
-  tab.store(:local, "escaped", json.encode([large, small]))
-  tab.store(:local, "game", json.encode(small))
-  tab.visit("/")
+  tab = open_on_a_phone(small, 320, 568)
+  store_wall(tab, [large, small])
   tab.set_frame_rate(4)
   for at, poster in [large, small] {
     wait(4s)

@@ -1,10 +1,12 @@
-import json
 import random
 import test_tabs { BrowserTab, css, open_blank_tab, open_tab, wait }
 import ./bones { Bone }
-import ./helpers { footstool, four_hooves, put, wandered }
+import ./helpers { finished, footstool, four_hooves, put }
 import ./setup { Setup }
-import ./steps { bone_count, build_footstool, place, scores, start_with_a_friend }
+import ./steps {
+  bone_count, build_footstool, open_saved, place, scores, start_with_a_friend, store_wall,
+  stored_wall,
+}
 
 with test_tabs
 
@@ -30,21 +32,15 @@ test "saved text that makes no sense gives a new game" {
 }
 
 test "a saved game with one creature on both sides gives a new game" {
-  tab = open_tab("/")
   twins = Record { setup: Setup { first: :goose, second: :goose }, moves: [put(:thigh, 0, 0)] }
-  tab.store(:local, "game", json.encode(twins))
-  tab.reload()
+  tab = open_saved(twins)
   expect tab.texts(css(".theory h2")) == ["Marsh Periscope", "Dread Goose"] and bone_count(tab) == 0
-}
-
-fn finished(setup: Setup) -> Record {
-  Record { setup, moves: wandered(setup.first, setup.second, List.filled(40, u8(0))).mount.moves }
 }
 
 test "the wall leaves out a beast that had one creature on both sides, and keeps the others" {
   tab = open_tab("/")
   beasts = [finished(Setup { first: :goose, second: :goose }), finished(Setup {})]
-  tab.store(:local, "escaped", json.encode(beasts))
+  store_wall(tab, beasts)
   tab.click("Escaped")
   expect tab.count(css(".poster")) == 1 and tab.has_text(css(".poster"), "Marsh Periscope")
 }
@@ -96,23 +92,12 @@ test "a second tab that opens on the same game doesn't erase the first tab's bea
 // `taken_back` is the ending that this tab last took back.
 type Visitor { tab: BrowserTab, ending: Bone? = none, taken_back: Bone? = none }
 
-fn endings_on_the_wall(tab: BrowserTab) -> List<Bone> {
-  text = tab.stored(:local, "escaped") else return []
-  beasts = json.try_decode<List<Record>>(text) else panic("the wall can be read")
-  beasts.filter_map(it => it.moves.last()?.bone)
-}
-
 test "whatever three tabs do with one game, a beast only gives way to the tab that took it back" {
   set_time_limit(2m)
   var dice = random.new(each(0..4))
   feet: List<Bone> = [:skull, :beak, :claw, :hoof, :wing]
   moves = footstool([:hoof, :hoof, :hoof])
-
-  // With no sound, the simulated browser will do.
-  first = open_blank_tab()
-  first.store(:local, "muted", "true")
-  first.store(:local, "game", json.encode(Record { setup: Setup { rival: none }, moves }))
-  first.visit("/")
+  first = open_saved(Record { setup: Setup { rival: none }, moves })
   var visitors = [first, open_tab("/"), open_tab("/")].map(tab => Visitor { tab })
   var wall = List<Bone>(), saved: Bone? = none
   for _ in 0..20 {
@@ -130,13 +115,13 @@ test "whatever three tabs do with one game, a beast only gives way to the tab th
       wall = [foot] + wall.filter(other => other != foot and other != it.taken_back)
     }
 
-    expect endings_on_the_wall(it.tab) == wall
+    expect stored_wall(it.tab).filter_map(poster => poster.moves.last()?.bone) == wall
   }
 }
 
 test "a full wall opens at its latest beast" {
   tab = open_tab("/")
-  tab.store(:local, "escaped", json.encode(List.filled(24, finished(Setup {}))))
+  store_wall(tab, List.filled(24, finished(Setup {})))
   tab.click("Escaped")
   expect tab.bounding_box(css(".poster:first-child")).y >= 0.0
 }

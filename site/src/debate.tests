@@ -1,5 +1,5 @@
 import json
-import test_tabs { BrowserTab, css, open_tab, wait }
+import test_tabs { css, wait }
 import ./helpers { footstool, four_hooves, put }
 import ./mount { Move }
 import ./record { FirstGame, Record }

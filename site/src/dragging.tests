@@ -1,5 +1,6 @@
-import test_tabs { BrowserTab, css, open_blank_tab, open_tab }
-import ./steps { bone_count, prompt, scores, tag }
+import test_tabs { BrowserTab, css, open_tab }
+import ./record { Record }
+import ./steps { bone_count, open_on_a_phone, prompt, scores, tag }
 
 with test_tabs
 
@@ -37,10 +38,7 @@ test "Escape ends a drag" {
 }
 
 test "on a phone, two taps make a move and the page fits" {
-  tab = open_blank_tab()
-  tab.add_touch_screen()
-  tab.resize(360, 740)
-  tab.visit("/")
+  tab = open_on_a_phone(Record {}, 360, 740)
   tab.tap("Spine, 3 left")
   tab.tap(tag("the hips, socket 3"))
   expect scores(tab) == ["3", "1"] and not tab.overflows_horizontally(css("html"))

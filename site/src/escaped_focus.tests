@@ -7,30 +7,24 @@ import ./helpers { footstool, four_hooves }
 import ./record { Record }
 import ./setup { Setup }
 import ./steps {
-  after_the_usual_first_game, build_footstool, friends, open_saved, place, poster_button,
-  poster_count, prompt,
+  after_the_usual_first_game, build_footstool, friends, open_a_crate, open_saved, periscope_button,
+  place, poster_button, poster_count, prompt, sailback_button, store_wall, stored_game,
 }
 
 with test_tabs
 
-const periscope = "Bring it back: Marsh Periscope, Dr. Cobalt won 16 to 12"
-const sailback = "Bring it back: Sunday Sailback, Prof. Rust won 16 to 12"
-
-fn play_a_new_game(tab: BrowserTab, feet: [Bone]) {
-  tab.click("New game")
-  tab.click("Open the crate")
-  build_footstool(tab, feet)
-}
-
 test "the focus stays with its beast when another tab hangs a poster" {
   set_time_limit(2m)
   tab = after_the_usual_first_game()
-  play_a_new_game(tab, [:claw, :claw, :claw, :claw])
+  open_a_crate(tab)
+  build_footstool(tab, [:claw, :claw, :claw, :claw])
   tab.click("Escaped")
   tab.press("tab")
-  expect tab.is_focused(sailback)
-  play_a_new_game(open_tab("/"), [:hoof, :hoof, :hoof, :claw])
-  expect tab.count(css(".poster")) == 3 and tab.is_focused(sailback)
+  expect tab.is_focused(sailback_button)
+  other = open_tab("/")
+  open_a_crate(other)
+  build_footstool(other, [:hoof, :hoof, :hoof, :claw])
+  expect tab.count(css(".poster")) == 3 and tab.is_focused(sailback_button)
   tab.press("enter")
   expect prompt(tab) == "Nothing else fits. Prof. Rust won, 16 to 12."
 }
@@ -46,10 +40,10 @@ test "once the game has finished, the question still waits, and no longer warns"
   setup = Setup { second: :sailback, rival: :intern }
   tab = open_saved(Record { setup, moves: footstool([:hoof, :hoof]) })
   poster = Record { setup: friends, moves: footstool(four_hooves) }
-  tab.store(:local, "escaped", json.encode([poster]))
+  store_wall(tab, [poster])
   place(tab, :hoof, "bone 3,")
   tab.click("Escaped")
-  tab.click(periscope)
+  tab.click(periscope_button)
   expect question(tab) == [loses_game]
   tab.focus("Bring it back")
   wait(10s)
@@ -60,7 +54,7 @@ test "once the game has finished, the question still waits, and no longer warns"
     expect prompt(tab) == "Nothing else fits. Dr. Cobalt won, 16 to 12." and poster_count(tab) == 2
   } else {
     tab.click("Cancel")
-    expect question(tab) == [] and tab.is_focused(periscope)
+    expect question(tab) == [] and tab.is_focused(periscope_button)
   }
 }
 
@@ -70,7 +64,7 @@ test "the question follows what another tab makes of this debate" {
   tab.click("Play the return")
   build_footstool(tab, [:hoof, :hoof, :hoof])
   tab.click("Escaped")
-  tab.click(periscope)
+  tab.click(periscope_button)
   expect question(tab)
     == ["Bringing a beast back abandons this debate, which then counts for nothing."]
   place(open_tab("/"), :claw, "bone 4,")
@@ -98,7 +92,7 @@ test "however the wall changes, the focus keeps to its beast or goes to the head
   var dice = random.new(each(0..6))
   tab = open_saved(Record { setup: friends, moves: footstool([]) })
   var wall: List<Int> = [0, 1, 2], focus = Focus.heading, is_asking = false
-  tab.store(:local, "escaped", json.encode(wall.map(seed => lookalike(seed, false))))
+  store_wall(tab, wall.map(seed => lookalike(seed, false)))
   tab.click("Escaped")
   for _ in 0..30 {
     roll = dice.below(8)
@@ -107,7 +101,7 @@ test "however the wall changes, the focus keeps to its beast or goes to the head
       wall = [0, 1, 2, 3]
       dice.shuffle(edit wall)
       wall.truncate(2 + dice.below(3))
-      tab.store(:local, "escaped", json.encode(wall.map(seed => lookalike(seed, roll == 0))))
+      store_wall(tab, wall.map(seed => lookalike(seed, roll == 0)))
     } else if is_asking {
       if roll < 6 { tab.click("Cancel") } else { tab.press("escape") }
       is_asking = false
@@ -126,6 +120,6 @@ test "however the wall changes, the focus keeps to its beast or goes to the head
   if focus is :beast(seed) {
     if not is_asking { tab.press("enter") }
     tab.click("Bring it back")
-    expect json.try_decode<Record>(tab.stored(:local, "game") else "")?.seed == seed
+    expect stored_game(tab).seed == seed
   }
 }

@@ -2,6 +2,8 @@ import ./bestiary { Creature }
 import ./bones { Bone }
 import ./game { Game }
 import ./mount { Mount, Move, Socket }
+import ./record { Record }
+import ./setup { Setup }
 
 pub fn put(bone: Bone, piece: Size, slot: Size) -> Move {
   Move { bone, socket: Socket { piece, slot } }
@@ -50,6 +52,11 @@ pub fn wandered(first: Creature, second: Creature, picks: [u8]) -> Game {
   }
 
   game
+}
+
+// A game that's played to its end, by the first move that's allowed each time.
+pub fn finished(setup: Setup) -> Record {
+  Record { setup, moves: wandered(setup.first, setup.second, List.filled(40, u8(0))).mount.moves }
 }
 
 // Four thighs in the hips, with these bones on their ends. With four feet, nothing else fits.

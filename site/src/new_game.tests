@@ -3,8 +3,8 @@ import ./helpers { footstool, four_hooves }
 import ./record { Record }
 import ./setup { Setup }
 import ./steps {
-  bone_count, build_footstool, debate_line, friends, open_saved, pick, place, poster_count, prompt,
-  scores, standings_shown, start_with_a_friend, totals,
+  bone_count, build_footstool, debate_line, friends, open_a_crate, open_saved, pick, place,
+  poster_count, prompt, scores, standings_shown, start_with_a_friend, totals,
 }
 
 with test_tabs
@@ -123,8 +123,7 @@ test "a new game drops the rival's unfinished move and the bone in hand" {
   place(tab, :spine, "the hips, socket 1")
   pick(tab, :thigh)
   wait(1s)
-  tab.click("New game")
-  tab.click("Open the crate")
+  open_a_crate(tab)
   wait(10s)
   expect bone_count(tab) == 0 and tab.count(css(".tag")) == 0
 }
@@ -177,8 +176,7 @@ test "an abandoned debate counts for nothing, and its first beast stays on the w
   wait(2s)
   expect warnings(tab) == [loses_debate]
   expect bone_count(tab) == 1 and totals(tab).size == 2
-  tab.click("New game")
-  tab.click("Open the crate")
+  open_a_crate(tab)
   tab.reload()
   expect bone_count(tab) == 0 and totals(tab) == []
   expect standings_shown(tab) == [] and poster_count(tab) == 1

@@ -1,7 +1,7 @@
 // Plays the page by random steps, beside a plain list of moves, and reads everything back.
 import json
 import random
-import test_tabs { BrowserTab, css, open_tab, wait }
+import test_tabs { BrowserTab, css, wait }
 import ./bestiary { Creature }
 import ./bones { Bone }
 import ./game { Game, Side }
@@ -10,7 +10,7 @@ import ./reading { reading_of }
 import ./record { Record }
 import ./rival { Rank }
 import ./setup { Color, Setup }
-import ./steps { bone_count, pick, scores }
+import ./steps { bone_count, open_saved, pick, scores, stored_game }
 
 with test_tabs
 
@@ -79,7 +79,7 @@ fn Model.take_back(edit self, tab: BrowserTab) {
 
 fn Model.read_back(self, tab: BrowserTab) {
   game = @game()
-  expect json.try_decode<Record>(tab.stored(:local, "game") else "") == @record
+  expect stored_game(tab) == @record
   expect bone_count(tab) == @record.moves.size
   expect scores(tab) == @shown_sides().map(side => "{game.score(side)}")
   expect tab.texts(css(".compartment .left"))
@@ -107,13 +107,7 @@ test "whatever a person does while the rival thinks, the page shows and saves th
   setup = Setup { first, second, rival: rank, rival_side, starter }
   moves = wandered(first, second, dice.bytes(dice.below(8))).mount.moves
   var model = Model { record: Record { setup, seed, moves } }
-
-  // With no sound, the simulated browser will do.
-  tab = open_tab("/")
-  tab.set_frame_rate(2)
-  tab.click("Mute")
-  tab.store(:local, "game", json.encode(model.record))
-  tab.reload()
+  tab = open_saved(model.record)
   for _ in 0..30 {
     match dice.below(10) {
       0..=3 => model.grab(tab, dice.below(100), dice.below(100))

@@ -1,23 +1,11 @@
-import json
 import random
-import test_tabs { BrowserTab, css, open_tab, wait }
+import test_tabs { css, wait }
 import ./helpers { put, wandered }
 import ./game { Game }
 import ./rival { Rank }
-import ./steps { pick, prompt, wait_for_rival }
+import ./steps { open_saved, pick, prompt, stored_game, wait_for_rival }
 
 with test_tabs
-
-fn resume(record: Record) -> BrowserTab {
-  tab = open_tab("/")
-  tab.store(:local, "game", json.encode(record))
-  tab.reload()
-  tab
-}
-
-fn latest_move(tab: BrowserTab) -> Move? {
-  (try json.try_decode<Record>(try tab.stored(:local, "game"))).moves.last()
-}
 
 // A game with the rival to move, in which each rank would do something else.
 fn telling_position() -> Game {
@@ -35,9 +23,9 @@ test "each rank plays its own move" {
   set_time_limit(2m)
   position = telling_position()
   for rank in Rank.all {
-    tab = resume(Record { setup: Setup { rival: rank }, moves: position.mount.moves })
+    tab = open_saved(Record { setup: Setup { rival: rank }, moves: position.mount.moves })
     wait_for_rival()
-    expect latest_move(tab) == rival.choose(position, rank.replies, 3)
+    expect stored_game(tab).moves.last() == rival.choose(position, rank.replies, 3)
     tab.close()
   }
 }
@@ -45,7 +33,7 @@ test "each rank plays its own move" {
 test "the bone in hand goes if the rival uses the last of them" {
   record = Record { moves: [put(:spine, 0, 0)] }
   expect rival.choose(record.game(), 1, 1)?.bone == :ribcage
-  tab = resume(record)
+  tab = open_saved(record, has_sound: true)
   pick(tab, :ribcage)
   wait_for_rival()
   expect prompt(tab) == "Your move. Pick a bone from the crate."
@@ -54,7 +42,7 @@ test "the bone in hand goes if the rival uses the last of them" {
 }
 
 test "a bone that the rival takes from under the pointer can't be dragged out" {
-  tab = resume(Record { moves: [put(:spine, 0, 0)] })
+  tab = open_saved(Record { moves: [put(:spine, 0, 0)] })
   tab.hover("Ribcage, 1 left")
   tab.pointer_down()
   wait_for_rival()
@@ -67,7 +55,7 @@ test "the keyboard reaches all that a tooltip tells the mouse, in any pose" {
   set_time_limit(2m)
   lens = each("As mounted", "As Marsh Periscope", "As Dread Goose")
   moves = wandered(:periscope, :goose, random.new(lens.size).bytes(9)).mount.moves
-  tab = resume(Record { setup: Setup { rival: none }, moves })
+  tab = open_saved(Record { setup: Setup { rival: none }, moves }, has_sound: true)
   tab.set_frame_rate(5)
   tab.click(lens)
   wait(1s)
@@ -89,7 +77,7 @@ test "the keyboard reaches all that a tooltip tells the mouse, in any pose" {
 
 test "the mount shows each free socket's joint, and grays a bone that a theory has no place for" {
   moves = [put(:thigh, 0, 0), put(:shin, 1, 0), put(:claw, 2, 0), put(:taper, 0, 1)]
-  tab = resume(Record { moves })
+  tab = open_saved(Record { moves })
   expect tab.count(css(".picture .socket[data-joint=ball]")) == 2
   expect tab.count(css(".picture .socket[data-joint=peg]")) == 1
   tab.click("As Marsh Periscope")
@@ -104,7 +92,7 @@ test "a hint's star isn't hidden by a neighboring tag" {
     put(:spine, 0, 0), put(:ribcage, 1, 0), put(:spine, 2, 0), put(:taper, 0, 1), put(:taper, 3, 0),
     put(:club, 4, 0), put(:skull, 5, 0), put(:spine, 2, 1), put(:taper, 0, 2), put(:taper, 2, 2),
   ]
-  tab = resume(Record { setup: Setup { second: :committee, rival: none }, moves })
+  tab = open_saved(Record { setup: Setup { second: :committee, rival: none }, moves })
   tab.resize(390, 800)
   tab.click("Hint")
   expect not tab.bounding_box(css(".star")).overlaps(tab.bounding_box(css(".tag:not(.aimed)")))
@@ -115,7 +103,7 @@ test "all that a tag shows is inside its outline" {
   set_time_limit(2m)
   (count, width) = (each(0, 5, 10), each(390, 1280))
   moves = wandered(:periscope, :goose, random.new(count).bytes(count)).mount.moves
-  tab = resume(Record { setup: Setup { rival: none }, moves })
+  tab = open_saved(Record { setup: Setup { rival: none }, moves })
   tab.resize(width, 800)
   tab.click("Hint")
   expect tab.count(css(".tag .star")) == 1

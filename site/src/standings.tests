@@ -1,4 +1,3 @@
-import json
 import test_tabs { BrowserTab, css, open_tab, wait }
 import ./bones { Bone }
 import ./game { Side }
@@ -6,8 +5,8 @@ import ./helpers { footstool, four_hooves }
 import ./record { FirstGame, Record }
 import ./setup { Setup }
 import ./steps {
-  after_the_usual_first_game, bone_count, build_footstool, debate_line, friends, open_saved, place,
-  poster_count, standings_shown,
+  after_the_usual_first_game, bone_count, build_footstool, debate_line, friends, open_a_crate,
+  open_saved, place, poster_count, reload_with, standings_shown, stored_game,
 }
 
 with test_tabs
@@ -40,8 +39,7 @@ test "the same drawn debate counts again if it's played again from New game" {
   place(tab, :hoof, "bone 4,")
   expect standings_shown(tab)
     == ["Dr. Cobalt v. Prof. Rust | 0 | 1 | 0 | 0", "Prof. Rust v. Dr. Cobalt | 0 | 1 | 0 | 0"]
-  tab.click("New game")
-  tab.click("Open the crate")
+  open_a_crate(tab)
   build_footstool(tab, four_hooves)
   tab.click("Play the return")
   build_footstool(tab, four_hooves)
@@ -135,8 +133,7 @@ test "taking back the first game's ending is help, and a new game starts without
   tab.click("Play the return")
   build_footstool(tab, [:hoof, :hoof, :hoof, :claw])
   expect standings_shown(tab) == cobalt_won_with_help
-  tab.click("New game")
-  tab.click("Open the crate")
+  open_a_crate(tab)
   build_footstool(tab, four_hooves)
   tab.click("Play the return")
   build_footstool(tab, [:hoof, :hoof, :hoof, :claw])
@@ -160,8 +157,7 @@ test "help in a return counts after a reload, and in another tab that has that r
 test "a hint in an old tab is help, but doesn't replace the saved game" {
   one = one_foot_from_the_end()
   (other, newer) = (open_tab("/"), open_tab("/"))
-  newer.click("New game")
-  newer.click("Open the crate")
+  open_a_crate(newer)
   one.click("Hint")
   newer.reload()
   expect bone_count(newer) == 0
@@ -172,7 +168,7 @@ test "a hint in an old tab is help, but doesn't replace the saved game" {
 test "a hint before anything has been saved is remembered" {
   tab = open_tab("/")
   tab.click("Hint")
-  expect json.try_decode<Record>(tab.stored(:local, "game") else "")?.had_help == true
+  expect stored_game(tab).had_help
 }
 
 test "a debate stays in the standings after 24 single games have pushed its beasts off the wall" {
@@ -180,13 +176,7 @@ test "a debate stays in the standings after 24 single games have pushed its beas
   tab = one_foot_from_the_end()
   place(tab, :claw, "bone 4,")
   for seed in 0..24 {
-    tab.store(:local, "game", json.encode(Record {
-      setup: friends,
-      seed,
-      moves: footstool([:claw, :claw, :claw]),
-    }))
-
-    tab.reload()
+    reload_with(tab, Record { setup: friends, seed, moves: footstool([:claw, :claw, :claw]) })
     place(tab, :claw, "bone 4,")
   }
 

@@ -2,18 +2,49 @@
 import json
 import test_tabs { BrowserTab, css, open_blank_tab, wait }
 import ./bones { Bone }
-import ./helpers { four_hooves }
+import ./helpers { footstool, four_hooves }
 import ./record { Record }
 import ./setup { Setup }
 
+// An open page hears of these two as it would of another tab's writes.
+pub fn store_game(tab: BrowserTab, game: Record) { tab.store(:local, "game", json.encode(game)) }
+
+pub fn store_wall(tab: BrowserTab, posters: [Record]) {
+  tab.store(:local, "escaped", json.encode(posters))
+}
+
+pub fn stored_game(tab: BrowserTab) -> Record {
+  json.try_decode<Record>(tab.stored(:local, "game") else "") else panic("a game is saved")
+}
+
+pub fn stored_wall(tab: BrowserTab) -> List<Record> {
+  text = tab.stored(:local, "escaped") else return []
+  json.try_decode<List<Record>>(text) else panic("the wall can be read")
+}
+
 // A tab that has loaded this saved game. With no sound, the simulated browser will do.
-pub fn open_saved(record: Record) -> BrowserTab {
+pub fn open_saved(game: Record, has_sound: Bool = false) -> BrowserTab {
   tab = open_blank_tab()
-  tab.store(:local, "muted", "true")
-  tab.store(:local, "game", json.encode(record))
+  if not has_sound { tab.store(:local, "muted", "true") }
+  store_game(tab, game)
   tab.visit("/")
   tab.set_frame_rate(2)
   tab
+}
+
+// A touch screen has to be there before the page loads. It needs Chromium, so the sound stays on.
+pub fn open_on_a_phone(game: Record, width: Int, height: Int) -> BrowserTab {
+  tab = open_blank_tab()
+  tab.add_touch_screen()
+  tab.resize(width, height)
+  store_game(tab, game)
+  tab.visit("/")
+  tab
+}
+
+pub fn reload_with(tab: BrowserTab, game: Record) {
+  store_game(tab, game)
+  tab.reload()
 }
 
 pub const friends = Setup { second: :sailback, rival: none }
@@ -82,6 +113,12 @@ pub fn start_with_a_friend(tab: BrowserTab, second: Str) {
   tab.click("Open the crate")
 }
 
+// Begins the game that New game suggests.
+pub fn open_a_crate(tab: BrowserTab) {
+  tab.click("New game")
+  tab.click("Open the crate")
+}
+
 // Makes the moves of `footstool(feet)` on the page. It's the shortest kind of game.
 pub fn build_footstool(tab: BrowserTab, feet: [Bone]) {
   for socket in 1..=4 { place(tab, :thigh, "the hips, socket {socket}") }
@@ -108,7 +145,20 @@ pub fn poster_count(tab: BrowserTab) -> Int {
 // The latest poster is number 1.
 pub fn poster_button(number: Int) -> Text { css(".poster:nth-child({number}) button") }
 
+// The buttons on the usual game's poster, and on that of the same game with four claws.
+pub const periscope_button = "Bring it back: Marsh Periscope, Dr. Cobalt won 16 to 12"
+pub const sailback_button = "Bring it back: Sunday Sailback, Prof. Rust won 16 to 12"
+
 pub fn bring_back(tab: BrowserTab, number: Int) {
   tab.click("Escaped")
   tab.click(poster_button(number))
+}
+
+// Each has a seed of its own. The oldest is Dr. Cobalt's Periscope, and the rest are Sailbacks.
+pub fn full_wall() -> List<Record> {
+  List.filled_by(24, at => Record {
+    setup: friends,
+    seed: at,
+    moves: footstool(List.filled(4, if at == 23 { Bone.hoof } else { Bone.claw })),
+  })
 }

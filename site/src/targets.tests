@@ -1,7 +1,6 @@
 // Where a press, a preview or a dropped bone lands.
-import json
 import random
-import test_tabs { BrowserTab, css, open_blank_tab, wait }
+import test_tabs { BrowserTab, css, wait }
 import ./anatomy { seat }
 import ./bestiary { Creature }
 import ./bones { Bone }
@@ -15,21 +14,12 @@ import ./pose { Placed }
 import ./record { Record }
 import ./scene { mounted_scene }
 import ./setup { Setup }
-import ./steps { friends, open_saved, pick, place, scores }
+import ./steps { friends, open_on_a_phone, open_saved, pick, place, scores, stored_game }
 
 with test_tabs
 
-fn saved_moves(tab: BrowserTab) -> List<Move> {
-  record = json.try_decode<Record>(tab.stored(:local, "game") else "")
-  record?.moves else panic("the game is saved")
-}
-
 test "a tap on an outline chooses its socket, though another outline is near" {
-  tab = open_blank_tab()
-  tab.add_touch_screen()
-  tab.resize(390, 844)
-  tab.store(:local, "game", json.encode(Record { setup: friends }))
-  tab.visit("/")
+  tab = open_on_a_phone(Record { setup: friends }, 390, 844)
   place(tab, :sail, "the hips, socket 4")
   place(tab, :thigh, "the hips, socket 2")
   place(tab, :ribcage, "the hips, socket 1")
@@ -37,7 +27,7 @@ test "a tap on an outline chooses its socket, though another outline is near" {
   wait(1s)
   tab.finger_down(css("html"), 211.0, 392.0)
   tab.finger_up()
-  expect saved_moves(tab).last() == put(:sail, 0, 2) and scores(tab) == ["8", "10"]
+  expect stored_game(tab).moves.last() == put(:sail, 0, 2) and scores(tab) == ["8", "10"]
 }
 
 test "a bone that's clicked or dragged onto a socket goes there, though another outline is near" {
@@ -55,7 +45,7 @@ test "a bone that's clicked or dragged onto a socket goes there, though another 
   tab.point_at(css("html"), 470.0, 389.0)
   if not is_dragged { tab.pointer_down() }
   tab.pointer_up()
-  expect saved_moves(tab) == [put(:ribcage, 0, 2)]
+  expect stored_game(tab).moves == [put(:ribcage, 0, 2)]
 }
 
 // Places where a bone is solid, in its own coordinates, read off its drawing in shapes.stet.
@@ -152,7 +142,7 @@ test "on any mount, a tag comes first, then a socket, then an outline, and only 
   tab.point_at(css(".picture"), spot.x, spot.y)
   tab.pointer_down()
   tab.pointer_up()
-  expect saved_moves(tab) == game.mount.moves + [offered[at].move]
+  expect stored_game(tab).moves == game.mount.moves + [offered[at].move]
   expect scores(tab) == ["{game.score(:first) + gains[0]}", "{game.score(:second) + gains[1]}"]
 }
 
@@ -181,7 +171,7 @@ test "a near miss counts, and so does a click that slips on or off the outline" 
   to = each(on_the_thigh, beside_the_thigh, beside_the_socket)
   tab = holding_a_thigh()
   press(tab, from, to)
-  expect saved_moves(tab) == [put(:thigh, 0, 0)]
+  expect stored_game(tab).moves == [put(:thigh, 0, 0)]
 }
 
 test "a click that begins or ends away from its socket's outline attaches nothing" {
@@ -190,5 +180,5 @@ test "a click that begins or ends away from its socket's outline attaches nothin
   press(tab, on_the_thigh, wall)
   press(tab, wall, on_the_thigh)
   press(tab, on_the_thigh, other_socket)
-  expect saved_moves(tab) == []
+  expect stored_game(tab).moves == []
 }

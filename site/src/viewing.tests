@@ -1,12 +1,11 @@
-import json
-import test_tabs { BrowserTab, css, open_blank_tab, open_tab, wait }
+import test_tabs { BrowserTab, css, open_tab, wait }
 import ./bestiary { Creature }
 import ./helpers { footstool, four_hooves }
 import ./record { Record }
 import ./setup { Setup }
 import ./steps {
-  bone_count, build_footstool, hall_position, pick, place, play_to_the_end, prompt, scores,
-  start_with_a_friend, wait_for_rival,
+  bone_count, build_footstool, hall_position, open_saved, pick, place, play_to_the_end, prompt,
+  reload_with, scores, start_with_a_friend, wait_for_rival,
 }
 
 with test_tabs
@@ -87,13 +86,7 @@ test "someone who asks for less motion finds the beast already outside" {
 
 // A game between friends whose last bone has just been attached.
 fn just_finished() -> BrowserTab {
-  moves = footstool([:hoof, :hoof, :hoof])
-
-  // With no sound, the simulated browser will do.
-  tab = open_blank_tab()
-  tab.store(:local, "muted", "true")
-  tab.store(:local, "game", json.encode(Record { setup: Setup { rival: none }, moves }))
-  tab.visit("/")
+  tab = open_saved(Record { setup: Setup { rival: none }, moves: footstool([:hoof, :hoof, :hoof]) })
   tab.set_frame_rate(10)
   place(tab, :hoof, "bone 4,")
   tab
@@ -137,8 +130,7 @@ test "no button or heading is cut off, for any creature at any width" {
   tab = open_tab("/")
   longest = Creature.all.max_by(it => it.nickname.size) else panic("there are creatures")
   for first in Creature.all.filter(it => it != longest) {
-    tab.store(:local, "game", json.encode(Record { setup: Setup { first, second: longest } }))
-    tab.reload()
+    reload_with(tab, Record { setup: Setup { first, second: longest } })
 
     // These are the narrowest widths of each layout, and some phones.
     for width in [320, 340, 360, 390, 621, 861, 1001] {
