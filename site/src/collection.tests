@@ -1,41 +1,14 @@
 import random
-import test_tabs { BrowserTab, css, open_blank_tab, open_tab, wait }
+import test_tabs { BrowserTab, css, open_blank_tab, open_tab }
 import ./bones { Bone }
-import ./helpers { finished, footstool, four_hooves, put }
+import ./helpers { finished, footstool, four_hooves }
 import ./setup { Setup }
 import ./steps {
-  bone_count, build_footstool, open_saved, place, scores, start_with_a_friend, store_wall,
+  bone_count, build_footstool, full_wall, open_saved, place, start_with_a_friend, store_wall,
   stored_wall,
 }
 
 with test_tabs
-
-test "a reload brings back the game, and the rival goes on with its turn" {
-  tab = open_tab("/")
-  place(tab, :spine, "the hips, socket 1")
-  tab.reload()
-  expect bone_count(tab) == 1 and scores(tab) == ["3", "1"] and tab.is_visible("Spine, 2 left")
-  wait(5s)
-  expect bone_count(tab) == 2
-  tab.click("Take back")
-  tab.reload()
-  expect bone_count(tab) == 0
-}
-
-test "saved text that makes no sense gives a new game" {
-  tab = open_tab("/")
-  tab.store(:local, "game", "[1, 2")
-  tab.store(:local, "escaped", "7")
-  tab.reload()
-  place(tab, :spine, "the hips, socket 1")
-  expect scores(tab) == ["3", "1"]
-}
-
-test "a saved game with one creature on both sides gives a new game" {
-  twins = Record { setup: Setup { first: :goose, second: :goose }, moves: [put(:thigh, 0, 0)] }
-  tab = open_saved(twins)
-  expect tab.texts(css(".theory h2")) == ["Marsh Periscope", "Dread Goose"] and bone_count(tab) == 0
-}
 
 test "the wall leaves out a beast that had one creature on both sides, and keeps the others" {
   tab = open_tab("/")
@@ -121,8 +94,9 @@ test "whatever three tabs do with one game, a beast only gives way to the tab th
 
 test "a full wall opens at its latest beast" {
   tab = open_tab("/")
-  store_wall(tab, List.filled(24, finished(Setup {})))
+  store_wall(tab, full_wall())
   tab.click("Escaped")
+  expect tab.count(css(".poster")) == 24
   expect tab.bounding_box(css(".poster:first-child")).y >= 0.0
 }
 

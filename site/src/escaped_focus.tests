@@ -2,7 +2,6 @@
 import json
 import random
 import test_tabs { BrowserTab, css, open_tab, wait }
-import ./bones { Bone }
 import ./helpers { footstool, four_hooves }
 import ./record { Record }
 import ./setup { Setup }

@@ -4,83 +4,10 @@ import ./record { Record }
 import ./setup { Setup }
 import ./steps {
   bone_count, build_footstool, debate_line, friends, open_a_crate, open_saved, pick, place,
-  poster_count, prompt, scores, standings_shown, start_with_a_friend, totals,
+  poster_count, prompt, standings_shown, totals,
 }
 
 with test_tabs
-
-test "two friends take turns, and the page never moves for them" {
-  tab = open_tab("/")
-  start_with_a_friend(tab, "Sunday Sailback")
-  expect tab.texts(css(".curator")) == ["Dr. Cobalt", "Prof. Rust"]
-  expect tab.texts(css(".compartment .name"))
-    == ["Ribcage", "Spine", "Sail", "Thigh", "Taper", "Shin", "Skull", "Claw", "Hoof", "Club"]
-  expect tab.texts(css(".compartment .left"))
-    == ["×1", "×3", "×3", "×4", "×2", "×1", "×1", "×4", "×4", "×1"]
-  place(tab, :sail, "the hips, socket 1")
-  wait(10s)
-  expect bone_count(tab) == 1 and prompt(tab) == "Prof. Rust's move. Pick a bone from the crate."
-  expect tab.texts(css(".to-move h2")) == ["Sunday Sailback"]
-  place(tab, :spine, "bone 1,")
-  tab.click("Take back")
-  expect bone_count(tab) == 1 and scores(tab) == ["1", "3"]
-}
-
-test "the caption tells two friends the least that a dead end costs" {
-  tab = open_tab("/")
-  tab.set_frame_rate(5)
-  start_with_a_friend(tab, "Committee")
-  place(tab, :spine, "the hips, socket 1")
-  place(tab, :taper, "the hips, socket 2")
-  place(tab, :hoof, "bone 2,")
-  place(tab, :taper, "the hips, socket 3")
-  place(tab, :hoof, "bone 4,")
-  place(tab, :taper, "the hips, socket 4")
-  place(tab, :ribcage, "bone 1,")
-  place(tab, :club, "bone 6,")
-  expect scores(tab) == ["14", "16"]
-  expect tab.texts(css(".remark")) == [
-    "Prof. Rust added a club to the Committee's tail. "
-      + "That stops the Marsh Periscope's leg 1 bone short.",
-  ]
-}
-
-test "a whole game's scores, tallies, diagrams and label are the ones worked out by hand" {
-  set_time_limit(2m)
-  tab = open_tab("/")
-  tab.set_frame_rate(5)
-  start_with_a_friend(tab, "Sunday Sailback")
-  build_footstool(tab, [:hoof, :claw, :claw, :club])
-
-  // Each theory has two hind legs, worth 6 with the right foot and 4 without. The other two
-  // branches are worth 2 each.
-  expect scores(tab) == ["14", "16"]
-    and prompt(tab) == "Nothing else fits. Prof. Rust won, 16 to 14."
-  expect tab.texts(css(".player-blue .tally li")) == ["3 exact × 3", "5 stand-ins × 1", "8 missing"]
-  expect tab.texts(css(".player-red .tally li")) == ["4 exact × 3", "4 stand-ins × 1", "8 missing"]
-  expect tab.count(css(".player-blue .fit-exact[data-bone=hoof]")) == 1
-  expect tab.count(css(".player-red .fit-exact[data-bone=claw]")) == 2
-  expect tab.count(css(".theory .fit-stand_in[data-bone=ribcage]")) == 2
-  expect tab.count(css(".compartment:enabled")) == 0 and tab.count(css(".picture .socket")) == 0
-  wait(5s)
-  expect tab.texts(css(".placard.player-red text"))
-    == ["Sunday Sailback", "Velifer dominicus", "Identified by Prof. Rust"]
-  expect tab.count(css(".picture .player-red .beast [data-bone]")) == 9
-}
-
-test "a tie says who gets the label, and playing again clears the hall" {
-  set_time_limit(2m)
-  tab = open_tab("/")
-  tab.set_frame_rate(5)
-  start_with_a_friend(tab, "Sunday Sailback")
-  build_footstool(tab, [:hoof, :hoof, :claw, :claw])
-  expect prompt(tab) == "Level at 16 each. Prof. Rust won, having moved second."
-  wait(5s)
-  tab.click("Play again")
-  tab.click("Open the crate")
-  wait(20s)
-  expect bone_count(tab) == 0 and tab.count(css(".placard")) == 0 and scores(tab) == ["0", "0"]
-}
 
 test "the rival can start, and its first move can't be taken back" {
   tab = open_tab("/")

@@ -1,7 +1,8 @@
-// Plays the page by random steps, beside a plain list of moves, and reads everything back.
+// Plays whole games and reads everything back: one that was worked out by hand, and then some by
+// random steps, beside a plain list of moves.
 import json
 import random
-import test_tabs { BrowserTab, css, wait }
+import test_tabs { BrowserTab, css, open_tab, wait }
 import ./bestiary { Creature }
 import ./bones { Bone }
 import ./game { Game, Side }
@@ -10,9 +11,34 @@ import ./reading { reading_of }
 import ./record { Record }
 import ./rival { Rank }
 import ./setup { Color, Setup }
-import ./steps { bone_count, open_saved, pick, scores, stored_game }
+import ./steps {
+  bone_count, build_footstool, open_saved, pick, prompt, scores, start_with_a_friend, stored_game,
+}
 
 with test_tabs
+
+test "a whole game's scores, tallies, diagrams and label are the ones worked out by hand" {
+  set_time_limit(2m)
+  tab = open_tab("/")
+  tab.set_frame_rate(5)
+  start_with_a_friend(tab, "Sunday Sailback")
+  build_footstool(tab, [:hoof, :claw, :claw, :club])
+
+  // Each theory has two hind legs, worth 6 with the right foot and 4 without. The other two
+  // branches are worth 2 each.
+  expect scores(tab) == ["14", "16"]
+    and prompt(tab) == "Nothing else fits. Prof. Rust won, 16 to 14."
+  expect tab.texts(css(".player-blue .tally li")) == ["3 exact × 3", "5 stand-ins × 1", "8 missing"]
+  expect tab.texts(css(".player-red .tally li")) == ["4 exact × 3", "4 stand-ins × 1", "8 missing"]
+  expect tab.count(css(".player-blue .fit-exact[data-bone=hoof]")) == 1
+  expect tab.count(css(".player-red .fit-exact[data-bone=claw]")) == 2
+  expect tab.count(css(".theory .fit-stand_in[data-bone=ribcage]")) == 2
+  expect tab.count(css(".compartment:enabled")) == 0 and tab.count(css(".picture .socket")) == 0
+  wait(5s)
+  expect tab.texts(css(".placard.player-red text"))
+    == ["Sunday Sailback", "Velifer dominicus", "Identified by Prof. Rust"]
+  expect tab.count(css(".picture .player-red .beast [data-bone]")) == 9
+}
 
 // The rival moves after 1.6 seconds, which is during the second pause.
 const pause_time = 900ms

@@ -1,8 +1,38 @@
 // What the browser keeps of the game, and what a reload makes of it.
-import test_tabs { open_blank_tab }
-import ./steps { debate_line, place }
+import test_tabs { css, open_blank_tab, open_tab, wait }
+import ./helpers { put }
+import ./record { Record }
+import ./setup { Setup }
+import ./steps { bone_count, debate_line, open_saved, place, scores }
 
 with test_tabs
+
+test "a reload brings back the game, and the rival goes on with its turn" {
+  tab = open_tab("/")
+  place(tab, :spine, "the hips, socket 1")
+  tab.reload()
+  expect bone_count(tab) == 1 and scores(tab) == ["3", "1"] and tab.is_visible("Spine, 2 left")
+  wait(5s)
+  expect bone_count(tab) == 2
+  tab.click("Take back")
+  tab.reload()
+  expect bone_count(tab) == 0
+}
+
+test "saved text that makes no sense gives a new game" {
+  tab = open_tab("/")
+  tab.store(:local, "game", "[1, 2")
+  tab.store(:local, "escaped", "7")
+  tab.reload()
+  place(tab, :spine, "the hips, socket 1")
+  expect scores(tab) == ["3", "1"]
+}
+
+test "a saved game with one creature on both sides gives a new game" {
+  twins = Record { setup: Setup { first: :goose, second: :goose }, moves: [put(:thigh, 0, 0)] }
+  tab = open_saved(twins)
+  expect tab.texts(css(".theory h2")) == ["Marsh Periscope", "Dread Goose"] and bone_count(tab) == 0
+}
 
 // This text is written out, so that renaming a field can't change it unnoticed.
 const seven_moves =

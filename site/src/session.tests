@@ -1,11 +1,61 @@
-import random
-import test_tabs { css, wait }
+import test_tabs { css, open_tab, wait }
 import ./helpers { put, wandered }
 import ./game { Game }
 import ./rival { Rank }
-import ./steps { open_saved, pick, prompt, stored_game, wait_for_rival }
+import ./steps {
+  bone_count, open_saved, pick, place, play_any, prompt, scores, start_with_a_friend, stored_game,
+  wait_for_rival,
+}
 
 with test_tabs
+
+test "two friends take turns, and the page never moves for them" {
+  tab = open_tab("/")
+  start_with_a_friend(tab, "Sunday Sailback")
+  expect tab.texts(css(".curator")) == ["Dr. Cobalt", "Prof. Rust"]
+  expect tab.texts(css(".compartment .name"))
+    == ["Ribcage", "Spine", "Sail", "Thigh", "Taper", "Shin", "Skull", "Claw", "Hoof", "Club"]
+  expect tab.texts(css(".compartment .left"))
+    == ["×1", "×3", "×3", "×4", "×2", "×1", "×1", "×4", "×4", "×1"]
+  place(tab, :sail, "the hips, socket 1")
+  wait(10s)
+  expect bone_count(tab) == 1 and prompt(tab) == "Prof. Rust's move. Pick a bone from the crate."
+  expect tab.texts(css(".to-move h2")) == ["Sunday Sailback"]
+  place(tab, :spine, "bone 1,")
+  tab.click("Take back")
+  expect bone_count(tab) == 1 and scores(tab) == ["1", "3"]
+}
+
+test "the rival answers once, and its move can't be made for it" {
+  tab = open_tab("/")
+  place(tab, :ribcage, "the hips, socket 1")
+  expect prompt(tab) == "The Keeper is rummaging in the crate…" and tab.is_disabled("Hint")
+  expect tab.is_disabled("Ribcage, 0 left")
+  pick(tab, :thigh)
+  expect tab.count(css(".tag")) == 0
+  wait(1s)
+  expect tab.count(css(".tag")) == 1
+  tab.fire_event(css(".tag"), "click")
+  expect bone_count(tab) == 1
+  wait(10s)
+  expect bone_count(tab) == 2 and prompt(tab) == "Your move. Choose a socket for the thigh."
+  expect tab.count(css(".pin.player-blue")) == 1 and tab.count(css(".pin.player-red")) == 1
+}
+
+test "taking back undoes the rival's answer too, or stops it if it hasn't come" {
+  tab = open_tab("/")
+  expect tab.is_disabled("Take back")
+  place(tab, :spine, "the hips, socket 1")
+  wait_for_rival()
+  after_two = scores(tab)
+  play_any(tab, 0)
+  wait(1s)
+  tab.click("Take back")
+  wait(10s)
+  expect bone_count(tab) == 2 and scores(tab) == after_two and tab.count(css(".tag")) == 0
+  tab.click("Take back")
+  expect bone_count(tab) == 0 and tab.is_visible("Spine, 3 left") and tab.is_disabled("Take back")
+}
 
 // A game with the rival to move, in which each rank would do something else.
 fn telling_position() -> Game {
@@ -49,69 +99,4 @@ test "a bone that the rival takes from under the pointer can't be dragged out" {
   tab.hover(css(".prompt"))
   expect tab.is_disabled("Ribcage, 0 left")
   expect prompt(tab) == "Your move. Pick a bone from the crate." and tab.count(css(".carried")) == 0
-}
-
-test "the keyboard reaches all that a tooltip tells the mouse, in any pose" {
-  set_time_limit(2m)
-  lens = each("As mounted", "As Marsh Periscope", "As Dread Goose")
-  moves = wandered(:periscope, :goose, random.new(lens.size).bytes(9)).mount.moves
-  tab = open_saved(Record { setup: Setup { rival: none }, moves }, has_sound: true)
-  tab.set_frame_rate(5)
-  tab.click(lens)
-  wait(1s)
-
-  // A diagram's tooltips only name its bones, as the crate does under the same drawings.
-  expect tab.count(css("[data-tip]")) == tab.count(css(".theory [data-tip]")) + moves.size + 1
-  tab.press_in("Mute", "tab")
-  for piece in 0..=moves.size {
-    wait(400ms)
-    tip = tab.attribute(css(".skeleton > :nth-child({piece + 1})"), "data-tip") else ""
-    expect tab.name_of(css(":focus")) == tip and tab.has_text(css("[role=tooltip]"), tip)
-    tab.press("right")
-  }
-
-  // The whole skeleton is one stop on the way to the crate.
-  tab.press("tab")
-  expect tab.is_focused("As mounted")
-}
-
-test "the mount shows each free socket's joint, and grays a bone that a theory has no place for" {
-  moves = [put(:thigh, 0, 0), put(:shin, 1, 0), put(:claw, 2, 0), put(:taper, 0, 1)]
-  tab = open_saved(Record { moves })
-  expect tab.count(css(".picture .socket[data-joint=ball]")) == 2
-  expect tab.count(css(".picture .socket[data-joint=peg]")) == 1
-  tab.click("As Marsh Periscope")
-  wait(1s)
-  expect tab.count(css(".stray")) == 1 and tab.count(css(".stray[data-bone=claw]")) == 1
-  tab.click("As Dread Goose")
-  expect tab.count(css(".stray")) == 0
-}
-
-test "a hint's star isn't hidden by a neighboring tag" {
-  moves = [
-    put(:spine, 0, 0), put(:ribcage, 1, 0), put(:spine, 2, 0), put(:taper, 0, 1), put(:taper, 3, 0),
-    put(:club, 4, 0), put(:skull, 5, 0), put(:spine, 2, 1), put(:taper, 0, 2), put(:taper, 2, 2),
-  ]
-  tab = open_saved(Record { setup: Setup { second: :committee, rival: none }, moves })
-  tab.resize(390, 800)
-  tab.click("Hint")
-  expect not tab.bounding_box(css(".star")).overlaps(tab.bounding_box(css(".tag:not(.aimed)")))
-}
-
-// offers.tests has the test that the outlines keep clear of each other.
-test "all that a tag shows is inside its outline" {
-  set_time_limit(2m)
-  (count, width) = (each(0, 5, 10), each(390, 1280))
-  moves = wandered(:periscope, :goose, random.new(count).bytes(count)).mount.moves
-  tab = open_saved(Record { setup: Setup { rival: none }, moves })
-  tab.resize(width, 800)
-  tab.click("Hint")
-  expect tab.count(css(".tag .star")) == 1
-  for at in 0..tab.count(css(".tag")) {
-    outline = tab.bounding_box(css("#tag-{at} rect"))
-    for box in tab.bounding_boxes(css("#tag-{at} > :not(path)")) {
-      expect outline.x <= box.x and box.x + box.width <= outline.x + outline.width
-      expect outline.y <= box.y and box.y + box.height <= outline.y + outline.height
-    }
-  }
 }

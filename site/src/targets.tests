@@ -1,13 +1,13 @@
-// Where a press, a preview or a dropped bone lands.
+// Where a press, a preview or a dropped bone lands, and how the tags are drawn.
 import random
 import test_tabs { BrowserTab, css, wait }
 import ./anatomy { seat }
 import ./bestiary { Creature }
 import ./bones { Bone }
-import ./camera { Camera, narrow_frame, wide_frame }
+import ./camera { narrow_frame, wide_frame }
 import ./helpers { put, wandered }
 import ./layout { mounted_pose }
-import ./mount { Move, Socket }
+import ./mount { Socket }
 import ./offers { offers_for }
 import ./point { point }
 import ./pose { Placed }
@@ -181,4 +181,33 @@ test "a click that begins or ends away from its socket's outline attaches nothin
   press(tab, wall, on_the_thigh)
   press(tab, on_the_thigh, other_socket)
   expect stored_game(tab).moves == []
+}
+
+test "a hint's star isn't hidden by a neighboring tag" {
+  moves = [
+    put(:spine, 0, 0), put(:ribcage, 1, 0), put(:spine, 2, 0), put(:taper, 0, 1), put(:taper, 3, 0),
+    put(:club, 4, 0), put(:skull, 5, 0), put(:spine, 2, 1), put(:taper, 0, 2), put(:taper, 2, 2),
+  ]
+  tab = open_saved(Record { setup: Setup { second: :committee, rival: none }, moves })
+  tab.resize(390, 800)
+  tab.click("Hint")
+  expect not tab.bounding_box(css(".star")).overlaps(tab.bounding_box(css(".tag:not(.aimed)")))
+}
+
+// offers.tests has the test that the outlines keep clear of each other.
+test "all that a tag shows is inside its outline" {
+  set_time_limit(2m)
+  (count, width) = (each(0, 5, 10), each(390, 1280))
+  moves = wandered(:periscope, :goose, random.new(count).bytes(count)).mount.moves
+  tab = open_saved(Record { setup: Setup { rival: none }, moves })
+  tab.resize(width, 800)
+  tab.click("Hint")
+  expect tab.count(css(".tag .star")) == 1
+  for at in 0..tab.count(css(".tag")) {
+    outline = tab.bounding_box(css("#tag-{at} rect"))
+    for box in tab.bounding_boxes(css("#tag-{at} > :not(path)")) {
+      expect outline.x <= box.x and box.x + box.width <= outline.x + outline.width
+      expect outline.y <= box.y and box.y + box.height <= outline.y + outline.height
+    }
+  }
 }

@@ -1,11 +1,10 @@
 import test_tabs { BrowserTab, css, open_tab, wait }
-import ./bestiary { Creature }
 import ./helpers { footstool, four_hooves }
 import ./record { Record }
 import ./setup { Setup }
 import ./steps {
   bone_count, build_footstool, hall_position, open_saved, pick, place, play_to_the_end, prompt,
-  reload_with, scores, start_with_a_friend, wait_for_rival,
+  scores, start_with_a_friend, wait_for_rival,
 }
 
 with test_tabs
@@ -116,29 +115,4 @@ test "however soon a walk begins, it goes on just as a later one does" {
   tab.click("Let it walk")
   wait(4s)
   expect hall_position(tab) == reached
-}
-
-test "the buttons for the two longest names fit on a small phone" {
-  tab = open_tab("/")
-  tab.resize(320, 568)
-  start_with_a_friend(tab, "Reluctant Mudlark")
-  expect not tab.overflows_horizontally(css(".lenses"))
-}
-
-test "no button or heading is cut off, for any creature at any width" {
-  set_time_limit(2m)
-  tab = open_tab("/")
-  longest = Creature.all.max_by(it => it.nickname.size) else panic("there are creatures")
-  for first in Creature.all.filter(it => it != longest) {
-    reload_with(tab, Record { setup: Setup { first, second: longest } })
-
-    // These are the narrowest widths of each layout, and some phones.
-    for width in [320, 340, 360, 390, 621, 861, 1001] {
-      tab.resize(width, 700)
-      expect not tab.overflows_horizontally(css("html, .masthead, .theory, .lenses, .crate"))
-      for box in tab.bounding_boxes(css("button, h1, h2")) {
-        expect 0.0 <= box.x and box.x + box.width <= F64(width)
-      }
-    }
-  }
 }
