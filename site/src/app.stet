@@ -1,7 +1,6 @@
 import icons { Icon }
 import widgets/tooltips
 import ./caption { Caption }
-import ./collection { Collection }
 import ./crate { Crate }
 import ./dragging
 import ./how_to_play { HowToPlay }
@@ -13,6 +12,7 @@ import ./stage { Stage }
 import ./standings { Standings }
 import ./targets { Targets }
 import ./theory_card { TheoryCard }
+import ./wall_dialog { WallDialog }
 
 // The game is only ever replaced by starting a new one or its return, by loading the saved one, or
 // by bringing one back from the wall.
@@ -25,12 +25,12 @@ claim never uses Sitting.resumed except [session.restored, session.bring_back]
 claim never uses Sitting.attach except [Targets, dragging.drop]
 claim never uses session.begin except [NewGame]
 claim never uses session.begin_return except [Caption]
-claim never uses session.bring_back except [Collection]
+claim never uses session.bring_back except [WallDialog]
 claim never uses Sitting.take_back except [Masthead]
 
 // A beast only comes back if nothing would be abandoned, or the player has agreed to that.
 claim before session.bring_back(_) {
-  session.abandon_warning returned none or collection.agrees_to_leave returned true
+  session.abandon_warning returned none or wall_dialog.agrees_to_leave returned true
 }
 
 // A debate is only counted as its game is saved.
@@ -44,7 +44,7 @@ claim never uses Storage.set except [
   sound.toggle,
 ]
 
-type Popup = new_game | collection | how_to_play
+type Popup = new_game | wall | how_to_play
 
 var popup: Popup? = none
 
@@ -62,11 +62,11 @@ view Page() {
     <tooltips.Tooltips/>
     match @popup {
       some(:new_game) => <NewGame on.close={@popup = none}/>
-      some(:collection) => <Collection on.close={@popup = none}/>
+      some(:wall) => <WallDialog on.close={@popup = none}/>
       some(:how_to_play) => <HowToPlay on.close={@popup = none}/>
       none => {}
     }
-    <collection.Question/>
+    <wall_dialog.Question/>
   </main>
 }
 
@@ -80,7 +80,7 @@ view Masthead() {
       <Icon name={icons.undo_2}/>
     </Tool>
     <Tool label="New game" on.click={@popup = :new_game}><Icon name={icons.package_open}/></Tool>
-    <Tool label="Escaped" on.click={@popup = :collection}><Icon name={icons.footprints}/></Tool>
+    <Tool label="Escaped" on.click={@popup = :wall}><Icon name={icons.footprints}/></Tool>
     <Tool label="Rules" on.click={@popup = :how_to_play}>
       <Icon name={icons.circle_question_mark}/>
     </Tool>

@@ -86,25 +86,3 @@ pub proof fn reads_back(record: Record) {
   claim json.try_decode<Record>(json.encode(record)) == record
   claim read_record(json.encode(record)) == record
 }
-
-pub const shelf_size = 24
-
-// The finished beasts, latest first and once each. `taken_back` is the beast that this one
-// replaces, if any.
-pub fn shelve(edit shelf: List<Record>, record: Record, taken_back: Record?) {
-  claim 1 <= shelf.size <= shelf_size and shelf[0] == record
-
-  // The other beasts follow in their order, and only those that there's no room for are dropped.
-  spec others = (old shelf).filter(it => it.beast() != record.beast() and it.beast() != taken_back)
-  claim shelf[1..] == others[..min(others.size, shelf_size - 1)]
-
-  shelf.retain(other => other.beast() != record.beast() and other.beast() != taken_back)
-  shelf.insert(0, record)
-  shelf.truncate(shelf_size)
-}
-
-// Whether the wall, which has the latest first, has an earlier finish of this poster's debate.
-pub fn Record.follows_a_finish(self, wall: [Record]) -> Bool {
-  at = wall.find(self) else return false
-  @first_game is not none and wall[at + 1..].any(it => it.first_game == @first_game)
-}

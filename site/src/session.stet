@@ -7,18 +7,19 @@ import ./layout { mounted_pose }
 import ./mount { Move }
 import ./offers { Offer, offers_for }
 import ./reading { Reading, reading_of }
-import ./record { Record, Seed, read_record, shelve }
+import ./record { Record, Seed, read_record }
 import ./setup { Setup }
 import ./sitting { Sitting }
 import ./sound
 import ./standings { Standings }
+import ./wall { hang }
 
 // Each tab plays its own game, and the one that moved last is what a reload brings back.
-live saved = storage.slot("game", Record {}, from_text: read_record)
-live shelf = storage.slot("escaped", List<Record>())
-pub live escaped = @shelf.value.filter(it => it.setup.has_two_theories())
-live ledger = storage.slot("standings", Standings())
-pub live standings = @ledger.value
+live saved_game = storage.slot("game", Record {}, from_text: read_record)
+live saved_wall = storage.slot("escaped", List<Record>())
+pub live wall = @saved_wall.value.filter(it => it.setup.has_two_theories())
+live saved_standings = storage.slot("standings", Standings())
+pub live standings = @saved_standings.value
 
 var sitting = restored()
 pub live setup = @sitting.setup
@@ -102,7 +103,7 @@ pub fn hint() {
   @hinted = move
 
   // The help has to outlast a reload, but only a move may replace another tab's saved game.
-  if @saved.found is some(record) and @sitting.would_displace(record) {
+  if @saved_game.found is some(record) and @sitting.would_displace(record) {
     update_standings()
   } else {
     save()
@@ -144,31 +145,37 @@ pub fn begin_return() {
 
 // This isn't a new finish, so the wall and the standings don't hear of it.
 pub fn bring_back(poster: Record) {
-  claim never uses shelve
+  claim never uses hang
   claim never uses update_standings
 
-  @sitting = @sitting.brought_back(poster, @escaped, @standings) else return
+  @sitting = @sitting.brought_back(poster, @wall, @standings) else return
   hold(none)
-  @saved.set(@sitting.record())
+  @saved_game.set(@sitting.record())
 }
 
 fn restored() -> Sitting {
-  if @saved.found is some(record) and Sitting.resumed(record) is some(resumed) { return resumed }
+  if @saved_game.found is some(record) and Sitting.resumed(record) is some(resumed) {
+    return resumed
+  }
+
   Sitting(Setup {}, fresh_seed())
 }
 
 fn save() {
   update_standings()
   (now, taken_back) = (@sitting.record(), @sitting.taken_back)
-  @saved.set(now)
-  if @winner is not none { @shelf.change(it => shelve(edit it, now, taken_back)) }
+  @saved_game.set(now)
+  if @winner is not none { @saved_wall.change(it => hang(edit it, now, taken_back)) }
 }
 
 fn update_standings() {
   id = @debate?.id else return
-  if @sitting.had_help and not @standings.helped.has(id) { @ledger.change(it => it.note_help(id)) }
+  if @sitting.had_help and not @standings.helped.has(id) {
+    @saved_standings.change(it => it.note_help(id))
+  }
+
   finish = @sitting.finish() else return
-  if not @ledger.change(it => it.count(id, finish)) { @sitting.mark_as_rerun() }
+  if not @saved_standings.change(it => it.count(id, finish)) { @sitting.mark_as_rerun() }
 }
 
 fn fresh_seed() -> Seed { Random.below(1_000_000_000) }

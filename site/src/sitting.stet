@@ -8,6 +8,7 @@ import ./record { FirstGame, Record, Seed }
 import ./rival { Rank }
 import ./setup { Color, Setup }
 import ./standings { Finish, Outcome, Standings }
+import ./wall { has_earlier_finish }
 
 // The rival's luck is fixed by `seed`, so taking a move back doesn't change its answer. `intended`
 // is the move that the rival is about to make. `taken_back` is the latest ending that was undone in
@@ -120,7 +121,7 @@ pub fn Sitting.brought_back(
 
   // Older posters don't say if their finish wasn't counted, but the wall or the standings may.
   var back = try Sitting.resumed(poster)
-  if poster.follows_a_finish(wall) or back.contradicts(standings) { back.mark_as_rerun() }
+  if has_earlier_finish(wall, poster) or back.contradicts(standings) { back.mark_as_rerun() }
   back
 }
 

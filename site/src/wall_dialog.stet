@@ -1,27 +1,28 @@
-// The beasts that have walked out so far.
+// The dialog that Escaped opens, which shows the standings and the wall.
 import widgets/dialog
 import ./drawing { Portrait }
 import ./interpretation { theory_pose }
-import ./record { Record, shelf_size }
+import ./record { Record }
 import ./remarks { debate_verdict }
 import ./session
 import ./standings_table { StandingsTable }
 import ./viewing
+import ./wall { wall_size }
 
 const deed = "Bringing a beast back"
 
-pub view Collection(on.close) {
+pub view WallDialog(on.close) {
   // The beast whose button has the focus, or had it before the question did.
   var chosen: Record? = none
 
   // A game may finish at any time, in this tab or another, and so change the wall.
   task keep_focus {
     run while not bring_back.running
-    restart on session.escaped
+    restart on session.wall
 
     beast = @chosen else return
-    at = session.escaped.find_where(it => it.beast() == beast)
-    Window.focus(if at is some(it) { "poster-{it}" } else { "escaped-heading" })
+    at = session.wall.find_where(it => it.beast() == beast)
+    Window.focus(if at is some(it) { "poster-{it}" } else { "wall-heading" })
   }
 
   action bring_back(poster: Record) {
@@ -39,22 +40,22 @@ pub view Collection(on.close) {
     on.close={on.close()}
     on.focusin={@chosen = none}
   >
-    <h2 id="escaped-heading" tabindex="-1" autofocus>"Last seen leaving the building"</h2>
+    <h2 id="wall-heading" tabindex="-1" autofocus>"Last seen leaving the building"</h2>
     <StandingsTable/>
     <h3>"The wall"</h3>
-    if session.escaped.is_empty() {
+    if session.wall.is_empty() {
       <p>"Nothing has escaped yet. Finish a skeleton, and its picture will hang here."</p>
     } else {
-      <p>"This browser keeps your latest {shelf_size} beasts."</p>
+      <p>"This browser keeps your latest {wall_size} beasts."</p>
     }
     <ul>
-      for at, record in session.escaped key record.beast() {
+      for at, poster in session.wall key poster.beast() {
         <Poster
-          record={record}
+          poster={poster}
           id="poster-{at}"
-          on.click={bring_back(record)}
+          on.click={bring_back(poster)}
           on.focusin={
-            @chosen = record.beast()
+            @chosen = poster.beast()
             event.stop_propagation()
           }
         />
@@ -98,22 +99,22 @@ pub view Question() {
   </dialog.AlertDialog>
 }
 
-view Poster(record: Record, ...button) {
-  live game = record.game()
+view Poster(poster: Record, ...button) {
+  live game = poster.game()
 
   side = @game.winner() else return
 
   (high, low) = (@game.score(side), @game.score(side.other()))
   margin = if high == low { "the tie at {high}" } else { "{high} to {low}" }
   nickname = @game.creature(side).nickname
-  verdict = "{record.setup.name_of(side)} won {margin}"
+  verdict = "{poster.setup.name_of(side)} won {margin}"
 
-  <li class="poster {record.setup.style_of(side)}">
+  <li class="poster {poster.setup.style_of(side)}">
     <Portrait placed={theory_pose(@game, side).placed()}/>
     <strong>{nickname}</strong>
     <span>{verdict}</span>
-    if record.debate() is some(debate) {
-      <p class="debate">{debate_verdict(debate, @game, record.setup)}</p>
+    if poster.debate() is some(debate) {
+      <p class="debate">{debate_verdict(debate, @game, poster.setup)}</p>
     }
     <small>"Not a {@game.creature(side.other()).nickname}"</small>
     <button class="primary" aria-label="Bring it back: {nickname}, {verdict}" ...>
