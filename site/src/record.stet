@@ -1,4 +1,4 @@
-// A game as it's saved: only how it was set up, and its moves.
+// A game as it's saved, or as a poster keeps it: only how it was set up, and its moves.
 import json { Json }
 import ./debate { Debate }
 import ./game { Game }
@@ -21,8 +21,13 @@ pub data Record {
 
 pub Record is Json
 
-// What the wall tells beasts apart by. It leaves out how the game got here.
-pub fn Record.beast(self) -> Record { Record { ..self, is_rerun: false, had_help: false } }
+// What tells one beast from another. It leaves out whether a game had help and whether it counted,
+// so finishing the very same game twice makes one beast.
+pub data BeastId { setup: Setup, seed: Seed, moves: List<Move>, first_game: FirstGame? }
+
+pub fn Record.beast_id(self) -> BeastId {
+  BeastId { setup: @setup, seed: @seed, moves: @moves, first_game: @first_game }
+}
 
 // Its creatures and its players aren't saved, since they follow from the return's.
 pub data FirstGame { debate_id: Text, moves: List<Move> }

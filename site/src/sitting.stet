@@ -4,7 +4,7 @@ import ./debate { Debate }
 import ./foresight { position_of }
 import ./game { Game, Side, mover }
 import ./mount { Move }
-import ./record { FirstGame, Record, Seed }
+import ./record { BeastId, FirstGame, Record, Seed }
 import ./rival { Rank }
 import ./setup { Color, Setup }
 import ./standings { Finish, Outcome, Standings }
@@ -19,7 +19,7 @@ pub type Sitting {
   pub readonly seed: Seed,
   pub readonly game: Game,
   pub readonly intended: Move?,
-  pub readonly taken_back: Record? = none,
+  pub readonly taken_back: BeastId? = none,
   pub readonly debate: Debate? = none,
   pub readonly is_rerun: Bool = false,
   pub readonly had_help: Bool = false,
@@ -102,7 +102,7 @@ pub fn Sitting.brought_back(
   wall: [Record],
   standings: Standings,
 ) -> Sitting? {
-  spec is_on_the_mount = poster.beast() == @record().beast()
+  spec is_on_the_mount = poster.beast_id() == @record().beast_id()
   claim (result is none) == (poster.setup.first == poster.setup.second)
   claim if result is some(it) {
     it.setup == poster.setup
@@ -114,7 +114,7 @@ pub fn Sitting.brought_back(
   }
 
   // A beast that's already on the mount keeps its caption and its help, whoever hung its poster.
-  if poster.beast() == @record().beast() {
+  if poster.beast_id() == @record().beast_id() {
     had_help = poster.had_help or @had_help
     return Sitting.resumed(Record { ..poster, is_rerun: @is_rerun, had_help })
   }
@@ -134,7 +134,7 @@ pub proof fn comes_back_as_it_ended(
   wall: [Record],
   standings: Standings,
 ) {
-  require ended.game.is_over() and poster.beast() == ended.record().beast()
+  require ended.game.is_over() and poster.beast_id() == ended.record().beast_id()
 
   spec back = now.brought_back(poster, wall, standings)
   claim if now.brought_back(poster, wall, standings) returns it { it is not none }
@@ -149,7 +149,7 @@ pub proof fn comes_back_as_it_ended(
 
   // Nobody can add a bone to it, and taking back its ending marks its own poster to be replaced.
   claim if back is some(it) { it.game.is_over() and it.intended is none }
-  claim if back is some(it) { it.record().beast() == poster.beast() }
+  claim if back is some(it) { it.record().beast_id() == poster.beast_id() }
 }
 
 // Whether this debate was counted with another outcome than it has come to here.
@@ -331,13 +331,17 @@ pub fn Sitting.take_back(edit self) -> Bool {
 
   // Only a finished game's own ending is ever marked to be replaced on the wall.
   claim @taken_back
-    == if result and (old @game).is_over() { (old self).record().beast() } else { old @taken_back }
+    == if result and (old @game).is_over() {
+      (old self).record().beast_id()
+    } else {
+      old @taken_back
+    }
 
   claim @is_rerun == (old @is_rerun or (result and (old @game).is_over() and @debate is not none))
 
   count = @setup.latest_own_move(@game) else return false
   if @game.is_over() {
-    @taken_back = @record().beast()
+    @taken_back = @record().beast_id()
     if @debate is not none { @is_rerun = true }
   }
 

@@ -2,7 +2,7 @@
 import widgets/dialog
 import ./drawing { Portrait }
 import ./interpretation { theory_pose }
-import ./record { Record }
+import ./record { BeastId, Record }
 import ./remarks { debate_verdict }
 import ./session
 import ./standings_table { StandingsTable }
@@ -13,7 +13,7 @@ const deed = "Bringing a beast back"
 
 pub view WallDialog(on.close) {
   // The beast whose button has the focus, or had it before the question did.
-  var chosen: Record? = none
+  var chosen: BeastId? = none
 
   // A game may finish at any time, in this tab or another, and so change the wall.
   task keep_focus {
@@ -21,7 +21,7 @@ pub view WallDialog(on.close) {
     restart on session.wall
 
     beast = @chosen else return
-    at = session.wall.find_where(it => it.beast() == beast)
+    at = session.wall.find_where(it => it.beast_id() == beast)
     Window.focus(if at is some(it) { "poster-{it}" } else { "wall-heading" })
   }
 
@@ -49,13 +49,13 @@ pub view WallDialog(on.close) {
       <p>"This browser keeps your latest {wall_size} beasts."</p>
     }
     <ul>
-      for at, poster in session.wall key poster.beast() {
+      for at, poster in session.wall key poster.beast_id() {
         <Poster
           poster={poster}
           id="poster-{at}"
           on.click={bring_back(poster)}
           on.focusin={
-            @chosen = poster.beast()
+            @chosen = poster.beast_id()
             event.stop_propagation()
           }
         />
