@@ -138,11 +138,11 @@ test "a game against the Director comes back with its players, and the Director 
 
 test "a return comes back with its totals and its caption, and isn't counted again" {
   set_time_limit(2m)
-  is_rerun = each(false, true)
+  is_uncounted = each(false, true)
   tab = after_the_usual_first_game()
   tab.click("Play the return")
   build_footstool(tab, [:hoof, :hoof, :hoof, :claw])
-  if is_rerun {
+  if is_uncounted {
     tab.click("Take back")
     place(tab, :claw, "bone 4,")
   }
@@ -156,7 +156,7 @@ test "a return comes back with its totals and its caption, and isn't counted aga
     expect tab.texts(css(".first-score")) == ["First game 16", "First game 12"]
     expect totals(tab) == ["Total 30", "Total 28"] and not tab.is_visible("Play the return")
     expect debate_line(tab)
-      == "Dr. Cobalt won the debate, 30 to 28.{if is_rerun { " This finish isn't counted." } else { "" }}"
+      == "Dr. Cobalt won the debate, 30 to 28.{if is_uncounted { " This finish isn't counted." } else { "" }}"
     expect (tab.stored(:local, "escaped"), tab.stored(:local, "standings")) == stored
     tab.reload()
   }
@@ -296,7 +296,7 @@ test "an older poster's finish isn't counted if the standings or the wall show t
 
 test "a beast that's already on the mount keeps the marks that its older poster lacks" {
   poster = older_poster("one", four_hooves)
-  marked = Record { ..poster, is_rerun: true, had_help: true }
+  marked = Record { ..poster, is_uncounted: true, had_help: true }
   tab = open_saved(marked)
   store_wall(tab, [poster])
   store_game(tab, Record {})

@@ -15,7 +15,7 @@ pub view Caption(on.play_again) {
       if session.winner is not none and session.debate is some(debate) {
         <p class="debate">
           {debate_verdict(debate, session.game, session.setup)}
-          if session.is_rerun { " This finish isn't counted." }
+          if session.is_uncounted { " This finish isn't counted." }
         </p>
       }
       <p class="remark">

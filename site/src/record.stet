@@ -8,18 +8,19 @@ import ./setup { Setup }
 pub type Seed = Int where 0 <= it < 1_000_000_000
 
 // The seed is the rival's luck. Several tabs may load one record, so it doesn't tell games apart.
-// Only a return has a `first_game`, and it's a rerun once the debate has had another finish.
+// Only a return has a `first_game`, and it `is_uncounted` once its debate has had another finish.
 // `had_help` covers the first game too.
 pub data Record {
   setup: Setup = Setup {},
   seed: Seed = 0,
   moves: List<Move> = [],
   first_game: FirstGame? = none,
-  is_rerun: Bool = false,
+  is_uncounted: Bool = false,
   had_help: Bool = false,
 }
 
-pub Record is Json
+// Browsers have games and posters that were saved with this key.
+pub Record is Json { is_uncounted as "is_rerun" }
 
 // What tells one beast from another. It leaves out whether a game had help and whether it counted,
 // so finishing the very same game twice makes one beast.

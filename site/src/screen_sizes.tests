@@ -100,6 +100,6 @@ test "on a phone held sideways, the scores, the mount, the caption and the crate
   // The longest caption is that of a finish which isn't counted.
   first_game = FirstGame { debate_id: "one", moves: game.moves }
   setup = Setup { ..game.setup, starter: :red }
-  reload_with(tab, Record { ..game, setup, first_game, is_rerun: true })
+  reload_with(tab, Record { ..game, setup, first_game, is_uncounted: true })
   expect_all_in_sight(tab, width, height)
 }

@@ -26,7 +26,7 @@ pub live setup = @sitting.setup
 pub live game = @sitting.game
 pub live debate = @sitting.debate
 pub live offers_return = @sitting.offers_return()
-pub live is_rerun = @sitting.is_rerun
+pub live is_uncounted = @sitting.is_uncounted
 live seed = @sitting.seed
 live intended = @sitting.intended
 
@@ -120,7 +120,7 @@ pub fn take_back() {
 pub fn abandon_warning(deed: Str) -> Text? {
   if @winner is not none { return none }
   if @debate is some(debate) {
-    if @is_rerun or @standings.counted.has(debate.id) {
+    if @is_uncounted or @standings.counted.has(debate.id) {
       return "{deed} abandons this game. The debate's first finish still counts."
     }
 
@@ -175,7 +175,7 @@ fn update_standings() {
   }
 
   finish = @sitting.finish() else return
-  if not @saved_standings.change(it => it.count(id, finish)) { @sitting.mark_as_rerun() }
+  if not @saved_standings.change(it => it.count(id, finish)) { @sitting.mark_as_uncounted() }
 }
 
 fn fresh_seed() -> Seed { Random.below(1_000_000_000) }

@@ -13,7 +13,7 @@ import ./wall { has_earlier_finish }
 // The rival's luck is fixed by `seed`, so taking a move back doesn't change its answer. `intended`
 // is the move that the rival is about to make. `taken_back` is the latest ending that was undone in
 // this sitting. It isn't saved, since another tab would then load it as its own. There's a `debate`
-// if the game is a return, and that's a rerun once the debate is known to have had another finish.
+// if the game is a return, which `is_uncounted` once that's known to have had another finish.
 pub type Sitting {
   pub readonly setup: Setup,
   pub readonly seed: Seed,
@@ -21,7 +21,7 @@ pub type Sitting {
   pub readonly intended: Move?,
   pub readonly taken_back: BeastId? = none,
   pub readonly debate: Debate? = none,
-  pub readonly is_rerun: Bool = false,
+  pub readonly is_uncounted: Bool = false,
   pub readonly had_help: Bool = false,
 }
   claim @game.first == @setup.first and @game.second == @setup.second
@@ -39,7 +39,7 @@ pub type Sitting {
   // Nothing that's done in a return changes the first game.
   claim every method { @debate == old @debate }
   claim every method {
-    if old @is_rerun { @is_rerun }
+    if old @is_uncounted { @is_uncounted }
   }
   claim every method except [hint, take_back] { @had_help == old @had_help }
   claim every method except [take_back] { @taken_back == old @taken_back }
@@ -78,7 +78,7 @@ pub fn Sitting.resumed(record: Record) -> Sitting? {
       and it.game == record.game()
       and it.debate == record.debate()
       and it.had_help == record.had_help
-      and it.is_rerun == (record.is_rerun and it.debate is not none)
+      and it.is_uncounted == (record.is_uncounted and it.debate is not none)
   }
 
   claim result?.taken_back is none
@@ -90,7 +90,7 @@ pub fn Sitting.resumed(record: Record) -> Sitting? {
     game: record.game(),
     intended: none,
     debate: record.debate(),
-    is_rerun: record.is_rerun and record.debate() is not none,
+    is_uncounted: record.is_uncounted and record.debate() is not none,
     had_help: record.had_help,
   }
 }
@@ -116,12 +116,12 @@ pub fn Sitting.brought_back(
   // A beast that's already on the mount keeps its caption and its help, whoever hung its poster.
   if poster.beast_id() == @record().beast_id() {
     had_help = poster.had_help or @had_help
-    return Sitting.resumed(Record { ..poster, is_rerun: @is_rerun, had_help })
+    return Sitting.resumed(Record { ..poster, is_uncounted: @is_uncounted, had_help })
   }
 
   // Older posters don't say if their finish wasn't counted, but the wall or the standings may.
   var back = try Sitting.resumed(poster)
-  if has_earlier_finish(wall, poster) or back.contradicts(standings) { back.mark_as_rerun() }
+  if has_earlier_finish(wall, poster) or back.contradicts(standings) { back.mark_as_uncounted() }
   back
 }
 
@@ -171,7 +171,7 @@ pub fn Sitting.returned(self, id: Str, seed: Seed) -> Sitting? {
       and it.debate?.first_game == @game
       and it.debate?.id == id
       and it.taken_back is none
-      and not it.is_rerun
+      and not it.is_uncounted
       and it.had_help == @had_help
   }
 
@@ -216,7 +216,9 @@ pub proof fn argues_both_sides(first: Sitting, id: Str, seed: Seed, later: Sitti
 
 pub fn Sitting.record(self) -> Record {
   claim result.setup == @setup and result.seed == @seed and result.game() == @game
-  claim result.debate() == @debate and result.had_help == @had_help and result.is_rerun == @is_rerun
+  claim result.debate() == @debate
+    and result.had_help == @had_help
+    and result.is_uncounted == @is_uncounted
 
   first_game = @debate.map(it => FirstGame { debate_id: it.id, moves: it.first_game.mount.moves })
   Record {
@@ -224,7 +226,7 @@ pub fn Sitting.record(self) -> Record {
     seed: @seed,
     moves: @game.mount.moves,
     first_game,
-    is_rerun: @is_rerun,
+    is_uncounted: @is_uncounted,
     had_help: @had_help,
   }
 }
@@ -238,7 +240,7 @@ pub fn Sitting.would_displace(self, record: Record) -> Bool {
 
 // What this debate has come to, if it's over and this may be its first finish.
 pub fn Sitting.finish(self) -> Finish? {
-  claim (result is not none) == (@debate is not none and @game.is_over() and not @is_rerun)
+  claim (result is not none) == (@debate is not none and @game.is_over() and not @is_uncounted)
   claim if result is some(it) { it.had_help == @had_help }
   claim if result is some(it) and @debate is some(debate) {
     it.rival == @setup.rival and every side: Side {
@@ -256,7 +258,7 @@ pub fn Sitting.finish(self) -> Finish? {
   }
 
   debate = try @debate
-  if @is_rerun or not @game.is_over() { return none }
+  if @is_uncounted or not @game.is_over() { return none }
   outcome: Outcome = match debate.leader(@game) {
     some(side) => if side == @setup.home_side() { :won } else { :lost }
     none => :drawn
@@ -266,10 +268,10 @@ pub fn Sitting.finish(self) -> Finish? {
 }
 
 // Another tab finished this debate first.
-pub fn Sitting.mark_as_rerun(edit self) {
-  claim identical(self, Sitting { ..old self, is_rerun: true })
+pub fn Sitting.mark_as_uncounted(edit self) {
+  claim identical(self, Sitting { ..old self, is_uncounted: true })
 
-  @is_rerun = true
+  @is_uncounted = true
 }
 
 // A person's move. Returns false, and changes nothing, if it's the rival's turn or it isn't legal.
@@ -337,12 +339,13 @@ pub fn Sitting.take_back(edit self) -> Bool {
       old @taken_back
     }
 
-  claim @is_rerun == (old @is_rerun or (result and (old @game).is_over() and @debate is not none))
+  claim @is_uncounted
+    == (old @is_uncounted or (result and (old @game).is_over() and @debate is not none))
 
   count = @setup.latest_own_move(@game) else return false
   if @game.is_over() {
     @taken_back = @record().beast_id()
-    if @debate is not none { @is_rerun = true }
+    if @debate is not none { @is_uncounted = true }
   }
 
   @had_help = true

@@ -9,7 +9,7 @@ test "the wall keeps the latest 24 games, once each" {
 }
 
 test "a beast that's finished twice has one poster, with the later finish's help and count" {
-  (plain, marked) = (Record {}, Record { had_help: true, is_rerun: true })
+  (plain, marked) = (Record {}, Record { had_help: true, is_uncounted: true })
   var wall: List<Record> = [plain]
   hang(edit wall, marked, none)
   expect wall == [marked]
