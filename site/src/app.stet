@@ -4,6 +4,7 @@ import ./caption { Caption }
 import ./crate { Crate }
 import ./dragging
 import ./how_to_play { HowToPlay }
+import ./leave_question { LeaveQuestion }
 import ./new_game { NewGame }
 import ./session
 import ./sitting { Sitting }
@@ -30,7 +31,7 @@ claim never uses Sitting.take_back except [Masthead]
 
 // A beast only comes back if nothing would be abandoned, or the player has agreed to that.
 claim before session.bring_back(_) {
-  session.abandon_warning returned none or wall_dialog.agrees_to_leave returned true
+  session.abandon_warning returned none or leave_question.agrees_to_leave returned true
 }
 
 // A debate is only counted as its game is saved.
@@ -66,7 +67,7 @@ view Page() {
       some(:how_to_play) => <HowToPlay on.close={@popup = none}/>
       none => {}
     }
-    <wall_dialog.Question/>
+    <LeaveQuestion/>
   </main>
 }
 

@@ -2,6 +2,7 @@
 import widgets/dialog
 import ./drawing { Portrait }
 import ./interpretation { theory_pose }
+import ./leave_question { agrees_to_leave, deed }
 import ./record { BeastId, Record }
 import ./remarks { debate_verdict }
 import ./session
@@ -9,18 +10,18 @@ import ./standings_table { StandingsTable }
 import ./viewing
 import ./wall { wall_size }
 
-const deed = "Bringing a beast back"
-
 pub view WallDialog(on.close) {
-  // The beast whose button has the focus, or had it before the question did.
-  var chosen: BeastId? = none
+  // The beast whose button has the focus, or had it before the question did. Two focusin handlers
+  // keep this: a poster's sets it, and the dialog's clears it when anything else in there gets the
+  // focus. A focusout wouldn't do, since the focus also leaves a poster for the question.
+  var focused_beast: BeastId? = none
 
   // A game may finish at any time, in this tab or another, and so change the wall.
   task keep_focus {
     run while not bring_back.running
     restart on session.wall
 
-    beast = @chosen else return
+    beast = @focused_beast else return
     at = session.wall.find_where(it => it.beast_id() == beast)
     Window.focus(if at is some(it) { "poster-{it}" } else { "wall-heading" })
   }
@@ -38,7 +39,7 @@ pub view WallDialog(on.close) {
     class="wide-dialog"
     aria-label="Escaped beasts"
     on.close={on.close()}
-    on.focusin={@chosen = none}
+    on.focusin={@focused_beast = none}
   >
     <h2 id="wall-heading" tabindex="-1" autofocus>"Last seen leaving the building"</h2>
     <StandingsTable/>
@@ -55,7 +56,9 @@ pub view WallDialog(on.close) {
           id="poster-{at}"
           on.click={bring_back(poster)}
           on.focusin={
-            @chosen = poster.beast_id()
+            @focused_beast = poster.beast_id()
+
+            // Otherwise the dialog's handler would run next, and clear it.
             event.stop_propagation()
           }
         />
@@ -63,40 +66,6 @@ pub view WallDialog(on.close) {
     </ul>
     <footer><button class="primary" on.click={on.close()}>"Close"</button></footer>
   </dialog.Dialog>
-}
-
-type Answer = awaited | agreed | declined
-var answer = Answer.declined
-
-pub fn agrees_to_leave() -> Bool {
-  @answer = :awaited
-  await until @answer != :awaited
-  @answer == :agreed
-}
-
-// dialog.confirm's words are fixed, and these have to follow a game that goes on behind them.
-pub view Question() {
-  live warning = session.abandon_warning(deed)
-
-  if @answer != :awaited { return }
-  <dialog.AlertDialog
-    class="confirm"
-    aria-labelledby="question"
-    aria-describedby="warning"
-    on.close={@answer = :declined}
-  >
-    <h2 id="question">"Leave the game that's on the mount?"</h2>
-    <p id="warning" aria-live="polite">{@warning else "This game has now finished."}</p>
-    <div class="confirm-buttons">
-      <button autofocus on.click={@answer = :declined}>"Cancel"</button>
-      <button
-        class={if @warning is none { "primary" } else { "danger" }}
-        on.click={@answer = :agreed}
-      >
-        "Bring it back"
-      </button>
-    </div>
-  </dialog.AlertDialog>
 }
 
 view Poster(poster: Record, ...button) {
