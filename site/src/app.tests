@@ -11,7 +11,7 @@ test "a bone from the crate goes on the mount, and both theories score it" {
   expect tab.count(css(".tag")) == 4 and prompt(tab) == "Your move. Choose a socket for the spine."
   tab.click("Attach to the hips, socket 2: Marsh Periscope +3, Dread Goose +1")
   expect scores(tab) == ["3", "1"] and tab.is_visible("Spine, 2 left")
-  expect tab.count(css(".tag")) == 0 and tab.count(css(".skeleton [data-bone=spine]")) == 1
+  expect tab.count(css(".tag")) == 0 and tab.count(css(".mounted-bones [data-bone=spine]")) == 1
   expect tab.is_visible("You added a spine to the Marsh Periscope's tail.")
 }
 

@@ -40,8 +40,8 @@ fn posters(tab: BrowserTab) -> List<Text> {
 fn expect_the_periscope(tab: BrowserTab) {
   expect tab.count(css("dialog")) == 0 and tab.count(css(".placard")) == 0
   expect bone_count(tab) == 8 and bones_in_crate(tab) == 16
-  expect tab.count(css(".skeleton [data-bone=thigh]")) == 4 and tab.is_visible("Thigh, 0 left")
-  expect tab.count(css(".skeleton [data-bone=hoof]")) == 4 and tab.is_visible("Hoof, 0 left")
+  expect tab.count(css(".mounted-bones [data-bone=thigh]")) == 4 and tab.is_visible("Thigh, 0 left")
+  expect tab.count(css(".mounted-bones [data-bone=hoof]")) == 4 and tab.is_visible("Hoof, 0 left")
   expect prompt(tab) == "Nothing else fits. Dr. Cobalt won, 16 to 12."
   expect scores(tab) == ["16", "12"]
   wait(5s)
@@ -339,6 +339,6 @@ test "a finger brings back a large beast in place of a small one, and then the o
     tab.tap("Escaped")
     tab.tap(poster_button(at + 1))
     expect bone_count(tab) == poster.moves.size
-    expect tab.count(css(".skeleton [data-tip]")) == poster.moves.size + 1
+    expect tab.count(css(".mounted-bones [data-tip]")) == poster.moves.size + 1
   }
 }

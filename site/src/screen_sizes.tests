@@ -72,7 +72,7 @@ fn expect_all_in_sight(tab: BrowserTab, width: Int, height: Int) {
   for (outer, inner) in [
     (".theory.player-blue", ":is(.score, .running, svg)"),
     (".theory.player-red", ":is(.score, .running, svg)"),
-    (".stage", ":is(button, p, .skeleton, .tag)"),
+    (".stage", ":is(button, p, .mounted-bones, .tag)"),
     (".crate", ".ticket"),
   ] {
     around = tab.bounding_box(css(outer))

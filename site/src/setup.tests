@@ -29,7 +29,7 @@ test "when red starts, tags and tooltips put blue first, and a joint has its pla
   expect scores(tab) == ["1", "3"]
   expect tab.count(css(".pin.player-red")) == 1 and tab.count(css(".pin.player-blue")) == 0
   expect tab.is_visible("Prof. Rust added a spine to the Marsh Periscope's tail.")
-  expect tab.attribute(css(".skeleton [data-bone=spine]"), "data-tip")
+  expect tab.attribute(css(".mounted-bones [data-bone=spine]"), "data-tip")
     == "Spine. Sunday Sailback: body, +1. Marsh Periscope: tail, +3."
 }
 

@@ -3,11 +3,9 @@
 .post { fill: none; stroke: #0b1211; stroke-width: 7; stroke-linecap: round; stroke-linejoin: round }
 .pin { fill: var(--player); stroke: var(--ivory); stroke-width: 1.5 }
 
-/* Stet's look has this class too, for a placeholder that pulses while something loads. */
-.skeleton { animation: none }
 .latest { animation: arrive 1.2s ease-out }
-.skeleton > :global(g) { outline: none }
-.skeleton > :global(g:focus-visible) { --bone: var(--brass) }
+.mounted-bones > :global(g) { outline: none }
+.mounted-bones > :global(g:focus-visible) { --bone: var(--brass) }
 .stray { --bone: #8d8a80 }
 .imagined { opacity: 0.75; animation: appear 0.8s }
 .picture :global(.beast) { animation: awaken 1.2s }

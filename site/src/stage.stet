@@ -67,7 +67,8 @@ view Skeleton(placed: [Placed]) {
     piece => opinions(session.game, session.readings, piece, order: session.setup.shown_sides()),
   )
 
-  <g class="skeleton">
+  // Stet's look has the class "skeleton", for a placeholder that pulses while something loads.
+  <g class="mounted-bones">
     for piece, it in placed key piece {
       <PlacedBone
         placed={it}

@@ -23,10 +23,10 @@ test "the mount shows each free socket's joint, and grays a bone that a theory h
 test "a bone on the mount says what each theory takes it for" {
   tab = open_tab("/")
   place(tab, :spine, "the hips, socket 1")
-  expect tab.attribute(css(".skeleton [data-bone=spine]"), "data-tip")
+  expect tab.attribute(css(".mounted-bones [data-bone=spine]"), "data-tip")
     == "Spine. Marsh Periscope: tail, +3. Dread Goose: body, +1."
   pick(tab, :thigh)
-  expect tab.count(css(".skeleton [data-tip]")) == 0
+  expect tab.count(css(".mounted-bones [data-tip]")) == 0
 }
 
 test "the keyboard can ask what each theory takes a bone for" {
@@ -53,7 +53,7 @@ test "the keyboard reaches all that a tooltip tells the mouse, in any pose" {
   tab.press_in("Mute", "tab")
   for piece in 0..=moves.size {
     wait(400ms)
-    tip = tab.attribute(css(".skeleton > :nth-child({piece + 1})"), "data-tip") else ""
+    tip = tab.attribute(css(".mounted-bones > :nth-child({piece + 1})"), "data-tip") else ""
     expect tab.name_of(css(":focus")) == tip and tab.has_text(css("[role=tooltip]"), tip)
     tab.press("right")
   }

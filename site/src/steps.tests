@@ -65,7 +65,7 @@ pub fn scores(tab: BrowserTab) -> List<Text> { tab.texts(css(".score strong")) }
 pub fn prompt(tab: BrowserTab) -> Text { tab.texts(css(".prompt")).join("") }
 
 // The bones on the mount, without the hips.
-pub fn bone_count(tab: BrowserTab) -> Int { tab.count(css(".skeleton [data-bone]")) - 1 }
+pub fn bone_count(tab: BrowserTab) -> Int { tab.count(css(".mounted-bones [data-bone]")) - 1 }
 
 pub fn bones_in_crate(tab: BrowserTab) -> Int {
   tab.texts(css(".compartment .left"))

@@ -11,7 +11,7 @@ with test_tabs
 
 // How far in front of the hips a bone is drawn. Its transform begins "translate(X Y)".
 fn ahead_of_hips(tab: BrowserTab, bone: Str) -> F64 {
-  transform = tab.attribute(css(".skeleton [data-bone={bone}]"), "transform") else ""
+  transform = tab.attribute(css(".mounted-bones [data-bone={bone}]"), "transform") else ""
   (x, _) = (transform.strip_prefix("translate(") else "").cut(' ')
   x.to_float() else panic("the bone's transform has another form")
 }
