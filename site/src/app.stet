@@ -11,7 +11,7 @@ import ./sitting { Sitting }
 import ./sound
 import ./stage { Stage }
 import ./standings { Standings }
-import ./targets { Targets }
+import ./targets
 import ./theory_card { TheoryCard }
 import ./wall_dialog { WallDialog }
 
@@ -23,7 +23,7 @@ claim never uses Sitting.resumed except [session.restored, session.bring_back]
 
 // Only their own controls make a person's move, start a new game or a return, bring a beast back,
 // or take a move back.
-claim never uses Sitting.attach except [Targets, dragging.drop]
+claim never uses Sitting.attach except [targets.Target, targets.Tag, dragging.drop]
 claim never uses session.begin except [NewGame]
 claim never uses session.begin_return except [Caption]
 claim never uses session.bring_back except [WallDialog]

@@ -1,6 +1,7 @@
 // Bones and flesh in SVG. Whatever draws them chooses their colors, by the variables in style.css.
 import ./anatomy { extent, eye, seat }
 import ./bones { Bone, Joint }
+import ./mount { Socket }
 import ./point { Point, point }
 import ./pose { Placed }
 import ./shapes { shapes }
@@ -61,6 +62,13 @@ pub view JointMark(joint: Joint, at: Point, ...g) {
       :peg => <path d="M0-8L8 0L0 8L-8 0Z"/>
     }
   </g>
+}
+
+// A socket of these bones, wherever they are now. They may still be swinging to another pose.
+pub view SocketMark(socket: Socket, placed: [Placed], ...g) {
+  host = placed.get(socket.piece) else return
+
+  <JointMark joint={host.bone.offers} at={host.locate(seat(host.bone, socket.slot).at)} .../>
 }
 
 // A bone by itself, with its plug and its sockets marked.

@@ -36,7 +36,8 @@ fn gain(game: Game, later: Game, side: Side) -> Int {
   after - before
 }
 
-pub data Offer { move: Move, gains: Gains, ghost: Placed }
+// `outline` is where the bone would be, which is drawn faintly until the move is made.
+pub data Offer { move: Move, gains: Gains, outline: Placed }
 
 pub fn offers_for(bone: Bone, game: Game, placed: [Placed]) -> List<Offer> {
   // The bone is offered wherever it may go and nowhere else, with that move's own gains.
@@ -49,7 +50,7 @@ pub fn offers_for(bone: Bone, game: Game, placed: [Placed]) -> List<Offer> {
   game.mount.options().filter(move => move.bone == bone).map(move => Offer {
     move,
     gains: gains_of(game, move),
-    ghost: stance_for(move, placed, game.mount.moves).placed_on(placed[move.socket.piece]),
+    outline: stance_for(move, placed, game.mount.moves).placed_on(placed[move.socket.piece]),
   })
 }
 
@@ -60,12 +61,12 @@ pub const tag_height = 30.0
 // The buttons that pose the skeleton lie over the top of the picture.
 const top_margin = 52.0
 
-// Where the middle of each tag goes: past the end of its ghost, or as near to that as it can be
+// Where the middle of each tag goes: past the end of its outline, or as near to that as it can be
 // without covering an earlier tag or leaving the picture.
 pub fn tag_spots(offers: [Offer], camera: Camera, frame: Frame) -> List<Point> {
   var spots = List<Point>()
   for offer in offers {
-    tip = offer.ghost.locate(point(extent(offer.ghost.bone).length + 24.0 / camera.scale, 0.0))
+    tip = offer.outline.locate(point(extent(offer.outline.bone).length + 24.0 / camera.scale, 0.0))
     spots.push(clear_spot(camera.to_picture(tip), spots, frame))
   }
 

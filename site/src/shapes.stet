@@ -1,4 +1,4 @@
-// The outlines of the bones, as SVG paths, to the measurements in anatomy.stet.
+// The shapes of the bones, as SVG paths, to the measurements in anatomy.stet.
 import ./bones { Bone }
 import ./point { point }
 

@@ -1,8 +1,7 @@
 // The picture of the hall, with the skeleton in it.
 import widgets/list_keys
-import ./anatomy { seat }
 import ./curators { Curator, Daydreams }
-import ./drawing { Beast, Flesh, JointMark, PlacedBone }
+import ./drawing { Beast, Flesh, JointMark, PlacedBone, SocketMark }
 import ./game { mover }
 import ./hall { Hall, Street }
 import ./placard { Placard }
@@ -10,7 +9,7 @@ import ./pose { Placed }
 import ./remarks { opinions }
 import ./session
 import ./setup { Color }
-import ./targets { Targets }
+import ./targets { FittingSockets, OutlineMargins, Outlines, SocketMargins, Tags }
 import ./viewing
 
 pub view Stage() {
@@ -41,20 +40,23 @@ pub view Stage() {
     if viewing.is_alive and session.winner is some(side) {
       <Placard side={side} hips={@camera.hips} frame={@frame}/>
     }
+    // A press goes to whatever is drawn last, so the order from here on is the rule for choosing a
+    // socket: a tag, then a socket that fits, then an outline, and only then a near miss. The
+    // joints cover both kinds of margin, and the mounted bones cover only the outlines' margins.
     <g class={session.setup.style_of(viewing.lens else :first)} transform={@camera.transform()}>
-      <Targets layer={:reach}/>
+      <OutlineMargins/>
       if viewing.is_alive {
         <Beast placed={@placed}/>
       } else {
         if viewing.lens is not none { <g class="imagined"><Flesh placed={@placed}/></g> }
         <Skeleton placed={@placed}/>
       }
-      <Targets layer={:rim}/>
+      <SocketMargins placed={@placed}/>
       if viewing.lens is none { <Joints placed={@placed}/> }
-      <Targets layer={:outline}/>
-      <Targets layer={:socket}/>
+      <Outlines/>
+      <FittingSockets placed={@placed}/>
     </g>
-    <Targets layer={:tag}/>
+    <Tags/>
   </svg>
   if not viewing.is_walking_out { <Lenses/> }
 }
@@ -103,12 +105,7 @@ view Joints(placed: [Placed]) {
     <JointMark class="pin {session.setup.style_of(mover(at))}" joint={it.bone.plug} at={it.at}/>
   }
   for socket in session.game.mount.free_sockets() key (socket.piece, socket.slot) {
-    host = placed.get(socket.piece) else continue
-    <JointMark
-      class="socket"
-      joint={host.bone.offers}
-      at={host.locate(seat(host.bone, socket.slot).at)}
-    />
+    <SocketMark class="socket" socket={socket} placed={placed}/>
   }
 }
 

@@ -1,8 +1,8 @@
 .target { cursor: pointer }
-.ghost-bone { --bone: #e9bc5c55; --edge: #e9bc5c99 }
-.ghost-bone.aimed { --bone: var(--brass); --edge: #2b2116 }
-.reach { fill: transparent; stroke: transparent; stroke-width: 14 }
-.cap { fill: transparent; stroke: transparent; stroke-width: 3 }
+.outline { --bone: #e9bc5c55; --edge: #e9bc5c99 }
+.aimed .outline { --bone: var(--brass); --edge: #2b2116 }
+.outline-margin, .socket-margin { fill: transparent; stroke: transparent; stroke-width: 14 }
+.fitting-socket { fill: transparent; stroke: transparent; stroke-width: 3 }
 
 .tag { outline: none; cursor: pointer }
 .tag path { fill: var(--player) }

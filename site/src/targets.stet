@@ -1,57 +1,74 @@
-// The places where the bone in hand could go: a ghost of it at each, and a tag to press.
-import ./anatomy { seat }
-import ./drawing { JointMark, PlacedBone }
+// What can be pressed to put the bone in hand in a socket. Each offer has five targets: a tag, the
+// socket itself, an outline of the bone there, and unseen margins round those two for a near miss.
+// Each view here draws one kind for all of the offers, and Stage stacks them in order of priority.
+import ./drawing { PlacedBone, SocketMark }
 import ./mount { Move }
 import ./offers { Offer, tag_height, tag_spots, tag_width }
 import ./point { Point }
+import ./pose { Placed }
 import ./session
 import ./shapes { shapes }
 import ./viewing
 
-// The parts of an offer, from back to front. A press goes to whatever is in front, so each part is
-// drawn for all of the offers before the next. A reach is the unseen room for a near miss round an
-// outline, and a rim is that round a socket.
-pub type Layer = reach | rim | outline | socket | tag
+// There's nothing to press while the bones are in a theory's pose.
+live shown_offers: List<Offer> = if viewing.lens is none { session.offers } else { [] }
 
-pub view Targets(layer: Layer) {
-  if viewing.lens is not none { return }
-  if layer == :tag {
-    for at, spot in tag_spots(session.offers, viewing.goal.camera, viewing.frame) key at {
-      <Tag offer={session.offers[at]} at={spot} id="tag-{at}"/>
-    }
-  } else {
-    for offer in session.offers key offer.move { <Part offer={offer} layer={layer}/> }
+pub view Tags() {
+  for at, spot in tag_spots(@shown_offers, viewing.goal.camera, viewing.frame) key at {
+    <Tag offer={@shown_offers[at]} at={spot} id="tag-{at}"/>
   }
 }
 
-view Part(offer: Offer, layer: Layer) {
-  Move { bone, socket } = offer.move
+// These lie unseen over the free sockets that Stage draws.
+pub view FittingSockets(placed: [Placed]) {
+  for offer in @shown_offers key offer.move {
+    <Target move={offer.move}>
+      <SocketMark class="fitting-socket" socket={offer.move.socket} placed={placed}/>
+    </Target>
+  }
+}
 
+pub view Outlines() {
+  for offer in @shown_offers key offer.move {
+    <Target move={offer.move}><PlacedBone class="outline" placed={offer.outline}/></Target>
+  }
+}
+
+pub view SocketMargins(placed: [Placed]) {
+  for offer in @shown_offers key offer.move {
+    <Target move={offer.move}>
+      <SocketMark class="socket-margin" socket={offer.move.socket} placed={placed}/>
+    </Target>
+  }
+}
+
+pub view OutlineMargins() {
+  for offer in @shown_offers key offer.move {
+    flesh = shapes[Int(offer.move.bone)].flesh
+    <Target move={offer.move}>
+      <path class="outline-margin" transform={offer.outline.transform()} d={flesh}/>
+    </Target>
+  }
+}
+
+// Pointing at what's in this previews the move, and pressing it makes the move.
+view Target(move: Move, children: view()) {
   <g
     class="target"
     role="presentation"
-    class.ghost-bone={layer == :outline}
-    class.aimed={session.preview == offer.move}
-    on.pointerenter={session.aim(offer.move)}
+    class.aimed={session.preview == move}
+    on.pointerenter={session.aim(move)}
     on.pointerleave={session.aim(none)}
-    on.pointerdown={if event.button == 0 and not event.touch { @pressed = offer.move }}
-    on.pointerup={if @pressed == offer.move { session.attach(offer.move) }}
-    on.click={session.attach(offer.move)}
+    on.pointerdown={if event.button == 0 and not event.touch { @pressed = move }}
+    on.pointerup={if @pressed == move { session.attach(move) }}
+    on.click={session.attach(move)}
   >
-    if layer == :outline {
-      <PlacedBone placed={offer.ghost}/>
-    } else if layer == :reach {
-      <path class="reach" transform={offer.ghost.transform()} d={shapes[Int(bone)].flesh}/>
-    } else if viewing.shown.pose.placed().get(socket.piece) is some(host) {
-      // The socket may still be swinging back from a theory's pose.
-      at = host.locate(seat(host.bone, socket.slot).at)
-      <JointMark class={if layer == :rim { "reach" } else { "cap" }} joint={bone.plug} at={at}/>
-    }
+    children()
   </g>
 }
 
-// The offer that the button went down on. A browser gives neither part a click if the button comes
-// up on another part of it.
+// The move that the button went down on. A browser gives neither target a click if the button goes
+// down on one of a move's targets and comes up on another.
 var pressed: Move? = none
 
 task release {
@@ -66,7 +83,7 @@ view Tag(offer: Offer, at: Point, id: HtmlName) {
   (half, radius) = (tag_width / 2.0, tag_height / 2.0)
   is_starred = session.hinted == offer.move
 
-  // Other tags keep clear only of the outline, so the numbers move apart to make room for a star.
+  // Other tags keep clear only of the border, so the numbers move apart to make room for a star.
   apart = if is_starred { 20.0 } else { 15.5 }
 
   <g

@@ -82,9 +82,7 @@ fn preview_at(tab: BrowserTab, spot: Point) -> Int? {
 }
 
 // The browser says if the pointer is on the drawn part of the outline that's previewed.
-fn is_on_its_outline(tab: BrowserTab) -> Bool {
-  tab.count(css(".ghost-bone.aimed [data-bone]:hover")) == 1
-}
+fn is_on_its_outline(tab: BrowserTab) -> Bool { tab.count(css(".aimed .outline:hover")) == 1 }
 
 test "on any mount, a tag comes first, then a socket, then an outline, and only then a near miss" {
   set_time_limit(2m)
@@ -111,7 +109,7 @@ test "on any mount, a tag comes first, then a socket, then an outline, and only 
     chosen.push((spot, at))
   }
 
-  outlines = offered.flat_map(it => solid_spots(bone).map(spot => it.ghost.locate(spot)))
+  outlines = offered.flat_map(it => solid_spots(bone).map(spot => it.outline.locate(spot)))
   mounted = placed.flat_map(it => solid_spots(it.bone).map(spot => it.locate(spot)))
     + game.mount.free_sockets().map(it => socket_spot(it, placed))
   for from_hips in outlines + mounted {
@@ -194,8 +192,8 @@ test "a hint's star isn't hidden by a neighboring tag" {
   expect not tab.bounding_box(css(".star")).overlaps(tab.bounding_box(css(".tag:not(.aimed)")))
 }
 
-// offers.tests has the test that the outlines keep clear of each other.
-test "all that a tag shows is inside its outline" {
+// offers.tests has the test that the borders keep clear of each other.
+test "all that a tag shows is inside its border" {
   set_time_limit(2m)
   (count, width) = (each(0, 5, 10), each(390, 1280))
   moves = wandered(:periscope, :goose, random.new(count).bytes(count)).mount.moves
@@ -204,10 +202,10 @@ test "all that a tag shows is inside its outline" {
   tab.click("Hint")
   expect tab.count(css(".tag .star")) == 1
   for at in 0..tab.count(css(".tag")) {
-    outline = tab.bounding_box(css("#tag-{at} rect"))
+    border = tab.bounding_box(css("#tag-{at} rect"))
     for box in tab.bounding_boxes(css("#tag-{at} > :not(path)")) {
-      expect outline.x <= box.x and box.x + box.width <= outline.x + outline.width
-      expect outline.y <= box.y and box.y + box.height <= outline.y + outline.height
+      expect border.x <= box.x and box.x + box.width <= border.x + border.width
+      expect border.y <= box.y and box.y + box.height <= border.y + border.height
     }
   }
 }
