@@ -314,7 +314,7 @@ It's all in site/src, apart from one test script in site/test.
 | bones, mount, bestiary, game | The rules |
 | tree, matches, pairing, likeness, any_order, any_build | The score, and its proofs |
 | rival, foresight, any_socket | The rival, what a best move is, and its proofs |
-| ties, reading, harm, remarks, offers | What's worked out from a game |
+| ties, reading, harm, wording, offers | What's worked out from a game |
 | setup, sitting, record, wall | Who is playing, what each may do, and what's saved |
 | debate, standings | A game with its return, and the debates that have been counted |
 | anatomy, shapes, pose, layout, interpretation, gait, camera, scene, point | Geometry |

@@ -31,7 +31,7 @@ claim never uses Sitting.take_back except [Masthead]
 
 // A beast only comes back if nothing would be abandoned, or the player has agreed to that.
 claim before session.bring_back(_) {
-  session.abandon_warning returned none or leave_question.agrees_to_leave returned true
+  session.stake returned none or leave_question.agrees_to_leave returned true
 }
 
 // A debate is only counted as its game is saved.

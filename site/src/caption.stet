@@ -1,8 +1,8 @@
 // The lines under the mount: what just happened, and what to do next.
 import ./game { Side }
-import ./remarks { debate_verdict, remark }
 import ./session
 import ./viewing
+import ./wording { debate_verdict, game_verdict, remark }
 
 const opening = "One crate of bones, and two theories. Make the fossil look more like yours."
 
@@ -11,7 +11,7 @@ pub view Caption(on.play_again) {
 
   <div class="caption {session.setup.style_of(session.winner else session.game.turn())}">
     <div role="status">
-      <p class="prompt">{prompt()}</p>
+      <p class="prompt">{first_line()}</p>
       if session.winner is not none and session.debate is some(debate) {
         <p class="debate">
           {debate_verdict(debate, session.game, session.setup)}
@@ -58,8 +58,12 @@ view Afterward(on.play_again) {
   </div>
 }
 
-fn prompt() -> Text {
-  if session.winner is some(side) { return verdict(side) }
+fn first_line() -> Text {
+  if session.winner is some(side) {
+    (high, low) = (session.reading(side).score, session.reading(side.other()).score)
+    return game_verdict(session.setup.name_of(side), high, low)
+  }
+
   name = session.setup.name_of(session.game.turn())
   if session.is_rivals_turn { return "{name} is rummaging in the crate…" }
 
@@ -72,14 +76,4 @@ fn prompt() -> Text {
 
   if session.hinted is not none { return "{whose} Try the {bone.name} at the star." }
   "{whose} Choose a socket for the {bone.name}."
-}
-
-fn verdict(side: Side) -> Text {
-  (high, low) = (session.reading(side).score, session.reading(side.other()).score)
-  name = session.setup.name_of(side)
-  if high == low {
-    return "Level at {high} each. {name} won, having moved second."
-  }
-
-  "Nothing else fits. {name} won, {high} to {low}."
 }

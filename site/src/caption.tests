@@ -1,7 +1,9 @@
 // The lines under the mount.
 import test_tabs { BrowserTab, css, open_tab, wait }
 import ./helpers { four_hooves }
-import ./steps { bone_count, build_footstool, pick, place, scores, start_with_a_friend, tag }
+import ./steps {
+  bone_count, build_footstool, pick, place, prompt, scores, start_with_a_friend, tag,
+}
 
 with test_tabs
 
@@ -29,9 +31,9 @@ test "the caption says when no ball socket is free, and then which bone a hint h
   build_footstool(tab, [])
   pick(tab, :spine)
   expect tab.count(css(".tag")) == 0
-  expect steps.prompt(tab) == "The spine needs a ● ball socket, and none is free."
+  expect prompt(tab) == "The spine needs a ● ball socket, and none is free."
   tab.click("Hint")
-  expect steps.prompt(tab) == "Dr. Cobalt's move. Try the hoof at the star."
+  expect prompt(tab) == "Dr. Cobalt's move. Try the hoof at the star."
 }
 
 test "the caption gives the beast's habits as it walks, and the last move once it's back" {
@@ -51,9 +53,9 @@ test "the caption gives the beast's habits as it walks, and the last move once i
 test "a bone that fits nowhere says why, and can be put back" {
   tab = open_tab("/")
   pick(tab, :skull)
-  expect steps.prompt(tab) == "The skull needs a ◆ peg socket, and none is free."
+  expect prompt(tab) == "The skull needs a ◆ peg socket, and none is free."
   pick(tab, :skull)
-  expect steps.prompt(tab) == "Your move. Pick a bone from the crate."
+  expect prompt(tab) == "Your move. Pick a bone from the crate."
   pick(tab, :thigh)
   tab.press("escape")
   expect tab.count(css(".tag")) == 0
@@ -84,7 +86,7 @@ test "a tie says who gets the label, and playing again clears the hall" {
   tab.set_frame_rate(5)
   start_with_a_friend(tab, "Sunday Sailback")
   build_footstool(tab, [:hoof, :hoof, :claw, :claw])
-  expect steps.prompt(tab) == "Level at 16 each. Prof. Rust won, having moved second."
+  expect prompt(tab) == "Level at 16 each. Prof. Rust won, having moved second."
   wait(5s)
   tab.click("Play again")
   tab.click("Open the crate")

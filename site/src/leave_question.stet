@@ -1,8 +1,7 @@
 // The question that's asked before bringing a beast back abandons the game on the mount.
 import widgets/dialog
 import ./session
-
-pub const deed = "Bringing a beast back"
+import ./wording { abandon_warning }
 
 type Answer = awaited | agreed | declined
 var answer = Answer.declined
@@ -17,7 +16,7 @@ pub fn agrees_to_leave() -> Bool {
 // Page draws it, to keep it outside the wall's dialog. In there its focusin events would bubble up,
 // and that dialog would forget which beast to give the focus back to.
 pub view LeaveQuestion() {
-  live warning = session.abandon_warning(deed)
+  live warning = session.stake().map(it => abandon_warning("Bringing a beast back", it))
 
   if @answer != :awaited { return }
   <dialog.AlertDialog

@@ -7,6 +7,7 @@ import ./pose { diagram_pose }
 import ./rival { Rank }
 import ./session
 import ./setup { Setup }
+import ./wording { abandon_warning }
 
 pub view NewGame(on.close) {
   var draft = session.setup.suggestion(session.debate is not none)
@@ -26,8 +27,8 @@ pub view NewGame(on.close) {
       }
     >
       <h2>"A new crate has arrived"</h2>
-      if session.abandon_warning("Opening a new crate") is some(text) {
-        <p class="alert warning" role="alert">{text}</p>
+      if session.stake() is some(stake) {
+        <p class="alert warning" role="alert">{abandon_warning("Opening a new crate", stake)}</p>
       }
       <fieldset class="rivals">
         <legend>"Opponent"</legend>

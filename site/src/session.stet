@@ -9,7 +9,7 @@ import ./offers { Offer, offers_for }
 import ./reading { Reading, reading_of }
 import ./record { Record, Seed, read_record }
 import ./setup { Setup }
-import ./sitting { Sitting }
+import ./sitting { Sitting, Stake }
 import ./sound
 import ./standings { Standings }
 import ./wall { hang }
@@ -116,20 +116,7 @@ pub fn take_back() {
   save()
 }
 
-// What would be lost if `deed` replaced this game, if anything.
-pub fn abandon_warning(deed: Str) -> Text? {
-  if @winner is not none { return none }
-  if @debate is some(debate) {
-    if @is_uncounted or @standings.counted.has(debate.id) {
-      return "{deed} abandons this game. The debate's first finish still counts."
-    }
-
-    return "{deed} abandons this debate, which then counts for nothing."
-  }
-
-  if @game.mount.moves.is_empty() { return none }
-  "{deed} abandons this game, which then counts for nothing."
-}
+pub fn stake() -> Stake? { @sitting.stake(@standings) }
 
 pub fn begin(chosen: Setup) {
   @sitting = Sitting(chosen, fresh_seed())

@@ -159,6 +159,19 @@ fn Sitting.contradicts(self, standings: Standings) -> Bool {
   @finish() is some(finish) and finish.outcome != counted.outcome
 }
 
+pub type Stake = single_game | debate | uncounted_return
+
+// What would be abandoned if another game took this one's place, if anything.
+pub fn Sitting.stake(self, standings: Standings) -> Stake? {
+  if @game.is_over() { return none }
+  if @debate is some(debate) {
+    if @is_uncounted or standings.counted.has(debate.id) { return :uncounted_return }
+    return :debate
+  }
+
+  if @game.mount.moves.is_empty() { none } else { :single_game }
+}
+
 pub fn Sitting.offers_return(self) -> Bool { @game.is_over() and @debate is none }
 
 // The return of this game, which begins the debate `id`.

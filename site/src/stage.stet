@@ -6,11 +6,11 @@ import ./game { mover }
 import ./hall { Hall, Street }
 import ./placard { Placard }
 import ./pose { Placed }
-import ./remarks { opinions }
 import ./session
 import ./setup { Color }
 import ./targets { FittingSockets, OutlineMargins, Outlines, SocketMargins, Tags }
 import ./viewing
+import ./wording { opinions }
 
 pub view Stage() {
   live frame = viewing.frame

@@ -2,13 +2,13 @@
 import widgets/dialog
 import ./drawing { Portrait }
 import ./interpretation { theory_pose }
-import ./leave_question { agrees_to_leave, deed }
+import ./leave_question { agrees_to_leave }
 import ./record { BeastId, Record }
-import ./remarks { debate_verdict }
 import ./session
 import ./standings_table { StandingsTable }
 import ./viewing
 import ./wall { wall_size }
+import ./wording { debate_verdict, poster_verdict }
 
 pub view WallDialog(on.close) {
   // The beast whose button has the focus, or had it before the question did. Two focusin handlers
@@ -29,7 +29,7 @@ pub view WallDialog(on.close) {
   action bring_back(poster: Record) {
     skip if running
 
-    if session.abandon_warning(deed) is not none and not await agrees_to_leave() { return }
+    if session.stake() is not none and not await agrees_to_leave() { return }
     session.bring_back(poster)
     viewing.encore()
     on.close()
@@ -73,10 +73,8 @@ view Poster(poster: Record, ...button) {
 
   side = @game.winner() else return
 
-  (high, low) = (@game.score(side), @game.score(side.other()))
-  margin = if high == low { "the tie at {high}" } else { "{high} to {low}" }
   nickname = @game.creature(side).nickname
-  verdict = "{poster.setup.name_of(side)} won {margin}"
+  verdict = poster_verdict(poster.setup.name_of(side), @game.score(side), @game.score(side.other()))
 
   <li class="poster {poster.setup.style_of(side)}">
     <Portrait placed={theory_pose(@game, side).placed()}/>

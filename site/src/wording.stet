@@ -1,10 +1,12 @@
-// Puts into words what a bone does for each theory, and how a debate ended.
+// Puts into words what a bone does for each theory, how a game or a debate ended, and what leaving
+// one would abandon.
 import ./debate { Debate }
 import ./game { Game, Side, mover }
 import ./harm { bones_beyond, harm_of }
 import ./matches { worth }
 import ./reading { Reading, reading_of }
 import ./setup { Setup }
+import ./sitting { Stake }
 
 // `names` has the two curators' names, in the order that they move.
 pub fn remark(game: Game, names: [Text]) -> Text? {
@@ -51,9 +53,32 @@ pub fn opinions(game: Game, readings: [Reading], piece: Size, order: [Side] = Si
   "{game.mount.bone_at(piece).label}. {views.join(" ")}"
 }
 
+// The caption's account of a finished game. `high` is the winner's score.
+pub fn game_verdict(winner: Str, high: Int, low: Int) -> Text {
+  if high == low {
+    return "Level at {high} each. {winner} won, having moved second."
+  }
+
+  "Nothing else fits. {winner} won, {high} to {low}."
+}
+
+// The same, as short as a poster needs it.
+pub fn poster_verdict(winner: Str, high: Int, low: Int) -> Text {
+  if high == low { "{winner} won the tie at {high}" } else { "{winner} won {high} to {low}" }
+}
+
 // `game` is the finished return, and `setup` is that game's.
 pub fn debate_verdict(debate: Debate, game: Game, setup: Setup) -> Text {
   side = debate.leader(game) else return "The debate is drawn at {debate.total(game, :first)} each."
   (high, low) = (debate.total(game, side), debate.total(game, side.other()))
   "{setup.name_of(side)} won the debate, {high} to {low}."
+}
+
+// `deed` is what would replace the game, such as "Opening a new crate".
+pub fn abandon_warning(deed: Str, stake: Stake) -> Text {
+  match stake {
+    :single_game => "{deed} abandons this game, which then counts for nothing."
+    :debate => "{deed} abandons this debate, which then counts for nothing."
+    :uncounted_return => "{deed} abandons this game. The debate's first finish still counts."
+  }
 }
