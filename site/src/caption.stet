@@ -1,5 +1,4 @@
 // The lines under the mount: what just happened, and what to do next.
-import ./game { Side }
 import ./session
 import ./viewing
 import ./wording { debate_verdict, game_verdict, remark }
@@ -7,8 +6,6 @@ import ./wording { debate_verdict, game_verdict, remark }
 const opening = "One crate of bones, and two theories. Make the fossil look more like yours."
 
 pub view Caption(on.play_again) {
-  live names = Side.all.map(side => session.setup.name_of(side))
-
   <div class="caption {session.setup.style_of(session.winner else session.game.turn())}">
     <div role="status">
       <p class="prompt">{first_line()}</p>
@@ -26,7 +23,7 @@ pub view Caption(on.play_again) {
             and not session.offers.is_empty() {
           "Each tag shows the points that the blue theory and the red one would gain."
         } else {
-          {remark(session.game, @names) else opening}
+          {remark(session.game, session.setup) else opening}
         }
       </p>
     </div>

@@ -218,11 +218,6 @@ fn Reading.note(edit self, best: Match, wanted: Tree, found: Tree, diagram: Moun
 // The hips aren't counted, since they earn nothing.
 pub fn Reading.count(self, fit: Fit) -> Size { @fits[1..].count(it => it == fit) }
 
-// How a piece of the mount fits the diagram.
-pub fn Reading.fit_of(self, piece: Size) -> Fit {
-  if @places[piece] is some(place) { @fits[place] } else { :missing }
-}
-
 // The part of the diagram that a piece of the mount is taken for. The hips aren't a part.
 pub fn Reading.part_of(self, piece: Size, parts: [Part]) -> Part? {
   claim result

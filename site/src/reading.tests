@@ -1,6 +1,11 @@
 import ./bestiary { Creature }
 import ./helpers { played, put, wandered }
 
+// How a piece of the mount fits the diagram.
+fn Reading.fit_of(self, piece: Size) -> Fit {
+  if @places[piece] is some(place) { @fits[place] } else { :missing }
+}
+
 test "each theory reads the same bones in its own way" {
   game = played(:periscope, :goose, [put(:thigh, 0, 0), put(:shin, 1, 0), put(:claw, 2, 0)])
 

@@ -66,7 +66,7 @@ pub view Stage() {
 view Skeleton(placed: [Placed]) {
   live tips = List.filled_by(
     session.game.mount.piece_count(),
-    piece => opinions(session.game, session.readings, piece, order: session.setup.shown_sides()),
+    piece => opinions(session.game, session.readings, piece, session.setup),
   )
 
   // Stet's look has the class "skeleton", for a placeholder that pulses while something loads.

@@ -8,11 +8,11 @@ import ./reading { Reading, reading_of }
 import ./setup { Setup }
 import ./sitting { Stake }
 
-// `names` has the two curators' names, in the order that they move.
-pub fn remark(game: Game, names: [Text]) -> Text? {
+// What the latest move did, if there has been one.
+pub fn remark(game: Game, setup: Setup) -> Text? {
   if game.mount.moves.is_empty() { return none }
   side = mover(game.mount.moves.size - 1)
-  said = "{names[Int(side)]} {use_of_latest(game, side)}."
+  said = "{setup.name_of(side)} {use_of_latest(game, side)}."
   if sabotage(game, side.other()) is some(harm) { "{said} {harm}" } else { said }
 }
 
@@ -39,11 +39,11 @@ fn sabotage(game: Game, victim: Side) -> Text? {
   }
 }
 
-// What each theory makes of one bone of the mount. `readings` are in the order of the sides, and
-// `order` is the one to tell them in.
-pub fn opinions(game: Game, readings: [Reading], piece: Size, order: [Side] = Side.all) -> Text {
+// What each theory makes of one bone of the mount, blue first. `readings` are in the order that the
+// sides move.
+pub fn opinions(game: Game, readings: [Reading], piece: Size, setup: Setup) -> Text {
   if piece == 0 { return "Hips. Every match starts here." }
-  views = order.map(side => {
+  views = setup.shown_sides().map(side => {
     (creature, reading) = (game.creature(side), readings[Int(side)])
     part =
       reading.part_of(piece, creature.parts()) else return "{creature.nickname}: no place for it."

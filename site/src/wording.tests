@@ -3,54 +3,55 @@ import ./helpers { played, put, wandered }
 import ./mount { Move }
 import ./reading { best_readings }
 
-fn said(moves: [Move]) -> Text? { remark(played(:periscope, :goose, moves), ["Ann", "Bo"]) }
+fn said_by_friends(first: Creature, second: Creature, moves: [Move]) -> Text? {
+  remark(played(first, second, moves), Setup { first, second, rival: none })
+}
+
+fn said(moves: [Move]) -> Text? { said_by_friends(:periscope, :goose, moves) }
 
 test "a remark names the mover, and what their own theory takes the bone for" {
   expect said([]) is none
-  expect said([put(:spine, 0, 0)]) == "Ann added a spine to the Marsh Periscope's tail."
+  expect said([put(:spine, 0, 0)]) == "Dr. Cobalt added a spine to the Marsh Periscope's tail."
   expect said([put(:spine, 0, 0), put(:thigh, 0, 1)])
-    == "Bo added a thigh to the Dread Goose's leg."
+    == "Prof. Rust added a thigh to the Dread Goose's leg."
 }
 
 test "a remark counts the bones that a dead end cuts off" {
   expect said([put(:ribcage, 0, 0), put(:spine, 1, 0), put(:taper, 2, 0), put(:beak, 3, 0)])
-    == "Bo added a beak to the Dread Goose's neck. That stops the Marsh Periscope's neck 1 bone short."
+    == "Prof. Rust added a beak to the Dread Goose's neck. "
+      + "That stops the Marsh Periscope's neck 1 bone short."
 }
 
 test "a remark notices when the last of a bone that the other side lacks is taken" {
   expect said([put(:spine, 0, 0), put(:ribcage, 1, 0)])
-    == "Bo added a ribcage to the Dread Goose's neck. "
+    == "Prof. Rust added a ribcage to the Dread Goose's neck. "
       + "It was the last ribcage, and the Marsh Periscope still lacks one."
-  expect said([put(:ribcage, 0, 0)]) == "Ann added a ribcage to the Marsh Periscope's body."
+  expect said([put(:ribcage, 0, 0)]) == "Dr. Cobalt added a ribcage to the Marsh Periscope's body."
 }
 
 test "a dead end at a fork cuts off both of its prongs" {
   // The Pickpocket's leg is whole, so the club is where its arm has a wishbone with two claws.
   moves = [put(:ribcage, 0, 0), put(:thigh, 1, 0), put(:hoof, 2, 0), put(:thigh, 1, 1)]
-  expect remark(played(:periscope, :pincer, moves + [put(:club, 4, 0)]), ["Ann", "Bo"])
-    == "Ann added a club to the Marsh Periscope's leg. "
+  expect said_by_friends(:periscope, :pincer, moves + [put(:club, 4, 0)])
+    == "Dr. Cobalt added a club to the Marsh Periscope's leg. "
       + "That stops the Pickpocket's arm 2 bones short."
 }
 
 test "the only skull is news as a dead end first, and otherwise as the last of its kind" {
   expect said([put(:ribcage, 0, 0), put(:spine, 1, 0), put(:taper, 2, 0), put(:skull, 3, 0)])
-    == "Bo added a skull to the Dread Goose's neck. "
+    == "Prof. Rust added a skull to the Dread Goose's neck. "
       + "That stops the Marsh Periscope's neck 1 bone short."
   expect said([put(:taper, 0, 0), put(:skull, 1, 0)])
-    == "Bo added a skull to the Dread Goose's tail. "
+    == "Prof. Rust added a skull to the Dread Goose's tail. "
       + "It was the last skull, and the Marsh Periscope still lacks one."
   expect said([put(:thigh, 0, 0), put(:skull, 1, 0)])
-    == "Bo added a skull to the Dread Goose's leg. "
+    == "Prof. Rust added a skull to the Dread Goose's leg. "
       + "It was the last skull, and the Marsh Periscope still lacks one."
 }
 
 test "the last of a bone is no news if the other side's diagram has none" {
   expect said([put(:thigh, 0, 0), put(:shin, 1, 0), put(:skull, 2, 0)])
-    == "Ann added a skull that the Marsh Periscope has no place for."
-}
-
-fn said_by_friends(first: Creature, second: Creature, moves: [Move]) -> Text? {
-  remark(played(first, second, moves), ["Dr. Cobalt", "Prof. Rust"])
+    == "Dr. Cobalt added a skull that the Marsh Periscope has no place for."
 }
 
 test "a dead end is no news if it does as well where nothing more should hang" {
@@ -177,6 +178,11 @@ fn slow_harms(game: Game) -> List<Text> {
   [""]
 }
 
+// These players' names have no full stop, so the first one in the remark ends its first sentence.
+fn said_against_the_keeper(game: Game) -> Text {
+  remark(game, Setup { first: game.first, second: game.second }) else ""
+}
+
 test "after each move of a game, the remark names the mover and tells of just the harm done" (
   one: Creature,
   other: Creature,
@@ -185,8 +191,8 @@ test "after each move of a game, the remark names the mover and tells of just th
   whole = wandered(one, other, picks)
   for count in 1..=whole.mount.moves.size {
     game = whole.rewound(count)
-    (use, harm) = (remark(game, ["Ann", "Bo"]) else "").cut('.')
-    name = if count % 2 == 1 { "Ann" } else { "Bo" }
+    (use, harm) = said_against_the_keeper(game).cut('.')
+    name = if count % 2 == 1 { "You" } else { "The Keeper" }
     expect use.starts_with("{name} added a {game.mount.moves[count - 1].bone.name} ")
     expect use.contains(if count % 2 == 1 { one.nickname } else { other.nickname })
     expect slow_harms(game).has(harm else panic("the first sentence has a full stop"))
@@ -201,20 +207,21 @@ test "a crowded skeleton with 192 best matches gets the warning that the plain s
     put(:wing, 15, 0), put(:claw, 13, 0), put(:taper, 9, 0), put(:claw, 18, 0),
   ])
   expect best_readings(game, :second).size == 192
-  (_, harm) = (remark(game, ["Ann", "Bo"]) else "").cut('.')
+  (_, harm) = said_against_the_keeper(game).cut('.')
   expect slow_harms(game).has(harm else panic("the first sentence has a full stop"))
 }
 
 test "a bone may be of no use to the curator who added it" {
   expect said([
     put(:thigh, 0, 0), put(:thigh, 0, 1), put(:hoof, 1, 0), put(:shin, 2, 0), put(:claw, 4, 0),
-  ]) == "Ann added a claw that the Marsh Periscope has no place for."
+  ]) == "Dr. Cobalt added a claw that the Marsh Periscope has no place for."
 }
 
 test "each theory has its own opinion of a bone" {
   game = played(:periscope, :goose, [put(:thigh, 0, 0), put(:shin, 1, 0), put(:claw, 2, 0)])
   readings = Side.all.map(side => reading_of(game, side))
-  expect opinions(game, readings, 2) == "Shin. Marsh Periscope: leg, +1. Dread Goose: leg, +3."
-  expect opinions(game, readings, 3)
+  expect opinions(game, readings, 2, Setup {})
+    == "Shin. Marsh Periscope: leg, +1. Dread Goose: leg, +3."
+  expect opinions(game, readings, 3, Setup {})
     == "Claw. Marsh Periscope: no place for it. Dread Goose: leg, +3."
 }
