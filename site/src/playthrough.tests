@@ -1,4 +1,4 @@
-// Plays whole games and reads everything back: one that was worked out by hand, and then some by
+// Plays whole games and reads everything back: some that were worked out by hand, and then some by
 // random steps, beside a plain list of moves.
 import json
 import random
@@ -6,7 +6,7 @@ import test_tabs { BrowserTab, css, open_tab, wait }
 import ./bestiary { Creature }
 import ./bones { Bone }
 import ./game { Game, Side }
-import ./helpers { played, wandered }
+import ./helpers { four_hooves, played, wandered }
 import ./reading { reading_of }
 import ./record { Record }
 import ./rival { Rank }
@@ -16,6 +16,27 @@ import ./steps {
 }
 
 with test_tabs
+
+test "the short game in README.md goes as it says, whichever tags are pressed" {
+  set_time_limit(2m)
+  takes_the_last_tag = each(false, true)
+  tab = open_tab("/")
+  tab.set_frame_rate(5)
+  start_with_a_friend(tab, "Sunday Sailback")
+  for at, bone in List.filled(4, Bone.thigh) + four_hooves {
+    pick(tab, bone)
+    if at == 0 {
+      expect tab.texts(css(".tag text")) == List.filled(8, Text("+3"))
+    }
+
+    if at == 4 { expect scores(tab) == ["8", "8"] }
+    tab.click(css("#tag-{if takes_the_last_tag { tab.count(css(".tag")) - 1 } else { 0 }}"))
+  }
+
+  expect prompt(tab) == "Nothing else fits. Dr. Cobalt won, 16 to 12."
+  wait(5s)
+  expect tab.texts(css(".placard .nickname")) == ["Marsh Periscope"]
+}
 
 test "a whole game's scores, tallies, diagrams and label are the ones worked out by hand" {
   set_time_limit(2m)
