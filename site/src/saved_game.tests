@@ -44,16 +44,11 @@ const seven_moves =
 const eight_moves = seven_moves + `,{"bone":"hoof","socket":{"piece":4,"slot":0}}`
 
 fn return_text(moves: Str, is_counted: Bool) -> Text {
-  `{"setup":{"first":"periscope","second":"sailback","rival":null,"rival_side":"first",`
-    + `"starter":"red"},"seed":5,"moves":[`
-    + moves
-    + `],`
-    + `"first_game":{"debate_id":"one","moves":[`
-    + eight_moves
-    + `]},`
-    + `"is_rerun":`
-    + "{not is_counted}"
-    + `,"had_help":true}`
+  setup =
+    `{"first":"periscope","second":"sailback","rival":null,"rival_side":"first","starter":"red"}`
+  first_game = `{"debate_id":"one","moves":[` + eight_moves + "]}"
+  game = `"setup":` + setup + `,"seed":5,"moves":[` + moves + `],"first_game":` + first_game
+  "\{" + game + `,"is_rerun":` + "{not is_counted}" + `,"had_help":true}`
 }
 
 test "a game, its poster and the standings are read and written in just this form" {
